@@ -1,0 +1,138 @@
+// The ways in which a calendar can say when something falls. All dates are Gregorian.
+import time { Date }
+
+pub table Weekday | title: Str {
+  monday          | "Monday"
+  tuesday         | "Tuesday"
+  wednesday       | "Wednesday"
+  thursday        | "Thursday"
+  friday          | "Friday"
+  saturday        | "Saturday"
+  sunday          | "Sunday"
+}
+
+// Days are counted from Thursday, January 1, 1970.
+fn weekday_of_day(day: Int) -> Weekday { Weekday.all[(day + 3).floor_mod(7)] }
+
+pub fn weekday_of(date: Date) -> Weekday { weekday_of_day(date.day_number()) }
+
+// Works in any year, since a rule for the first or last Date may count from a year beyond it.
+fn day_number(year: Int, month: Int, day: Int) -> Int? {
+  // The calendar repeats every 400 years, which is 146,097 days.
+  date = try Date.of(year.floor_mod(400), month, day)
+  date.day_number() + year.floor_div(400) * 146_097
+}
+
+fn first_of_month(year: Int, month: time.Month) -> Int {
+  day_number(year, month, 1) else panic("every month has a first day")
+}
+
+fn on_or_after(day: Int, weekday: Weekday) -> Int {
+  claim day <= result < day + 7 and weekday_of_day(result) == weekday
+
+  day + (Int(weekday) - Int(weekday_of_day(day))).floor_mod(7)
+}
+
+fn on_or_before(day: Int, weekday: Weekday) -> Int { on_or_after(day - 6, weekday) }
+
+// Easter is the Sunday after the paschal full moon, which each church finds by its own tables.
+fn western_easter(year: Int) -> Int {
+  lunar_year = year.floor_mod(19)
+  century = year.floor_div(100)
+  correction = century - century.floor_div(4) - (8 * century + 13).floor_div(25)
+  moon = (19 * lunar_year + 15 + correction).floor_mod(30)
+  days_after_march_21 = if moon == 29 or (moon == 28 and lunar_year > 10) { moon - 1 } else { moon }
+  on_or_after(first_of_month(year, 3) + 21 + days_after_march_21, :sunday)
+}
+
+fn orthodox_easter(year: Int) -> Int {
+  julian_lag = year.floor_div(100) - year.floor_div(400) - 2
+  days_after_march_21 = (19 * year.floor_mod(19) + 15).floor_mod(30) + julian_lag
+  on_or_after(first_of_month(year, 3) + 21 + days_after_march_21, :sunday)
+}
+
+pub type Week = Int where 1 <= it <= 5
+
+// The day that a rule counts from.
+pub type Anchor =
+  | once(Date)
+  | yearly(month: time.Month, day: time.Day)
+  | nth_in_month(Week, Weekday, time.Month)
+  | last_in_month(Weekday, time.Month)
+  | easter
+  | orthodox_easter
+
+// Returns none in a year that has no such day, such as February 29 or a fifth Sunday in May.
+fn Anchor.day_in(self, year: Int) -> Int? {
+  match self {
+    :once(date) => date.day_number()
+    :yearly(month, day) => day_number(year, month, day)
+    :nth_in_month(week, weekday, month) => {
+      first = first_of_month(year, month)
+      day_number(year, month, on_or_after(first, weekday) - first + 7 * week - 6)
+    }
+    :last_in_month(weekday, month) => {
+      length = time.days_in_month(year.floor_mod(400), month)
+      on_or_before(first_of_month(year, month) + length - 1, weekday)
+    }
+    :easter => western_easter(year)
+    :orthodox_easter => orthodox_easter(year)
+  }
+}
+
+pub type Shift = days(Int) | on_or_after(Weekday) | on_or_before(Weekday)
+
+// One day in each year, found by applying the shifts to the anchor in order.
+pub data Rule { anchor: Anchor, shifts: List<Shift> = [] }
+
+fn Rule.day_in(self, year: Int) -> Int? {
+  var day = try @anchor.day_in(year)
+  for shift in @shifts {
+    day = match shift {
+      :days(count) => day + count
+      :on_or_after(weekday) => on_or_after(day, weekday)
+      :on_or_before(weekday) => on_or_before(day, weekday)
+    }
+  }
+
+  day
+}
+
+// The most years by which the shifts can carry a day from its anchor.
+fn Rule.reach(self) -> Int {
+  @shifts.sum(shift => if shift is :days(count) { count.abs() } else { 6 }).ceil_div(365)
+}
+
+// The days from `first` to `last`, including both.
+pub type Span { first: Rule, last: Rule, ends_next_year: Bool }
+
+// A span runs into the next year only if its end comes before its start in every year, as with
+// December 25 to January 5. One whose ends cross only in some years is empty in those years.
+pub fn Span.new(take first: Rule, take last: Rule) -> Span {
+  for year in 2000..2400 {
+    if first.day_in(year) is some(start) and last.day_in(year) is some(end) and start <= end {
+      return Span { first, last, ends_next_year: false }
+    }
+  }
+
+  Span { first, last, ends_next_year: true }
+}
+
+pub fn Span.has(self, date: Date) -> Bool {
+  reach = max(@first.reach(), @last.reach()) + 1
+  for year in date.year - reach..=date.year + reach {
+    start = @first.day_in(year) else continue
+    end = @last.day_in(if @ends_next_year { year + 1 } else { year }) else continue
+    if start <= date.day_number() <= end { return true }
+  }
+
+  false
+}
+
+// A set of dates. A part that's none doesn't narrow it.
+pub data When { weekday: Weekday? = none, span: Span? = none }
+
+pub fn When.has(self, date: Date) -> Bool {
+  if @weekday is some(weekday) and weekday != weekday_of(date) { return false }
+  if @span is some(span) { span.has(date) } else { true }
+}
