@@ -80,6 +80,8 @@ fn Anchor.day_in(self, year: Int) -> Int? {
   }
 }
 
+pub fn Anchor.skips_years(self) -> Bool { self is :yearly(2, 29) | :nth_in_month(5, _, _) }
+
 pub type Shift = days(Int) | on_or_after(Weekday) | on_or_before(Weekday)
 
 // One day in each year, found by applying the shifts to the anchor in order.
@@ -104,7 +106,7 @@ fn Rule.reach(self) -> Int {
 }
 
 // The days from `first` to `last`, including both.
-pub type Span { first: Rule, last: Rule, ends_next_year: Bool }
+pub type Span { first: Rule, last: Rule, pub readonly ends_next_year: Bool }
 
 // A span runs into the next year only if its end comes before its start in every year, as with
 // December 25 to January 5. One whose ends cross only in some years is empty in those years.
