@@ -1,4 +1,36 @@
 // Helpers that several test files share.
 import time { Date }
+import ./calendar { Calendar }
+import ./source { File }
 
 pub fn date(text: Str) -> Date { Date.parse(text) else panic("a test's date is valid") }
+
+pub const calendar_text = """
+  [Seasons]
+  Holy Week: 7 days before Easter to 1 day before Easter
+  Lent: 46 days before Easter to 1 day before Easter
+
+  [Feasts]
+  Maundy Thursday: 3 days before Easter
+  Annunciation: March 25
+  Dedication: 2026-05-03; 2027-11-30
+
+  [Apostles]
+  Saint Andrew: November 30
+  """
+
+pub const ranking_text = """
+  [Great days]
+  Maundy Thursday
+  [Holy days]
+  Annunciation
+  saint andrew
+  Dedication
+  """
+
+pub fn read_calendar(days: Str = calendar_text, ranks: Str = ranking_text) -> Calendar {
+  Calendar.read(
+    File { name: "calendar.txt", contents: days },
+    File { name: "ranking.txt", contents: ranks },
+  )
+}

@@ -1,0 +1,57 @@
+// What the congregation's files have in common: lines, comments, names and mistakes.
+import unicode
+
+pub data File { name: Text, contents: Text }
+
+pub data Place { file: Text, line: Int }
+
+pub Place is Shown {
+  fn text(self) -> Text { "{@file}:{@line}" }
+}
+
+// Something that the volunteer has to put right.
+pub data Mistake { place: Place, problem: Text }
+
+pub Mistake is Shown {
+  fn text(self) -> Text { "{@place}: {@problem}" }
+}
+
+pub data Line { place: Place, text: Text }
+
+pub fn Line.mistake(self, problem: Str) -> Mistake { Mistake { place: @place, problem } }
+
+// These would move the pen without the layout knowing.
+fn is_control(character: Char) -> Bool {
+  character != '\t'
+    and unicode.category(character) is :control | :line_separator | :paragraph_separator
+}
+
+// Returns the lines that aren't comments, without the spaces around them. Blank ones are kept.
+pub fn File.lines(self) -> List<Line> {
+  var lines = List<Line>()
+  for index, text in @contents.lines() {
+    line = Line { place: Place { file: @name, line: index + 1 }, text: unicode.trim(text) }
+    if line.text.chars.first_where(is_control) is some(character) {
+      fail line.mistake("this line has a control character, U+{Int(character).hex(4)}")
+    }
+
+    if not line.text.starts_with("//") { lines.push(line) }
+  }
+
+  lines
+}
+
+// Two names are the same if their keys are. A word processor's apostrophes and spaces don't count,
+// or a text that was supplied would be passed over for a difference that nobody can see.
+pub fn key(name: Str) -> Text {
+  unicode.name_key(unicode.words(name).join(" ").replace("’", "'"))
+}
+
+expect key("All  Saints’\u{a0}DAY ") == key("all saints' day")
+
+test "lines keep their numbers, and lose comments, padding and Windows line ends" {
+  lines = File { name: "a", contents: "\u{feff}// note\r\n  one \r\n\r\ntwo // three" }.lines()
+  expect lines.map(line => "{line.place} {line.text}") == ["a:2 one", "a:3 ", "a:4 two // three"]
+}
+
+expect File { name: "a", contents: "one\rtwo" }.lines() fails Mistake { .. }
