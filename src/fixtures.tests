@@ -1,6 +1,7 @@
 // Helpers that several test files share.
 import time { Date }
 import ./calendar { Calendar }
+import ./observance { Occasion }
 import ./source { File }
 
 pub fn date(text: Str) -> Date { Date.parse(text) else panic("a test's date is valid") }
@@ -34,3 +35,5 @@ pub fn read_calendar(days: Str = calendar_text, ranks: Str = ranking_text) -> Ca
     File { name: "ranking.txt", contents: ranks },
   )
 }
+
+pub fn occasion(day: Str) -> Occasion { observance.decide(read_calendar(), date(day)) }
