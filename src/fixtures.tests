@@ -2,6 +2,8 @@
 import time { Date }
 import ./calendar { Calendar }
 import ./observance { Occasion }
+import ./expand { Service }
+import ./script { Library }
 import ./source { File }
 
 pub fn date(text: Str) -> Date { Date.parse(text) else panic("a test's date is valid") }
@@ -37,3 +39,9 @@ pub fn read_calendar(days: Str = calendar_text, ranks: Str = ranking_text) -> Ca
 }
 
 pub fn occasion(day: Str) -> Occasion { observance.decide(read_calendar(), date(day)) }
+
+pub fn service(order: Str, texts: Str = "", day: Str = "2027-03-25") -> Service {
+  steps = script.read_order(File { name: "order", contents: order })
+  library = Library.read([File { name: "texts", contents: texts }])
+  expand.write_out(steps, library, occasion(day))
+}

@@ -1,0 +1,92 @@
+// Writes out an order of service for one occasion.
+import ./observance { Occasion }
+import ./script { Library, Role, Slot, Step, SuppliedText }
+import ./slots { Candidate, Choice }
+import ./source { Line, Place }
+
+// There's no way to put a reference in one of these: it holds only words to print.
+pub data Paragraph { role: Role, lines: List<Line> }
+
+pub type Outcome =
+  | used(name: Text, source: Place, passed_over: List<Candidate>)
+  | left_out(passed_over: List<Candidate>)
+
+// What came of one directive. `depth` is the number of texts that it's inside.
+pub data Reason { line: Line, depth: Size, outcome: Outcome }
+
+pub data Service { paragraphs: List<Paragraph> = [], reasons: List<Reason> = [] }
+
+type Writer {
+  library: read Library,
+  occasion: read Occasion,
+  service: Service = Service {},
+  is_in_paragraph: Bool = false,
+  open_texts: List<Text> = [],
+}
+
+// Fails with a Mistake if a slot can't be filled.
+pub fn write_out(order: [Step], library: Library, occasion: Occasion) -> Service {
+  var writer = Writer { library, occasion }
+  writer.follow(order)
+  writer.service
+}
+
+fn Writer.follow(edit self, steps: [Step]) {
+  for step in steps {
+    match step {
+      :print(role, line) => @print(role, line)
+      :end_paragraph => @is_in_paragraph = false
+      :use(slot) => @fill(slot, is_required: true)
+      :use_if_supplied(slot) => @fill(slot, is_required: false)
+      :show(slot) => @show(slot)
+    }
+  }
+}
+
+fn Writer.print(edit self, role: Role, line: Line) {
+  if @is_in_paragraph and edit @service.paragraphs.last() is some(last) and last.role == role {
+    last.lines.push(line)
+  } else {
+    @service.paragraphs.push(Paragraph { role, lines: [line] })
+  }
+
+  @is_in_paragraph = true
+}
+
+fn Writer.explain(edit self, line: Line, take outcome: Outcome) {
+  @service.reasons.push(Reason { line, depth: @open_texts.size, outcome })
+}
+
+// Prints the first name that applies as a heading of its own.
+fn Writer.show(edit self, slot: Slot) {
+  text = slot.fallbacks.flat_map(fallback => fallback.names(@occasion)).first() else return
+  line = Line { place: slot.line.place, text }
+  @service.paragraphs.push(Paragraph { role: :heading, lines: [line] })
+  @is_in_paragraph = false
+}
+
+fn Writer.fill(edit self, slot: Slot, is_required: Bool) {
+  choice = Choice(slots.candidates(slot, @occasion), @library)
+  name = choice.chosen else {
+    if not is_required { return @explain(slot.line, :left_out(choice.passed_over)) }
+    excuses = choice.passed_over.map(candidate => candidate.excuse()).join("; ")
+    fail slot.line.mistake("nothing fills this slot: {excuses}")
+  }
+
+  text = @library.get(name) else panic("a chosen text is supplied")
+  if @open_texts.find(text.name) is some(at) {
+    circle = @open_texts[at..].join(" > ")
+    fail slot.line.mistake("a text uses itself: {circle} > {text.name}")
+  }
+
+  @explain(slot.line, :used(text.name, text.place, choice.passed_over))
+  @write_text(text)
+}
+
+fn Writer.write_text(edit self, text: SuppliedText) {
+  @open_texts.push(text.name)
+  @is_in_paragraph = false
+  @follow(text.steps)
+  @is_in_paragraph = false
+  _ = @open_texts.pop()
+}

@@ -1,0 +1,49 @@
+import ./fixtures { service }
+
+// Returns the paragraphs with " / " between them, or else the mistake.
+fn written(order: Str, texts: Str = "", day: Str = "2027-03-25") -> Text {
+  paragraphs = service(order, texts, day).paragraphs catch e { return "{e}" }
+  paragraphs
+    .map(paragraph => {
+      words = paragraph.lines.map(line => line.text).join(" ")
+      if paragraph.role.mark is some(mark) { "{mark} {words}" } else { words }
+    })
+    .join(" / ")
+}
+
+test "a paragraph ends at a blank line, a change of role or a text" {
+  expect written("a\nb\n\nc\n> d\n> e\nf\n@use T\nh", "@text T\ng") == "a b / c / > d e / f / g / h"
+}
+
+test "a slot takes the first fallback that's supplied" {
+  order = `@use For {day} | For {kind} | For {season} | Usual`
+  texts = "@text Usual\nusual\n@text For Lent\nlent\n@text For Holy Week\nholy\n"
+    + "@text For Apostles\napostle\n@text For Maundy Thursday\nmaundy"
+  expect written(order, texts, "2027-03-25") == "maundy"
+  expect written(order, texts, "2026-11-30") == "apostle"
+  expect written(order, texts, "2027-03-24") == "holy"
+  expect written(order, texts, "2026-03-25") == "lent"
+  expect written(order, texts, "2027-07-01") == "usual"
+}
+
+test "a slot that nothing fills is a mistake, unless it's optional" {
+  expect written(`@use For {day} | B`, day: "2027-07-01")
+    == `order:1: nothing fills this slot: "For {day}" doesn't apply on this date; "B" isn't supplied`
+  expect written("a\n@optional B\n@optional C", "@text C\nc") == "a / c"
+}
+
+test "references inside texts are written out too, every time" {
+  expect written("@use A\n@use B", "@text A\na\n@use B\n@text B\n> b") == "a / > b / > b"
+  expect written("@optional A", "@text A\n@use B").starts_with("texts:2: nothing fills this slot")
+}
+
+test "texts that refer to each other in a circle are refused" {
+  expect written("@use A", "@text A\n@use B\n@text B\n@use C\n@text C\n@use b")
+    == "texts:6: a text uses itself: B > C > B"
+}
+
+test "@show makes a heading of the first name that applies" {
+  expect written("# a\n@show \{day} | \{season}\n# b") == "# a / # Maundy Thursday / # b"
+  expect written(`@show {day} | {season}`, day: "2027-03-24") == "# Holy Week"
+  expect written(`@show {day}`, day: "2027-03-24") == ""
+}
