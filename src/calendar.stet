@@ -102,3 +102,11 @@ fn falling_on<T: Copy>(items: [(T, List<When>)], date: Date) -> List<T> {
 pub fn Calendar.seasons_on(self, date: Date) -> List<Text> { falling_on(@seasons, date) }
 
 pub fn Calendar.days_on(self, date: Date) -> List<Day> { falling_on(@days, date) }
+
+pub fn Calendar.has_season_where(self, matches: fn(Str) -> Bool) -> Bool {
+  @seasons.any(season => matches(season.0))
+}
+
+pub fn Calendar.has_day_where(self, matches: fn(Day) -> Bool) -> Bool {
+  @days.any(day => matches(day.0))
+}

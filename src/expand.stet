@@ -1,6 +1,7 @@
 // Writes out an order of service for one occasion.
+import ./facts { Fact }
 import ./observance { Occasion }
-import ./script { Library, Role, Slot, Step, SuppliedText }
+import ./script { Branch, Library, Role, Slot, Step, SuppliedText }
 import ./slots { Candidate, Choice }
 import ./source { Line, Place }
 
@@ -10,6 +11,8 @@ pub data Paragraph { role: Role, lines: List<Line> }
 pub type Outcome =
   | used(name: Text, source: Place, passed_over: List<Candidate>)
   | left_out(passed_over: List<Candidate>)
+  | tested(holds: Bool, fact: Fact)
+  | otherwise
 
 // What came of one directive. `depth` is the number of texts that it's inside.
 pub data Reason { line: Line, depth: Size, outcome: Outcome }
@@ -39,6 +42,7 @@ fn Writer.follow(edit self, steps: [Step]) {
       :use(slot) => @fill(slot, is_required: true)
       :use_if_supplied(slot) => @fill(slot, is_required: false)
       :show(slot) => @show(slot)
+      :choose(branches) => @choose(branches)
     }
   }
 }
@@ -55,6 +59,20 @@ fn Writer.print(edit self, role: Role, line: Line) {
 
 fn Writer.explain(edit self, line: Line, take outcome: Outcome) {
   @service.reasons.push(Reason { line, depth: @open_texts.size, outcome })
+}
+
+fn Writer.choose(edit self, branches: [Branch]) {
+  for branch in branches {
+    if branch.condition is some(condition) {
+      holds = condition.holds(@occasion)
+      @explain(branch.line, :tested(holds, condition.fact))
+      if not holds { continue }
+    } else {
+      @explain(branch.line, :otherwise)
+    }
+
+    return @follow(branch.steps)
+  }
 }
 
 // Prints the first name that applies as a heading of its own.

@@ -47,3 +47,31 @@ test "@show makes a heading of the first name that applies" {
   expect written(`@show {day} | {season}`, day: "2027-03-24") == "# Holy Week"
   expect written(`@show {day}`, day: "2027-03-24") == ""
 }
+
+test "only the first branch that holds is followed" {
+  order = "@if season is Holy Week\na\n@else if season is Lent\nb\n@else\nc\n@end"
+  expect written(order, day: "2027-03-25") == "a"
+  expect written(order, day: "2027-03-01") == "b"
+  expect written(order, day: "2027-07-01") == "c"
+}
+
+test "conditions are about the day that's kept, and not one that it outranks" {
+  for (condition, holds) in [
+    ("day is Maundy Thursday", true),
+    ("day is Annunciation", false),
+    ("kind is Apostles | feasts", true),
+    ("season is Lent", true),
+    ("season is not Lent", false),
+    ("weekday is not Sunday | Thursday", false),
+    ("date is 2027-03-25", true),
+  ] {
+    expect written("@if {condition}\nyes\n@end") == if holds { "yes" } else { "" }
+  }
+
+  expect written("@if day is not Annunciation\nyes\n@end", day: "2027-07-01") == "yes"
+}
+
+test "conditions nest, don't split a paragraph, and excuse the slots that they skip" {
+  order = "a\n@if season is Lent\n@if weekday is Sunday\n@use X\n@end\nb\n@end\nc"
+  expect written(order) == "a b c"
+}

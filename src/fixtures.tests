@@ -41,7 +41,8 @@ pub fn read_calendar(days: Str = calendar_text, ranks: Str = ranking_text) -> Ca
 pub fn occasion(day: Str) -> Occasion { observance.decide(read_calendar(), date(day)) }
 
 pub fn service(order: Str, texts: Str = "", day: Str = "2027-03-25") -> Service {
-  steps = script.read_order(File { name: "order", contents: order })
-  library = Library.read([File { name: "texts", contents: texts }])
+  calendar = read_calendar()
+  steps = script.read_order(File { name: "order", contents: order }, calendar)
+  library = Library.read([File { name: "texts", contents: texts }], calendar)
   expand.write_out(steps, library, occasion(day))
 }

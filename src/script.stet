@@ -1,5 +1,7 @@
 // Reads the notation that orders of service and supplied texts share.
 import unicode
+import ./calendar { Calendar }
+import ./conditions { Condition }
 import ./facts { Pattern }
 import ./source { File, Line, Place, key }
 
@@ -14,15 +16,29 @@ pub table Role | mark: Str? {
 // A place for a text, with the names to try in order.
 pub data Slot { line: Line, fallbacks: List<Pattern> }
 
-pub type Step = print(Role, Line) | end_paragraph | use(Slot) | use_if_supplied(Slot) | show(Slot)
+pub type Step =
+  | print(Role, Line)
+  | end_paragraph
+  | use(Slot)
+  | use_if_supplied(Slot)
+  | show(Slot)
+  | choose(List<Branch>)
+
+// The first branch whose condition holds is followed. An @else has no condition.
+pub data Branch { line: Line, condition: Condition?, steps: List<Step> }
 
 // A line such as "@use Psalm 95" has the word "use" and the argument "Psalm 95".
 data Directive { word: Text, argument: Text }
 
+// Returns the first word in lower case, and the rest as it was written.
+fn first_word(text: Str) -> (Text, Text) {
+  (word, rest) = unicode.split_prefix_where(text, character => not character.is_space())
+  (word.lower_ascii(), unicode.trim(rest))
+}
+
 fn read_directive(line: Line) -> Directive? {
-  rest = try line.text.strip_prefix("@")
-  (word, argument) = unicode.split_prefix_where(rest, character => not character.is_space())
-  Directive { word: word.lower_ascii(), argument: unicode.trim(argument) }
+  (word, argument) = first_word(try line.text.strip_prefix("@"))
+  Directive { word, argument }
 }
 
 fn read_slot(argument: Str, line: Line) -> Slot {
@@ -50,19 +66,79 @@ fn print(role: Role, marked: Str, line: Line) -> Step {
   if text.is_empty() { :end_paragraph } else { :print(role, Line { place: line.place, text }) }
 }
 
-fn read_step(line: Line) -> Step {
-  directive = read_directive(line) else return read_words(line)
+type Reader { lines: [Line], calendar: read Calendar, at: Size = 0 }
+
+// Reads up to the next @else or @end, or else to the last line.
+fn Reader.read_block(edit self) -> List<Step> {
+  var steps = List<Step>()
+  while @at < @lines.size {
+    line = @lines[@at]
+    directive = read_directive(line)
+    if directive?.word is some("else" | "end") { break }
+    @at += 1
+    steps.push(if directive is some(found) { @read_step(found, line) } else { read_words(line) })
+  }
+
+  steps
+}
+
+fn Reader.read_step(edit self, directive: Directive, line: Line) -> Step {
   match directive.word {
     "use" => :use(read_slot(directive.argument, line))
     "optional" => :use_if_supplied(read_slot(directive.argument, line))
     "show" => :show(read_slot(directive.argument, line))
+    "if" => :choose(@read_branches(directive.argument, line))
     else => fail line.mistake("@{directive.word} has no meaning here")
   }
 }
 
-fn read_steps(lines: [Line]) -> List<Step> { lines.map(line => read_step(line)) }
+fn Reader.read_branch(edit self, written: Str, line: Line) -> Branch {
+  condition = Condition.read(written, line, @calendar)
+  Branch { line, condition, steps: @read_block() }
+}
 
-pub fn read_order(file: File) -> List<Step> { read_steps(file.lines()) }
+fn Reader.read_branches(edit self, first_condition: Str, opening: Line) -> List<Branch> {
+  var branches: List<Branch> = [@read_branch(first_condition, opening)]
+  while @at < @lines.size and read_directive(@lines[@at]) is some(next) and next.word == "else" {
+    line = @lines[@at]
+    @at += 1
+    if next.argument.is_empty() {
+      branches.push(Branch { line, condition: none, steps: @read_block() })
+      break
+    }
+
+    (word, condition) = first_word(next.argument)
+    if word != "if" {
+      fail line.mistake("write @else alone, or @else if and a condition")
+    }
+
+    branches.push(@read_branch(condition, line))
+  }
+
+  @read_end(opening)
+  branches
+}
+
+fn Reader.read_end(edit self, opening: Line) {
+  line = @lines.get(@at) else fail opening.mistake("this has no @end")
+  if key(line.text) != "@end" {
+    fail line.mistake("expected just @end, to close {opening.place}")
+  }
+
+  @at += 1
+}
+
+fn read_steps(lines: [Line], calendar: Calendar) -> List<Step> {
+  var reader = Reader { lines, calendar }
+  steps = reader.read_block()
+  if lines.get(reader.at) is some(extra) { fail extra.mistake("there's nothing for this to close") }
+
+  steps
+}
+
+pub fn read_order(file: File, calendar: Calendar) -> List<Step> {
+  read_steps(file.lines(), calendar)
+}
 
 pub data SuppliedText { name: Text, place: Place, steps: List<Step> }
 
@@ -71,14 +147,14 @@ pub type Library { texts: Map<Text, SuppliedText> }
 
 pub fn Library.get(self, name: Str) -> read SuppliedText? { @texts.get(key(name)) }
 
-pub fn Library.read(files: [File]) -> Library {
+pub fn Library.read(files: [File], calendar: Calendar) -> Library {
   var library = Library { texts: Map() }
   for file in files {
     lines = file.lines()
     var start = 0
     for end in 1..=lines.size {
       if end == lines.size or text_name(lines[end]) is not none {
-        library.add(lines[start], lines[start + 1..end])
+        library.add(lines[start], lines[start + 1..end], calendar)
         start = end
       }
     }
@@ -92,7 +168,7 @@ fn text_name(line: Line) -> Text? {
   if directive.word == "text" { directive.argument } else { none }
 }
 
-fn Library.add(edit self, first: Line, body: [Line]) {
+fn Library.add(edit self, first: Line, body: [Line], calendar: Calendar) {
   name = text_name(first) else {
     stray = ([first] + body).first_where(line => not line.text.is_empty()) else return
     fail stray.mistake("a line such as @text Psalm 95 has to come first")
@@ -104,5 +180,5 @@ fn Library.add(edit self, first: Line, body: [Line]) {
     fail first.mistake("\"{name}\" is already supplied at {earlier.place}")
   }
 
-  @texts[key(name)] = SuppliedText { name, place: first.place, steps: read_steps(body) }
+  @texts[key(name)] = SuppliedText { name, place: first.place, steps: read_steps(body, calendar) }
 }

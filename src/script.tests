@@ -1,8 +1,10 @@
+import ./fixtures { read_calendar }
+
 fn file(contents: Str) -> File { File { name: "a", contents } }
 
 // Describes the steps of an order, or the mistake in it.
 fn outline(order: Str) -> Text {
-  steps = read_order(file(order)) catch e { return "{e}" }
+  steps = read_order(file(order), read_calendar()) catch e { return "{e}" }
   steps
     .map(step => match step {
       :print(role, line) => "{role.name}:{line.text}"
@@ -31,12 +33,12 @@ test "mistyped notation is refused, and not printed" {
 }
 
 fn library_mistake(texts: Str) -> Text {
-  _ = Library.read([file(texts)]) catch e { return "{e}" }
+  _ = Library.read([file(texts)], read_calendar()) catch e { return "{e}" }
   "no mistake"
 }
 
 test "a text runs to the next one, and is found however its name is capitalized" {
-  library = Library.read([file("\n@text One\nA\nB\n@text Two\nC"), file("")])
+  library = Library.read([file("\n@text One\nA\nB\n@text Two\nC"), file("")], read_calendar())
   expect library.get("ONE")?.steps.size == 2
   expect library.get("two")?.place.line == 5
   expect library.get("three") is none
@@ -47,4 +49,21 @@ test "every text has one name and some words" {
   expect library_mistake("@text\nB") == "a:1: a name is missing"
   expect library_mistake("@text A\n\n@text B\nC") == `a:1: "A" has no words`
   expect library_mistake("@text A\nB\n@text a\nC") == `a:3: "a" is already supplied at a:1`
+}
+
+test "every @if has its own @end" {
+  expect outline("@if season is Lent\nA") == "a:1: this has no @end"
+  expect outline(each("@end", "@else")) == "a:1: there's nothing for this to close"
+  expect outline("@if season is Lent\n@else\n@else\n@end")
+    == "a:3: expected just @end, to close a:1"
+  expect outline("@if season is Lent\n@end Amen") == "a:2: expected just @end, to close a:1"
+  expect outline("@if season is Lent\n@else Amen\n@end").starts_with("a:2: write @else alone")
+  expect library_mistake("@text A\n@if season is Lent\n@text B\n@end") == "a:2: this has no @end"
+}
+
+test "a mistyped condition is refused" {
+  fact = each("day", "kind", "season", "weekday", "date")
+  expect outline("@if {fact} is not Lnet\n@end") == "a:1: there's no {fact} called \"Lnet\""
+  expect outline("@if color is red\n@end").starts_with("a:1: a condition is about")
+  expect outline("@if Lent\n@end").starts_with("a:1: write a condition such as")
 }
