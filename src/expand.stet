@@ -1,18 +1,20 @@
 // Writes out an order of service for one occasion.
 import ./facts { Fact }
 import ./observance { Occasion }
+import ./refrains
 import ./script { Branch, Library, Role, Slot, Step, SuppliedText }
 import ./slots { Candidate, Choice }
 import ./source { Line, Place }
 
 // There's no way to put a reference in one of these: it holds only words to print.
-pub data Paragraph { role: Role, lines: List<Line> }
+pub data Paragraph { role: Role, lines: List<Line>, is_refrain: Bool = false }
 
 pub type Outcome =
   | used(name: Text, source: Place, passed_over: List<Candidate>)
   | left_out(passed_over: List<Candidate>)
   | tested(holds: Bool, fact: Fact)
   | otherwise
+  | repeated(times: Size)
 
 // What came of one directive. `depth` is the number of texts that it's inside.
 pub data Reason { line: Line, depth: Size, outcome: Outcome }
@@ -43,6 +45,7 @@ fn Writer.follow(edit self, steps: [Step]) {
       :use_if_supplied(slot) => @fill(slot, is_required: false)
       :show(slot) => @show(slot)
       :choose(branches) => @choose(branches)
+      :refrain(slot, verses) => @write_with_refrain(slot, verses)
     }
   }
 }
@@ -107,4 +110,18 @@ fn Writer.write_text(edit self, text: SuppliedText) {
   @follow(text.steps)
   @is_in_paragraph = false
   _ = @open_texts.pop()
+}
+
+fn Writer.write_with_refrain(edit self, slot: Slot, steps: [Step]) {
+  start = @service.paragraphs.size
+  @fill(slot, is_required: true)
+  refrain = refrains.as_refrain(@service.paragraphs.split_off(start))
+
+  @follow(steps)
+  @is_in_paragraph = false
+  verses = @service.paragraphs.split_off(start)
+
+  ends = refrains.verse_ends(verses)
+  @service.paragraphs.append(refrains.interleave(verses, ends, refrain))
+  @explain(slot.line, :repeated(if refrain.is_empty() { 0 } else { ends.size }))
 }

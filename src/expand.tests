@@ -75,3 +75,30 @@ test "conditions nest, don't split a paragraph, and excuse the slots that they s
   order = "a\n@if season is Lent\n@if weekday is Sunday\n@use X\n@end\nb\n@end\nc"
   expect written(order) == "a b c"
 }
+
+fn with_refrain(verses: Str, refrain: Str = "R") -> Text {
+  written("@refrain R\n{verses}\n@end", "@text R\n{refrain}\n@text Psalm\np\n\nq\n@text S\nS")
+}
+
+test "a refrain follows every verse, as a response" {
+  expect with_refrain("a\nb\n\nc") == "a b / > R / c / > R"
+  expect with_refrain("@use Psalm") == "p / > R / q / > R"
+  expect with_refrain("> a\n\n> b") == "> a / > R / > b / > R"
+  expect written("a\n@refrain R\nb\n@end\n> c", "@text R\nR") == "a / b / > R / > c"
+}
+
+test "a refrain doesn't follow a heading or an instruction, or part a prompt from its response" {
+  expect with_refrain("# h\n! i\na\n! j") == "# h / ! i / a / > R / ! j"
+  expect with_refrain("a\n! i\n> b\n\n> c\nd") == "a / ! i / > b / > c / > R / d / > R"
+  expect with_refrain("a\n# h\n> b") == "a / > R / # h / > b / > R"
+}
+
+test "a refrain can have a prompt of its own, or be inside another" {
+  expect with_refrain("a\n\nb", "R\n> Amen") == "a / R / > Amen / b / R / > Amen"
+  expect with_refrain("@refrain S\na\n\nb\n@end") == "a / > S / > R / b / > S / > R"
+}
+
+test "a refrain has to be supplied and closed" {
+  expect written("@refrain R\na\n@end").starts_with("order:1: nothing fills this slot")
+  expect written("@refrain R\na", "@text R\nR") == "order:1: this has no @end"
+}

@@ -23,6 +23,7 @@ pub type Step =
   | use_if_supplied(Slot)
   | show(Slot)
   | choose(List<Branch>)
+  | refrain(Slot, verses: List<Step>)
 
 // The first branch whose condition holds is followed. An @else has no condition.
 pub data Branch { line: Line, condition: Condition?, steps: List<Step> }
@@ -88,6 +89,12 @@ fn Reader.read_step(edit self, directive: Directive, line: Line) -> Step {
     "optional" => :use_if_supplied(read_slot(directive.argument, line))
     "show" => :show(read_slot(directive.argument, line))
     "if" => :choose(@read_branches(directive.argument, line))
+    "refrain" => {
+      slot = read_slot(directive.argument, line)
+      verses = @read_block()
+      @read_end(line)
+      :refrain(slot, verses)
+    }
     else => fail line.mistake("@{directive.word} has no meaning here")
   }
 }
