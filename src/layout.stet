@@ -1,0 +1,107 @@
+// Turns paragraphs into rows, and says which rows belong together.
+import ./expand { Paragraph }
+import ./pages { Bond, Page, Row, Words }
+import ./paper { Format }
+import ./wrap { wrap }
+
+pub fn lay_out(paragraphs: [Paragraph], format: Format) -> List<Page> {
+  height = format.rows_per_page()
+  pages.paginate(rows_of(paragraphs, format, height), height)
+}
+
+// In a paragraph of several lines, such as a stanza, the rest of a long line is indented so that it
+// isn't taken for a new one.
+fn wrap_paragraph(paragraph: Paragraph, format: Format) -> List<Words> {
+  style = paper.style_of(paragraph.role)
+  room = format.room(style)
+  var rows = List<Words>()
+  for line in paragraph.lines {
+    var texts = wrap(line.text, style.weight, room)
+    hangs = texts.size > 1 and paragraph.lines.size > 1
+    if hangs { texts = wrap(line.text, style.weight, room - paper.indent) }
+    for at, text in texts {
+      rows.push(Words { role: paragraph.role, text, is_run_over: hangs and at > 0 })
+    }
+  }
+
+  rows
+}
+
+// Where a paragraph's rows are among all the rows.
+data Position { start: Int, end: Int }
+
+fn rows_of(paragraphs: [Paragraph], format: Format, height: Size) -> List<Row> {
+  var rows = List<Row>(), positions = List<Position>()
+  for at, paragraph in paragraphs {
+    bond: Bond = if at > 0 and leads_into(paragraphs[at - 1], paragraph) {
+      :lead_in
+    } else {
+      :loose
+    }
+
+    if at > 0 and has_space_between(paragraphs[at - 1], paragraph) {
+      rows.push(Row { words: none, bond })
+    }
+
+    wrapped = wrap_paragraph(paragraph, format)
+    is_prompt = paragraph.role is :spoken and paragraphs.get(at + 1)?.role is some(:response)
+    positions.push(Position { start: rows.size, end: rows.size + wrapped.size })
+    for index, words in wrapped {
+      inner = inner_bond(index, wrapped.size, may_split: is_prompt or wrapped.size > height)
+      rows.push(Row { words, bond: if index == 0 { bond } else { inner } })
+    }
+  }
+
+  bind_exchanges(edit rows, paragraphs, positions, height)
+  rows
+}
+
+fn has_space_between(above: Paragraph, below: Paragraph) -> Bool {
+  not (above.role is :heading or (above.role is :spoken and below.role is :response))
+}
+
+fn leads_into(above: Paragraph, below: Paragraph) -> Bool {
+  match above.role {
+    :heading => true
+    :instruction => below.role is not :heading
+    :spoken => below.role is :response or below.is_refrain
+    :response => below.is_refrain
+  }
+}
+
+// A paragraph is kept whole if it can be, and otherwise doesn't leave one row alone on a page.
+// A prompt that can't share a page with all of its response is split, so that its last rows do.
+fn inner_bond(index: Int, size: Int, may_split: Bool) -> Bond {
+  if index == 1 or index == size - 1 { :lead_in } else if may_split { :loose } else { :paragraph }
+}
+
+// Binds each prompt to as many paragraphs of its response as will fit on a page with it. A heading
+// or an instruction counts as a prompt if a response follows it.
+fn bind_exchanges(edit rows: [Row], paragraphs: [Paragraph], positions: [Position], height: Size) {
+  var prompt = 0
+  while prompt < paragraphs.size {
+    start = positions[prompt].start
+    var last = prompt
+    for next in prompt + 1..paragraphs.size {
+      if positions[next].end - start > height { break }
+      if not continues_exchange(paragraphs[last], paragraphs[next]) { break }
+      if paragraphs[next].role is :response { last = next }
+    }
+
+    if last > prompt {
+      for at in start + 1..positions[last].end { rows[at].bond = :exchange }
+    }
+
+    prompt = last + 1
+  }
+}
+
+fn continues_exchange(latest: Paragraph, next: Paragraph) -> Bool {
+  match next.role {
+    :spoken => false
+    :heading => next.is_refrain
+    :instruction => true
+    // What comes after a refrain is the next verse, even if the people say that too.
+    :response => next.is_refrain or not (latest.is_refrain and latest.role is :response)
+  }
+}
