@@ -1,0 +1,55 @@
+// The volunteer's note of why each text was chosen.
+import ./calendar { Day }
+import ./expand { Outcome, Reason }
+import ./observance { Occasion }
+
+pub fn write(title: Str, occasion: Occasion, reasons: [Reason]) -> Text {
+  var note = "Why each text was chosen\n{title}\n\n"
+  seasons = if occasion.seasons.is_empty() { "none" } else { occasion.seasons.join(", ") }
+  note.add("Season: {seasons}\n")
+  note.add(observance_part(occasion))
+  for reason in reasons {
+    margin = "    ".repeat(reason.depth)
+    note.add("\n{margin}{reason.line.place}: {reason.line.text}\n")
+    for sentence in sentences(reason.outcome, occasion) { note.add("{margin}  {sentence}.\n") }
+  }
+
+  note
+}
+
+fn observance_part(occasion: Occasion) -> Text {
+  kept = occasion.kept else return "Special day: none\n"
+  var part = "Special day: {ranked(kept)}\n"
+  for day in occasion.days {
+    if day == kept { continue }
+    if day.rank.level == kept.rank.level {
+      part.add("  It ties with {ranked(day)}, and was chosen by --prefer.\n")
+    } else {
+      part.add("  It outranks {ranked(day)}.\n")
+    }
+  }
+
+  part
+}
+
+fn ranked(day: Day) -> Text { "{day.name} (rank {day.rank.level}, {day.rank.title})" }
+
+fn sentences(outcome: Outcome, occasion: Occasion) -> List<Text> {
+  match outcome {
+    :used(name, source, passed_over) =>
+      passed_over.map(candidate => candidate.excuse()) + ["Used \"{name}\", from {source}"]
+    :left_out(passed_over) =>
+      passed_over.map(candidate => candidate.excuse()) + ["Left out, as it's optional"]
+    :tested(holds, fact) => {
+      verdict = if holds { "Followed" } else { "Skipped" }
+      values = fact.values(occasion)
+      if values.is_empty() {
+        return ["{verdict}, as no {fact.word} in the calendar applies"]
+      }
+
+      ["{verdict}, as the {fact.word} is {values.join(" and ")}"]
+    }
+    :otherwise => ["Followed, as no condition before it held"]
+    :repeated(times) => ["The refrain is written out after {times.with_noun("verse", "verses")}"]
+  }
+}
