@@ -1,0 +1,58 @@
+// Makes a booklet from the contents of the congregation's files.
+import time { Date }
+import ./calendar { Calendar }
+import ./expand
+import ./facts
+import ./layout
+import ./note
+import ./observance
+import ./pages { Page }
+import ./paper { Format }
+import ./script { Library }
+import ./source { File, Mistake, Place }
+
+pub data Sources { calendar: File, ranking: File, order: File, texts: List<File> }
+
+pub data Request { order_name: Text, date: Date, preferred: Text?, format: Format }
+
+pub data Booklet { title: Text, format: Format, pages: List<Page>, note: Text }
+
+pub fn make(sources: Sources, request: Request) -> Booklet {
+  calendar = Calendar.read(sources.calendar, sources.ranking)
+  library = Library.read(sources.texts, calendar)
+  order = script.read_order(sources.order, calendar)
+
+  occasion = observance.decide(calendar, request.date, request.preferred)
+  service = expand.write_out(order, library, occasion)
+  if service.paragraphs.is_empty() {
+    place = Place { file: sources.order.name, line: 1 }
+    fail Mistake { place, problem: "this order has nothing to print on {request.date}" }
+  }
+
+  title = "{request.order_name}, {facts.in_words(request.date)}"
+  Booklet {
+    title,
+    format: request.format,
+    pages: layout.lay_out(service.paragraphs, request.format),
+    note: note.write(title, occasion, service.reasons),
+  }
+}
+
+// Shows the rows of each page as plain text, with each role's mark in the margin.
+pub fn Booklet.preview(self) -> Text {
+  var text = ""
+  for index, page in @pages {
+    text.add("---------- page {index + 1} of {@pages.size} ----------\n")
+    for row in page.rows {
+      if row is some(words) {
+        text.add(
+          "{words.role.mark else " "} {if words.is_run_over { "  " } else { "" }}{words.text}"
+        )
+      }
+
+      text.push('\n')
+    }
+  }
+
+  text
+}
