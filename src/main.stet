@@ -2,18 +2,20 @@
 import cli
 import io
 import time
-import ./booklet { Request, Sources }
+import ./booklet { Booklet, Request, Sources }
 import ./observance { NotEligible, Tie }
 import ./paper { Format, Paper, TypeSize }
+import ./printable
 import ./source { File, Mistake }
 
 // Writes out an order of service for one date, as a large-print booklet.
 data Options {
-  folder: cli.File,     // holds calendar.txt, ranking.txt, orders/ and texts/
-  order: Text,          // which order of service: morning means orders/morning.txt
-  date: time.Date,      // as in 2027-03-28
+  folder: cli.File,  // holds calendar.txt, ranking.txt, orders/ and texts/
+  order: Text,  // which order of service: morning means orders/morning.txt
+  date: time.Date,  // as in 2027-03-28
+  out: cli.File?,  // the folder to save the booklet and its note in; without it, they're previewed
   size: TypeSize = 20,  // the type size in points, from 16 to 72
-  paper: Paper = :letter,
+  paper: Paper = :letter,  // the paper that it will be printed on
   prefer: Text?,  // the day to keep, if the ranking leaves a tie
 }
 
@@ -21,6 +23,7 @@ Options is cli.Cli {
   folder as "FOLDER",
   order as "ORDER",
   date as "DATE",
+  out as "-o --out FOLDER",
   size as "--size POINTS",
   paper as "--paper",
   prefer as "--prefer DAY"
@@ -57,6 +60,29 @@ fn is_text_file(name: Str) -> Bool {
   name.lower_ascii().ends_with(".txt") and not name.starts_with(".") and not name.starts_with("~$")
 }
 
+// The old booklet goes first and the new one comes last. So however a run ends, a booklet that's
+// there is whole, and has its own note beside it.
+fn save(made: Booklet, out: Path, name: Str) {
+  io.make_folders(out)
+  _lock = io.lock("{out}/")
+  io.remove("{out}/{name}.html")
+  io.save("{out}/{name}-note.txt", made.note)
+  io.save("{out}/{name}.html", printable.html(made).text())
+}
+
+fn deliver(made: Booklet, options: Options) {
+  out = options.out else return io.with_stdout(add => add("{made.preview()}\n{made.note}"))
+  name = "{options.date}-{options.order}"
+  save(made, out.path(), name)
+  Console.print("Booklet: {out.text()}/{name}.html, {made.pages.size.with_noun("page", "pages")}")
+  Console.print("Note: {out.text()}/{name}-note.txt")
+}
+
+// A note that was saved there would be read as one of the texts.
+fn saves_among_texts(options: Options) -> Bool {
+  options.out is some(out) and io.is_within(out.path(), "{options.folder.path()}/texts")
+}
+
 fn describe(tie: Tie, date: time.Date) -> Text {
   names = tie.days.map(day => "\"{day.name}\"").join(" and ")
   "a tie on {date}: {names} share the rank \"{tie.days[0].rank.title}\". "
@@ -67,6 +93,11 @@ fn main() -> u8 {
   options = cli.read<Options>("booklet") catch e { return cli.report(e) }
   sources = read_sources(options.folder.path(), options.order) catch e {
     return stop(:unusable, "{e}")
+  }
+
+  is_misplaced = saves_among_texts(options) catch e { return stop(:not_written, "{e}") }
+  if is_misplaced {
+    return stop(:unusable, "--out can't be in the folder of texts")
   }
 
   request = Request {
@@ -85,9 +116,7 @@ fn main() -> u8 {
     }
   }
 
-  io.with_stdout(add => add("{made.preview()}\n{made.note}")) catch e {
-    return stop(:not_written, "{e}")
-  }
+  deliver(made, options) catch e { return stop(:not_written, "{e}") }
 
   0
 }

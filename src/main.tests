@@ -1,5 +1,5 @@
 // These tests run the real main on a simulated machine.
-import server/scenarios { CommandResult, run_command, write_file }
+import server/scenarios { CommandResult, check_concurrent, read_file, run_command, write_file }
 import ./fixtures { calendar_text, ranking_text }
 
 fn with_church(scene: fn()) {
@@ -81,10 +81,55 @@ test "a command that can't be carried out exits with 2" with scenarios {
       "church evening 2027-03-25",
       "church latin1 2027-03-25",
       "church ../calendar 2027-03-25",
+      "church noon 2027-03-25 --out church/texts",
       "chapel noon 2027-03-25",
     ] {
       refused = run_command(arguments)
       expect refused.exit_code == 2 and refused.stdout.is_empty()
     }
+  })
+}
+
+const keep_andrew = "church noon 2027-11-30 --out out --prefer 'Saint Andrew'"
+const keep_dedication = "church noon 2027-11-30 --out out --prefer Dedication"
+const saved_booklet = "out/2027-11-30-noon.html"
+const saved_note = "out/2027-11-30-noon-note.txt"
+
+test "the booklet and its note are saved, but only once a tie is settled" with scenarios {
+  with_church(() => {
+    expect run_command("church noon 2027-11-30 --out out").exit_code == 4
+    expect read_file(saved_booklet) is none and read_file(saved_note) is none
+
+    expect run_command(keep_andrew)
+      == CommandResult { stdout: "Booklet: {saved_booklet}, 1 page\nNote: {saved_note}\n" }
+    expect read_file(saved_booklet) is some(html) and html.contains("And also with you.")
+    expect read_file(saved_note) is some(note) and note.contains("Special day: Saint Andrew")
+  })
+}
+
+test "a folder that can't be written exits with 3" with scenarios {
+  with_church(() => {
+    write_file("out", "a file is in the way")
+    expect run_command(keep_andrew).exit_code == 3
+  })
+}
+
+test "two runs at once act as if one ran after the other" with scenarios {
+  with_church(() => check_concurrent(keep_andrew, keep_dedication))
+}
+
+test "whatever fails, a booklet is whole and is beside its own note" with scenarios {
+  with_church(() => {
+    expect run_command(keep_andrew).exit_code == 0
+    exit_code = simulate(() => run_command(keep_dedication).exit_code)
+
+    html = read_file(saved_booklet) else {
+      expect exit_code != 0
+      return
+    }
+
+    is_new = html.contains("Dedication")
+    expect html.trim().ends_with("</section>") and (is_new or exit_code != 0)
+    expect read_file(saved_note) is some(note) and note.contains("day: Dedication") == is_new
   })
 }
