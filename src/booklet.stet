@@ -4,6 +4,7 @@ import ./calendar { Calendar }
 import ./expand
 import ./facts
 import ./layout
+import ./leftovers
 import ./note
 import ./observance
 import ./pages { Page }
@@ -15,7 +16,13 @@ pub data Sources { calendar: File, ranking: File, order: File, texts: List<File>
 
 pub data Request { order_name: Text, date: Date, preferred: Text?, format: Format }
 
-pub data Booklet { title: Text, format: Format, pages: List<Page>, note: Text }
+pub data Booklet {
+  title: Text,
+  format: Format,
+  pages: List<Page>,
+  note: Text,
+  warnings: List<Text> = [],
+}
 
 pub fn make(sources: Sources, request: Request) -> Booklet {
   calendar = Calendar.read(sources.calendar, sources.ranking)
@@ -30,11 +37,13 @@ pub fn make(sources: Sources, request: Request) -> Booklet {
   }
 
   title = "{request.order_name}, {facts.in_words(request.date)}"
+  warnings = leftovers.warnings(service.paragraphs)
   Booklet {
     title,
     format: request.format,
     pages: layout.lay_out(service.paragraphs, request.format),
-    note: note.write(title, occasion, service.reasons),
+    note: note.write(title, occasion, service.reasons, warnings),
+    warnings,
   }
 }
 

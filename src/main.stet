@@ -116,6 +116,7 @@ fn main() -> u8 {
     }
   }
 
+  for warning in made.warnings { io.print_error("booklet: warning: {warning}") }
   deliver(made, options) catch e { return stop(:not_written, "{e}") }
 
   0

@@ -133,3 +133,13 @@ test "whatever fails, a booklet is whole and is beside its own note" with scenar
     expect read_file(saved_note) is some(note) and note.contains("day: Dedication") == is_new
   })
 }
+
+test "a reference in a supplied text is printed as it is, with a warning" with scenarios {
+  with_church(() => {
+    write_file("church/orders/noon.txt", "See page 12.")
+    warning = "orders/noon.txt:1: this may leave the reader to look something up: See page 12.\n"
+    made = run_command("church noon 2027-03-25")
+    expect made.exit_code == 0 and made.stderr == "booklet: warning: {warning}"
+    expect made.stdout.contains("\n  See page 12.\n") and made.stdout.contains("Warning: {warning}")
+  })
+}

@@ -3,11 +3,12 @@ import ./calendar { Day }
 import ./expand { Outcome, Reason }
 import ./observance { Occasion }
 
-pub fn write(title: Str, occasion: Occasion, reasons: [Reason]) -> Text {
+pub fn write(title: Str, occasion: Occasion, reasons: [Reason], warnings: [Text] = []) -> Text {
   var note = "Why each text was chosen\n{title}\n\n"
   seasons = if occasion.seasons.is_empty() { "none" } else { occasion.seasons.join(", ") }
   note.add("Season: {seasons}\n")
   note.add(observance_part(occasion))
+  for warning in warnings { note.add("\nWarning: {warning}\n") }
   for reason in reasons {
     margin = "    ".repeat(reason.depth)
     note.add("\n{margin}{reason.line.place}: {reason.line.text}\n")
