@@ -14,7 +14,7 @@ data Options {
   order: Text,  // which order of service: morning means orders/morning.txt
   date: time.Date,  // as in 2027-03-28
   out: cli.File?,  // the folder to save the booklet and its note in; without it, they're previewed
-  size: TypeSize = 20,  // the type size in points, from 16 to 72
+  size: TypeSize = 20,  // the type size
   paper: Paper = :letter,  // the paper that it will be printed on
   prefer: Text?,  // the day to keep, if the ranking leaves a tie
 }

@@ -1,14 +1,25 @@
 #!/bin/sh
-# Runs the built program, $PROGRAM, in an empty folder.
+# Makes the example's booklet for every day of 2027 with the built program, $PROGRAM.
 set -eu
+example="$(dirname "$0")/../example"
 
-mkdir -p church/orders church/texts
-printf '[Feasts]\nEaster Day: Easter\n' > church/calendar.txt
-printf '[Feasts]\nEaster Day\n' > church/ranking.txt
-printf '@use Greeting for {day} | Greeting\n' > church/orders/noon.txt
-printf '@text Greeting\nPeace.\n@text Greeting for Easter Day\nChrist is risen.\n' > church/texts/a.txt
+for month in 01 02 03 04 05 06 07 08 09 10 11 12; do
+  case $month in 02) days=28 ;; 04 | 06 | 09 | 11) days=30 ;; *) days=31 ;; esac
+  for day in $(seq -w 1 $days); do
+    date="2027-$month-$day"
+    "$PROGRAM" "$example" morning "$date" > "$date" 2>> errors || echo "$date $?" >> refused
+  done
+done
 
-"$PROGRAM" church noon 2027-03-28 > easter
-grep -qx '  Christ is risen.' easter
-"$PROGRAM" church noon 2027-03-29 > monday
-grep -qx '  Peace.' monday
+# The year has one tie, and no other problem or warning.
+test "$(cat refused)" = '2027-10-28 4'
+test "$(wc -l < errors)" -eq 1
+
+grep -q 'It outranks The Annunciation' 2027-03-25
+test "$(grep -cx '> The Lord is risen indeed.' 2027-03-28)" -eq 4
+grep -q 'Used "Collect for Apostles"' 2027-11-30
+test "$(grep -L 'Praise ye the Lord' 2027-* | wc -l)" -eq 47  # the 46 days of Lent, and the tie
+
+"$PROGRAM" "$example" morning 2027-10-28 --prefer 'Dedication Festival' --out booklets
+grep -q '<span>Dedication Festival</span>' booklets/2027-10-28-morning.html
+grep -q 'It ties with Saint Simon and Saint Jude' booklets/2027-10-28-morning-note.txt
