@@ -12,7 +12,15 @@ import ./paper { Format }
 import ./script { Library }
 import ./source { File, Mistake, Place }
 
-pub data Sources { calendar: File, ranking: File, order: File, texts: List<File> }
+// `unread` names whatever else is among the texts, since the volunteer may think that it's
+// supplied.
+pub data Sources {
+  calendar: File,
+  ranking: File,
+  order: File,
+  texts: List<File>,
+  unread: List<Text>,
+}
 
 pub data Request { order_name: Text, date: Date, preferred: Text?, format: Format }
 
@@ -37,7 +45,8 @@ pub fn make(sources: Sources, request: Request) -> Booklet {
   }
 
   title = "{request.order_name}, {facts.in_words(request.date)}"
-  warnings = leftovers.warnings(service.paragraphs)
+  warnings = sources.unread.map(name => "{name} wasn't read, as it isn't a .txt file")
+    + leftovers.warnings(service.paragraphs)
   Booklet {
     title,
     format: request.format,

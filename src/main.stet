@@ -42,6 +42,7 @@ fn stop(exit: Exit, message: Str) -> u8 {
 }
 
 fn read_sources(folder: Path, order: Str) -> Sources {
+  names = io.list_names("{folder}/texts").filter(name => not is_hidden(name))
   Sources {
     calendar: File { name: "calendar.txt", contents: io.read_text("{folder}/calendar.txt") },
     ranking: File { name: "ranking.txt", contents: io.read_text("{folder}/ranking.txt") },
@@ -49,16 +50,17 @@ fn read_sources(folder: Path, order: Str) -> Sources {
       name: "orders/{order}.txt",
       contents: io.read_text("{folder}/orders/{order}.txt"),
     },
-    texts: io.list_names("{folder}/texts").filter(is_text_file).map(name => {
+    texts: names.filter(is_text_file).map(name => {
       File { name: "texts/{name}", contents: io.read_text("{folder}/texts/{name}") }
     }),
+    unread: names.filter(name => not is_text_file(name)).map(name => "texts/{name}"),
   }
 }
 
 // Editors leave hidden files and lock files beside those that they have open.
-fn is_text_file(name: Str) -> Bool {
-  name.lower_ascii().ends_with(".txt") and not name.starts_with(".") and not name.starts_with("~$")
-}
+fn is_hidden(name: Str) -> Bool { name.starts_with(".") or name.starts_with("~$") }
+
+fn is_text_file(name: Str) -> Bool { name.lower_ascii().ends_with(".txt") }
 
 // The old booklet goes first and the new one comes last. So however a run ends, a booklet that's
 // there is whole, and has its own note beside it.

@@ -12,7 +12,6 @@ fn with_church(scene: fn()) {
       ("church/orders/noon.txt", "@show \{day}\n@use Greeting"),
       ("church/texts/common.TXT", "@text Greeting\nThe Lord be with you.\n> And also with you."),
       ("church/texts/._common.txt", "not ours"),
-      ("church/texts/common.txt.bak", "not ours"),
     ],
     scene,
   )
@@ -141,5 +140,14 @@ test "a reference in a supplied text is printed as it is, with a warning" with s
     made = run_command("church noon 2027-03-25")
     expect made.exit_code == 0 and made.stderr == "booklet: warning: {warning}"
     expect made.stdout.contains("\n  See page 12.\n") and made.stdout.contains("Warning: {warning}")
+  })
+}
+
+test "a file of texts that can't be read as one gets a warning" with scenarios {
+  with_church(() => {
+    write_file("church/texts/lent.docx", "not ours")
+    made = run_command("church noon 2027-03-25")
+    expect made.exit_code == 0
+    expect made.stderr == "booklet: warning: texts/lent.docx wasn't read, as it isn't a .txt file\n"
   })
 }
