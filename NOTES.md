@@ -18,3 +18,30 @@
 5. I never turn the page between a prompt and its response, if both fit on one page.
 6. The print is always large, and never runs off the page.
 7. The note tells the truth about why each text was chosen.
+
+## Other rules
+- Names match whatever their capitals, spacing, or style of apostrophe.
+- Seasons aren't ranked, and may overlap. A condition sees them all, and `{season}` tries each in the
+  calendar's order. So a lectionary's years can be seasons too.
+- `day` and `kind` mean only the day that's kept. A tie below the highest rank doesn't matter.
+- `--prefer` can't choose a day that's outranked, or that doesn't fall on the date.
+- Dates are Gregorian, and a day runs from midnight. Eves and lunar feasts are listed by their dates.
+- A span runs into the next year only if it ends before it starts in every year. If its ends cross
+  only in some years, it's empty in those. It can't end or start on February 29 or a fifth Sunday.
+- A condition that names something unknown is a mistake on any date. An unfilled slot, or a text that
+  uses itself, is only a mistake on a date that reaches it.
+- Two texts can't share a name, a text can't be blank, and a booklet can't be empty.
+- Line breaks are kept, but indentation and runs of spaces aren't. Control characters are refused.
+- A word that's wider than the page is split without a hyphen.
+- A text starts and ends a paragraph. A condition doesn't.
+- A verse is a spoken paragraph with its responses, or a response that has no prompt. A refrain comes
+  only after verses, so `@use` it to have it first too. It's all a response unless part is marked `>`.
+- An instruction between a prompt and its response stays with them, and counts toward whether they fit.
+- A response of several paragraphs keeps as many with its prompt as fit. If not even the first does,
+  the prompt's last rows go with it.
+- Where they can, headings and instructions stay with what follows, and paragraphs stay whole.
+- The only words added to a booklet are page numbers, as "2 / 5", and what `@show` asks for.
+- Warnings go in the note and to standard error. They cover English phrases that look like references,
+  and files in texts/ that don't end in .txt. Hidden files there are ignored.
+- Saving replaces the booklet and note for that date and order. If it fails partway there may be no
+  booklet, but never one beside the wrong note. `--out` can't be inside texts/.
