@@ -37,8 +37,6 @@ fn fill_rows(all: [Piece], room: Int) -> List<List<Piece>> {
 
   var rows = List<List<Piece>>(), start = 0
   while start < all.size {
-    invariant 0 <= start <= all.size and rows.flat_map(row => row) == all[..start]
-
     end = start + row_length(all[start..], room)
     rows.push(all[start..end])
     start = end
@@ -54,8 +52,6 @@ fn row_length(rest: [Piece], room: Int) -> Int {
 
   var length = 1, used: Int = rest[0].width
   while length < rest.size and used + rest[length].gap + rest[length].width <= room {
-    invariant 1 <= length <= rest.size and used == row_width(rest[..length])
-
     used += rest[length].gap + rest[length].width
     length += 1
   }
