@@ -30,6 +30,8 @@
   only in some years, it's empty in those. It can't end or start on February 29 or a fifth Sunday.
 - A condition that names something unknown is a mistake on any date. An unfilled slot, or a text that
   uses itself, is only a mistake on a date that reaches it.
+- A text that prints nothing on the date doesn't fill an `@use` or a `@refrain`, and the next fallback
+  isn't tried. With `@optional` it may print nothing. A heading or an instruction counts as printing.
 - Two texts can't share a name, a text can't be blank, and a booklet can't be empty.
 - Line breaks are kept, but indentation and runs of spaces aren't. Control characters are refused.
 - A word that's wider than the page is split without a hyphen.

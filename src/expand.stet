@@ -87,6 +87,9 @@ fn Writer.show(edit self, slot: Slot) {
 }
 
 fn Writer.fill(edit self, slot: Slot, is_required: Bool) {
+  // A slot that's required never comes out empty.
+  claim if succeeds and is_required { @service.paragraphs.size > old @service.paragraphs.size }
+
   choice = Choice(slots.candidates(slot, @occasion), @library)
   name = choice.chosen else {
     if not is_required { return @explain(slot.line, :left_out(choice.passed_over)) }
@@ -101,7 +104,15 @@ fn Writer.fill(edit self, slot: Slot, is_required: Bool) {
   }
 
   @explain(slot.line, :used(text.name, text.place, choice.passed_over))
+  start = @service.paragraphs.size
   @write_text(text)
+
+  // Going on to the next fallback would pass over a text that was supplied.
+  if is_required and @service.paragraphs.size <= start {
+    fail slot.line.mistake(
+      "nothing fills this slot: \"{text.name}\", at {text.place}, prints nothing on this date"
+    )
+  }
 }
 
 fn Writer.write_text(edit self, text: SuppliedText) {
@@ -123,5 +134,5 @@ fn Writer.write_with_refrain(edit self, slot: Slot, steps: [Step]) {
 
   ends = refrains.verse_ends(verses)
   @service.paragraphs.append(refrains.interleave(verses, ends, refrain))
-  @explain(slot.line, :repeated(if refrain.is_empty() { 0 } else { ends.size }))
+  @explain(slot.line, :repeated(ends.size))
 }

@@ -32,6 +32,15 @@ test "a slot that nothing fills is a mistake, unless it's optional" {
   expect written("a\n@optional B\n@optional C", "@text C\nc") == "a / c"
 }
 
+test "a text that prints nothing doesn't fill a slot, and isn't passed over either" {
+  body = each("@optional Nothing", "@if weekday is Sunday\na\n@end", `@show {kind}`, ">", `\`)
+  texts = "@text A\n{body}\n@text B\nb"
+  required = each("@use A | B", "@refrain A | B\nverse\n@end")
+  expect written("before\n{required}\nafter", texts, "2027-07-01")
+    == `order:2: nothing fills this slot: "A", at texts:1, prints nothing on this date`
+  expect written("before\n@optional A | B", texts, "2027-07-01") == "before"
+}
+
 test "references inside texts are written out too, every time" {
   expect written("@use A\n@use B", "@text A\na\n@use B\n@text B\n> b") == "a / > b / > b"
   expect written("@optional A", "@text A\n@use B").starts_with("texts:2: nothing fills this slot")

@@ -71,6 +71,18 @@ test "a mistake in the files is pointed out, and nothing is printed" with scenar
   })
 }
 
+test "no booklet has a heading whose required text came out empty" with scenarios {
+  with_church(() => {
+    write_file("church/orders/noon.txt", "# The Collect\n@use Collect for \{day} | Greeting")
+    write_file("church/texts/saints.txt", "@text Collect for Saint Andrew\n@optional Nothing")
+    expect run_command("church noon 2026-11-30") == CommandResult {
+      exit_code: 1,
+      stderr: `booklet: orders/noon.txt:2: nothing fills this slot: "Collect for Saint Andrew", `
+        + "at texts/saints.txt:1, prints nothing on this date\n",
+    }
+  })
+}
+
 test "a command that can't be carried out exits with 2" with scenarios {
   with_church(() => {
     write_file("church/orders/latin1.txt", [0xe9, '\n'])
