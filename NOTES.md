@@ -38,6 +38,8 @@
 - A text starts and ends a paragraph. A condition doesn't.
 - A verse is a spoken paragraph with its responses, or a response that has no prompt. A refrain comes
   only after verses, so `@use` it to have it first too. It's all a response unless part is marked `>`.
+- A `@refrain` with no verse before its `@end` is a mistake, unless what's there is all left out on
+  the date. Then the refrain is left out too.
 - An instruction between a prompt and its response stays with them, and counts toward whether they fit.
 - A response of several paragraphs keeps as many with its prompt as fit. If not even the first does,
   the prompt's last rows go with it.

@@ -133,6 +133,13 @@ fn Writer.write_with_refrain(edit self, slot: Slot, steps: [Step]) {
   verses = @service.paragraphs.split_off(start)
 
   ends = refrains.verse_ends(verses)
+
+  // A refrain is only left out along with its verses, as when they're optional.
+  is_left_out = verses.is_empty() and steps.any(step => step is not :end_paragraph)
+  if ends.is_empty() and not is_left_out {
+    fail slot.line.mistake("this refrain has no verse to follow: put its verses before the @end")
+  }
+
   @service.paragraphs.append(refrains.interleave(verses, ends, refrain))
   @explain(slot.line, :repeated(ends.size))
 }

@@ -111,3 +111,9 @@ test "a refrain has to be supplied and closed" {
   expect written("@refrain R\na\n@end").starts_with("order:1: nothing fills this slot")
   expect written("@refrain R\na", "@text R\nR") == "order:1: this has no @end"
 }
+
+test "a refrain is never dropped for want of a verse, unless all that it covers is left out" {
+  expect with_refrain(each("", "# h", "! The choir sings the verses."))
+    .starts_with("order:1: this refrain has no verse to follow")
+  expect with_refrain(each("@optional Nothing", "@if weekday is Sunday\na\n@end")) == ""
+}
