@@ -45,7 +45,9 @@
   the prompt's last rows go with it.
 - Where they can, headings and instructions stay with what follows, and paragraphs stay whole.
 - The only words added to a booklet are page numbers, as "2 / 5", and what `@show` asks for.
-- Warnings go in the note and to standard error. They cover English phrases that look like references,
-  and files in texts/ that don't end in .txt. Hidden files there are ignored.
+- Warnings go in the note and to standard error. They cover files in texts/ that don't end in .txt
+  (hidden ones are ignored), and printed lines that look like references in English: a page or hymn
+  number, "see" or "repeat" with a place, a cue such as "(Refrain)", "etc.", a response that ends in
+  "…", a directive in the middle of a line, and a heading such as "Psalm 23" with no words under it.
 - Saving replaces the booklet and note for that date and order. If it fails partway there may be no
   booklet, but never one beside the wrong note. `--out` can't be inside texts/.

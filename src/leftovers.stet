@@ -3,39 +3,103 @@
 // English.
 import unicode
 import ./expand { Paragraph }
+import ./script { Role }
 
-const numbered: [Str; 4] = ["page", "pages", "p", "pp"]
-const cues: [Str; 4] = ["refrain", "chorus", "antiphon", "repeat"]
+fn is_one_of(word: Str, list: Str) -> Bool { list.words().has(word) }
 
 fn is_word_part(character: Char) -> Bool {
-  unicode.is_letter(character) or character.is_digit() or character == '&'
+  unicode.is_letter(character) or character.is_digit() or character is '&' | '℟'
 }
 
-fn seems_a_reference(text: Str, is_heading: Bool) -> Bool {
-  lowered = text.lower_ascii()
-  words = unicode
-    .split_where(lowered, character => not is_word_part(character))
+fn words_of(text: Str) -> List<Str> {
+  unicode
+    .split_where(text, character => not is_word_part(character))
     .filter(word => not word.is_empty())
+}
+
+fn is_number(word: Str?) -> Bool { word is some(found) and found[0].is_digit() }
+
+fn has_numbered(words: [Str], nouns: Str) -> Bool {
   for at, word in words {
-    if word == "etc" or word == "&c" { return true }
-    next = words.get(at + 1) else continue
-    if numbered.has(word) and next[0].is_digit() { return true }
-    if (word == "see" or word == "as") and (next == "above" or next == "below") { return true }
+    if is_number(words.get(at + 1)) and is_one_of(word, nouns) { return true }
   }
 
-  // A heading may well be the one word "Refrain".
-  not is_heading
-    and not words.is_empty()
-    and words.all(word => cues.has(word) or word == "the")
-    and words.any(word => cues.has(word))
+  false
+}
+
+const pointers = "see repeat sing turn go refer return cf"
+const fillers = "the to also back from first second third last final previous opening"
+
+const targets = "verse verses stanza line refrain chorus antiphon above below overleaf "
+  + "hymnal hymnbook bulletin insert leaflet sheet"
+
+// As in "see Hymn 345", "repeat the first verse" and "continue as above".
+fn points_elsewhere(words: [Str]) -> Bool {
+  for at, word in words {
+    rest = words[at + 1..]
+    if word == "as" and rest.first() is some("above" | "below") { return true }
+    if not is_one_of(word, pointers) { continue }
+    object = rest[rest.find_where(next => not is_one_of(next, fillers)) else continue..]
+    if is_one_of(object[0], targets) or is_number(object[0]) or is_number(object.get(1)) {
+      return true
+    }
+  }
+
+  false
+}
+
+const cues = "refrain chorus antiphon repeat r ℟ twice x2 x3 2x 3x"
+const opening = ascii_set("([")
+const closing = ascii_set(")]")
+
+fn is_cue(text: Str) -> Bool {
+  words = words_of(text).filter(word => word != "the")
+  not words.is_empty() and words.all(word => is_one_of(word, cues))
+}
+
+// A cue counts at the end of a line or in brackets. At the start it only labels what follows.
+fn has_cue(text: Str) -> Bool {
+  phrases = unicode.split_where(text, character => ".:;!?()[]*–—".chars.has(character))
+  if phrases.last_where(phrase => not words_of(phrase).is_empty()) is some(last) and is_cue(last) {
+    return true
+  }
+
+  text.trim_chars(opening).split_in(opening)[1..].any(part => is_cue(part.split_in(closing)[0]))
+}
+
+// A directive only works at the start of a line, so "> @use Amen" is printed as it stands.
+fn has_directive(text: Str) -> Bool {
+  text.split('@')
+    .list()[1..]
+    .any(rest => is_one_of(rest.cut(' ').0, "use optional refrain show text if else end"))
+}
+
+// `has_words_below` is true if the line is in a heading that has something to say under it.
+fn seems_a_reference(line: Str, role: Role, has_words_below: Bool) -> Bool {
+  text = line.lower_ascii()
+  words = words_of(text)
+  if words.has("etc") or words.has("&c") or has_numbered(words, "page pages p pp pg") {
+    return true
+  }
+
+  if points_elsewhere(words) or has_directive(text) { return true }
+  match role {
+    // A heading may well be "Refrain" or "Hymn 345", so long as its words are there.
+    :heading => not has_words_below and has_numbered(words, "hymn song psalm canticle")
+    :response if text.ends_with("...") or text.ends_with("…") => true
+    else => has_cue(text) or has_numbered(words, "hymn")
+  }
 }
 
 // Returns one warning for each such line, however often it's printed.
 pub fn warnings(paragraphs: [Paragraph]) -> List<Text> {
   var found = Set<Text>()
-  for paragraph in paragraphs {
+  for at, paragraph in paragraphs {
+    has_words_below = paragraph.role is :heading
+      and paragraphs[at + 1..].first_where(below => below.role is not :instruction)?.role
+        is some(:spoken | :response)
     for line in paragraph.lines {
-      if seems_a_reference(line.text, is_heading: paragraph.role is :heading) {
+      if seems_a_reference(line.text, paragraph.role, has_words_below) {
         found.add("{line.place}: this may leave the reader to look something up: {line.text}")
       }
     }

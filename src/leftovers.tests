@@ -15,6 +15,63 @@ test "page numbers, cues and texts that trail off are spotted" {
   expect warned(line).size == 1
 }
 
+test "a hymn, a verse or a book that the reader is sent to is spotted, in any role" {
+  line = each(
+    "See Hymn 345",
+    "Repeat verse 1",
+    "Repeat the first verse.",
+    "Turn to Psalm 23.",
+    "(see John 3:16)",
+    "Go back to v. 2",
+    "See the insert.",
+    "Sing the refrain after each verse.",
+    "Hymn #345",
+  )
+  expect warned("{each("", "> ", "! ", "# ")}{line}").size == 1
+}
+
+test "a cue is spotted at the end of a line, or in brackets" {
+  cue = each("(Refrain)", "[chorus].", "REFRAIN", "— Antiphon", "R.", "℟", "(x2)", "(Refrain) Amen")
+  expect warned("{each("", "> ")}His mercy endureth for ever. {cue}").size == 1
+}
+
+test "a response that trails off is spotted, but the leader may leave room for names" {
+  dots = each("...", "…")
+  expect warned("> Our Father{dots}").size == 1
+  expect warned("We pray for{dots}").is_empty()
+}
+
+test "a directive that's printed and not followed is spotted" {
+  expect warned(each("> @use Amen", "Let us pray. @USE Collect", "\u{feff}a\n\u{feff}@text B")).size
+    == 1
+}
+
+test "a numbered heading is only a reference if its words aren't under it" {
+  heading = each("# Hymn 345", "# Psalm 23")
+  expect warned("{heading}\n! All stand.\n# The Sermon\nwords").size == 1
+  expect warned("{heading}\n! All stand.\n{each("", "> ")}words").is_empty()
+}
+
+test "hymns and prayers that only sound like references aren't" {
+  line = each(
+    "Repeat, repeat the sounding joy.",
+    "O taste and see that the Lord is good.",
+    "Turn to the Lord your God.",
+    "O sing unto the Lord a new song. (Psalm 98)",
+    "And the angel chorus",
+    "Refrain: Alleluia!",
+    "(Refrain) Alleluia!",
+    "V. Let us pray. R. Amen.",
+    "Write to office@example.org",
+    "(",
+  )
+  expect warned(line).is_empty()
+}
+
+test "no line causes a panic" (line: Text, role: Role, has_words_below: Bool) {
+  _ = seems_a_reference(line, role, has_words_below)
+}
+
 test "ordinary words aren't" {
   line = each("Refrain from anger.", "# Refrain", "Fetch the page", "Psalm 23", "The", "* * *")
   expect warned(line).is_empty()
