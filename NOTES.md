@@ -24,6 +24,7 @@
 - Seasons aren't ranked, and may overlap. A condition sees them all, and `{season}` tries each in the
   calendar's order. So a lectionary's years can be seasons too.
 - `day` and `kind` mean only the day that's kept. A tie below the highest rank doesn't matter.
+- The ranking can't list days under the same heading in two places, since they'd be both equal and not.
 - `--prefer` can't choose a day that's outranked, or that doesn't fall on the date.
 - Dates are Gregorian, and a day runs from midnight. Eves and lunar feasts are listed by their dates.
 - A span runs into the next year only if it ends before it starts in every year. If its ends cross

@@ -34,8 +34,13 @@ fn read_entries(file: File) -> List<Entry> {
 
 // Returns the ranking's entries by the keys of the days that they name.
 fn read_ranking(file: File) -> Map<Text, Entry> {
-  var ranked = Map<Text, Entry>()
+  var ranked = Map<Text, Entry>(), sections = Map<Text, Size>()
   for entry in read_entries(file) {
+    // Days under one heading are equal, so ranking these apart would settle a tie unasked.
+    if sections.get_or_insert(key(entry.heading), entry.section) != entry.section {
+      fail entry.line.mistake("[{entry.heading}] is there twice: put its days together")
+    }
+
     name = entry.line.text
     if ranked.get(key(name)) is some(earlier) {
       fail entry.line.mistake("\"{name}\" is already ranked at {earlier.line.place}")

@@ -23,6 +23,13 @@ test "every day is ranked exactly once" {
     == `ranking.txt:4: "a" is already ranked at ranking.txt:2`
 }
 
+test "a rank can't be in two places, though a kind can" {
+  days = "[Days]\nA: May 1\n[Other]\nB: May 2\n[Days]\nC: May 1"
+  expect mistake(days, "[High]\nA\nC\n[Low]\nB") == "no mistake"
+  expect mistake(days, "[High]\nA\n[Low]\nB\n[high]\nC")
+    == "ranking.txt:6: [high] is there twice: put its days together"
+}
+
 test "a season and a day may share a name, but two days may not" {
   expect mistake("[Seasons]\nA: May 1\n[Days]\nA: May 1", "[High]\nA") == "no mistake"
   expect mistake("[Days]\nA: May 1\na: May 2", "[High]\nA").contains(`:3: "a" is listed twice`)
