@@ -16,9 +16,41 @@ pub type Calendar { seasons: List<(Text, List<When>)>, days: List<(Day, List<Whe
 // A line of a file that's made of lists, with the heading above it and that heading's number.
 data Entry { heading: Text, section: Size, line: Line }
 
-fn read_entries(file: File) -> List<Entry> {
+spec fn is_heading(line: Line) -> Bool { line.text.starts_with("[") and line.text.ends_with("]") }
+
+spec fn is_item(line: Line) -> Bool { not line.text.is_empty() and not is_heading(line) }
+
+spec fn headings_above(lines: [Line], at: Int) -> Int {
+  lines.first_items(at).count(line => is_heading(line))
+}
+
+fn read_entries(lines: [Line]) -> List<Entry> {
+  // No item is missed or made up, and each has the number of the heading that it's under.
+  claim if succeeds {
+    every at, line in lines {
+      if is_item(line) {
+        any entry in result {
+          entry.line == line and entry.section == headings_above(lines, at)
+        }
+      }
+    }
+  }
+
+  claim if succeeds {
+    every entry in result { is_item(entry.line) and lines.has(entry.line) }
+  }
+
   var entries = List<Entry>(), headings = List<Text>()
-  for line in file.lines() {
+  for done, line in lines {
+    invariant headings.size == headings_above(lines, done)
+    invariant every at in 0..done {
+      if is_item(lines[at]) {
+        any entry in entries {
+          entry.line == lines[at] and entry.section == headings_above(lines, at)
+        }
+      }
+    }
+
     if line.text.is_empty() { continue }
     if line.text.strip_prefix("[")?.strip_suffix("]") is some(heading) {
       if key(heading).is_empty() { fail line.mistake("this heading is empty") }
@@ -33,9 +65,17 @@ fn read_entries(file: File) -> List<Entry> {
 }
 
 // Returns the ranking's entries by the keys of the days that they name.
-fn read_ranking(file: File) -> Map<Text, Entry> {
+fn read_ranking(entries: [Entry]) -> Map<Text, Entry> {
+  claim if succeeds {
+    every entry in entries { result.get(key(entry.line.text)) == entry }
+  }
+
+  claim if succeeds {
+    every name, entry in result { entries.has(entry) and name == key(entry.line.text) }
+  }
+
   var ranked = Map<Text, Entry>(), sections = Map<Text, Size>()
-  for entry in read_entries(file) {
+  for entry in entries {
     // Days under one heading are equal, so ranking these apart would settle a tie unasked.
     if sections.get_or_insert(key(entry.heading), entry.section) != entry.section {
       fail entry.line.mistake("[{entry.heading}] is there twice: put its days together")
@@ -66,11 +106,67 @@ fn read_dated_name(line: Line) -> (Text, List<When>) {
   (unicode.trim(name), whens)
 }
 
+spec fn Calendar.lists(self, name: Str) -> Bool {
+  any item in @days { key(item.0.name) == key(name) }
+}
+
+spec fn Calendar.ranks_at(self, name: Str, level: Int) -> Bool {
+  every item in @days {
+    if key(item.0.name) == key(name) { item.0.rank.level == level }
+  }
+}
+
+spec fn Calendar.records(self, heading: Str, dated: (Text, List<When>)) -> Bool {
+  if key(heading) == "seasons" { return @seasons.has(dated) }
+  any item in @days {
+    item.0.name == dated.0 and item.0.kind == heading and item.1 == dated.1
+  }
+}
+
 pub fn Calendar.read(calendar_file: File, ranking_file: File) -> Calendar {
-  ranked = read_ranking(ranking_file)
+  // Each day that the ranking names is in the calendar, at the level of the heading above it.
+  claim if succeeds and ranking_file.lines() returns lines {
+    every at, line in lines {
+      if is_item(line) {
+        result.lists(line.text) and result.ranks_at(line.text, headings_above(lines, at))
+      }
+    }
+  }
+
+  // No day has a rank that the ranking didn't give it.
+  claim if succeeds and ranking_file.lines() returns lines {
+    every item in result.days {
+      any line in lines { is_item(line) and key(line.text) == key(item.0.name) }
+    }
+  }
+
+  // Each line of the calendar is kept with all of its dates, as a season or as a day of its kind.
+  claim if succeeds and read_entries(calendar_file.lines()) returns listed {
+    result.seasons.size + result.days.size == listed.size and every entry in listed {
+      if read_dated_name(entry.line) returns dated { result.records(entry.heading, dated) }
+    }
+  }
+
+  ranked = read_ranking(read_entries(ranking_file.lines()))
+  entries = read_entries(calendar_file.lines())
   var calendar = Calendar { seasons: [], days: [] }
   var season_keys = Set<Text>(), day_keys = Set<Text>()
-  for entry in read_entries(calendar_file) {
+  for done, entry in entries {
+    invariant calendar.seasons.size + calendar.days.size == done
+    invariant every at in 0..done {
+      if read_dated_name(entries[at].line) returns dated {
+        calendar.records(entries[at].heading, dated)
+      }
+    }
+
+    invariant every item in calendar.days {
+      ranked.get(key(item.0.name)) is some(ranking) and item.0.rank.level == ranking.section
+    }
+
+    invariant every day_key in day_keys {
+      any item in calendar.days { key(item.0.name) == day_key }
+    }
+
     (name, whens) = read_dated_name(entry.line)
     is_season = key(entry.heading) == "seasons"
     edit keys = if is_season { season_keys } else { day_keys }
@@ -96,6 +192,7 @@ pub fn Calendar.read(calendar_file: File, ranking_file: File) -> Calendar {
     }
   }
 
+  prove every _, entry in ranked { calendar.lists(entry.line.text) }
   calendar
 }
 
@@ -106,7 +203,17 @@ fn falling_on<T: Copy>(items: [(T, List<When>)], date: Date) -> List<T> {
 // Seasons may overlap. These and the days come in the calendar's order.
 pub fn Calendar.seasons_on(self, date: Date) -> List<Text> { falling_on(@seasons, date) }
 
-pub fn Calendar.days_on(self, date: Date) -> List<Day> { falling_on(@days, date) }
+pub spec fn Calendar.has_on(self, day: Day, date: Date) -> Bool {
+  any item in @days {
+    item.0 == day and any when in item.1 { when.has(date) }
+  }
+}
+
+pub fn Calendar.days_on(self, date: Date) -> List<Day> {
+  claim every day: Day { result.has(day) == @has_on(day, date) }
+
+  falling_on(@days, date)
+}
 
 pub fn Calendar.has_season_where(self, matches: fn(Str) -> Bool) -> Bool {
   @seasons.any(season => matches(season.0))

@@ -54,6 +54,29 @@ fn choose(days: [Day], preferred: Str?) -> Day? {
 pub data Occasion { date: Date, seasons: List<Text>, days: List<Day>, kept: Day? }
 
 pub fn decide(calendar: Calendar, date: Date, preferred: Str? = none) -> Occasion {
+  // Every day of the calendar that falls on the date is weighed, and the one that's kept is among
+  // them.
+  claim if succeeds {
+    every day: Day { result.days.has(day) == calendar.has_on(day, date) }
+  }
+
+  claim if succeeds and result.kept is some(kept) { calendar.has_on(kept, date) }
+
+  // Any other day is outranked, or else it lost a tie to the day that the volunteer named.
+  claim if succeeds {
+    every other: Day {
+      if calendar.has_on(other, date) and result.kept != other {
+        result.kept is some(kept)
+          and (kept.rank.level < other.rank.level
+            or (kept.rank.level == other.rank.level
+              and preferred is some(name)
+              and key(name) == key(kept.name)))
+      }
+    }
+  }
+
+  claim if preferred is none { fails == has_tie(calendar.days_on(date)) }
+
   days = calendar.days_on(date)
   kept = choose(days, preferred)
   Occasion { date, seasons: calendar.seasons_on(date), days, kept }
