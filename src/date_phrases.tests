@@ -52,6 +52,7 @@ test "a phrase that could be misread is refused" {
       "February 30",
       "Sunday",
       "every Sundy",
+      "every Sundy from Easter to May 1",
       "sixth Sunday in May",
       "0 days after Easter",
       "9999999999999999999 days after Easter",
@@ -67,4 +68,135 @@ test "no jumble of words causes a panic" (picks: List<u8>, day: Date) {
     .list()
   when = read_when(picks.map(pick => words[Int(pick) % words.size]).join(" ")) catch _ { return }
   _ = when.has(day)
+}
+
+// The rest of this file is a slow model of the phrases, which walks from day to day.
+
+type Start =
+  | fixed(Date)
+  | nth(Week, Weekday, time.Month)
+  | last(Weekday, time.Month)
+  | easter
+  | orthodox_easter
+
+type Days = Int where 1 <= it <= 180
+type Weeks = Int where 1 <= it <= 25
+type Stride = days(Days) | weeks(Weeks) | nth(Week, Weekday) | next(Weekday) | on_or(Weekday)
+data Move { stride: Stride, is_after: Bool }
+type Moves = List<Move> where it.size <= 3
+
+fn month_name(month: time.Month) -> Text { time.month_names[month - 1] }
+
+fn Start.phrase(self) -> Text {
+  match self {
+    :fixed(day) => "{month_name(day.month)} {day.day}"
+    :nth(week, weekday, month) => "{week}th {weekday.title} in {month_name(month)}"
+    :last(weekday, month) => "the last {weekday.title} in {month_name(month)}"
+    :easter => "Easter"
+    :orthodox_easter => "Orthodox Easter"
+  }
+}
+
+fn is_a(day: Date, weekday: Weekday) -> Bool { day.weekday() == Int(weekday) + 1 }
+
+fn plus(day: Date, count: Int) -> Date { day.plus_days(count) else panic("a test's date is near") }
+
+// These are wide enough that no three moves reach 2027 from outside them.
+fn Start.days_from_2025_to_2029(self) -> List<Date> {
+  days = date("2025-01-01").through(date("2029-12-31"))
+  match self {
+    :fixed(fixed) => days.filter(day => (day.month, day.day) == (fixed.month, fixed.day))
+    :nth(week, weekday, month) => days.filter(day => {
+      day.month == month and is_a(day, weekday) and 7 * week - 7 < day.day <= 7 * week
+    })
+    :last(weekday, month) =>
+      days.filter(day => day.month == month and is_a(day, weekday) and plus(day, 7).month != month)
+    :easter => "2025-04-20 2026-04-05 2027-03-28 2028-04-16 2029-04-01".words().map(date)
+    :orthodox_easter => "2025-04-20 2026-04-12 2027-05-02 2028-04-16 2029-04-08".words().map(date)
+  }
+}
+
+fn Move.phrase(self) -> Text {
+  stride = match @stride {
+    :days(count) => count.with_noun("day", "days")
+    :weeks(count) => count.with_noun("week", "weeks")
+    :nth(week, weekday) =>
+      "{"first second third fourth fifth".words().list()[week - 1]} {weekday.title}"
+    :next(weekday) => "the {weekday.title}"
+    :on_or(weekday) => "{weekday.title} on or"
+  }
+
+  "{stride} {if @is_after { "after" } else { "before" }}"
+}
+
+fn walk(from: Date, step: Int, weekday: Weekday, times: Int) -> Date {
+  var day = from, met = 0
+  while met < times {
+    day = plus(day, step)
+    if is_a(day, weekday) { met += 1 }
+  }
+
+  day
+}
+
+fn Move.from(self, day: Date) -> Date {
+  step = if @is_after { 1 } else { -1 }
+  match @stride {
+    :days(count) => plus(day, step * count)
+    :weeks(count) => plus(day, step * 7 * count)
+    :nth(week, weekday) => walk(day, step, weekday, week)
+    :next(weekday) => walk(day, step, weekday, 1)
+    :on_or(weekday) => if is_a(day, weekday) { day } else { walk(day, step, weekday, 1) }
+  }
+}
+
+fn listed(days: [Date]) -> Text {
+  of_2027 = days.filter(day => day.year == 2027)
+  Set.of(of_2027.sorted().map(day => "{day.month.zero_pad(2)}-{day.day.zero_pad(2)}"))
+    .keys()
+    .join(" ")
+}
+
+test "a phrase falls on just the days that a walk through the calendar finds" (
+  start: Start,
+  moves: Moves,
+) {
+  var phrase = start.phrase(), days = start.days_from_2025_to_2029()
+  for move in moves {
+    phrase = "{move.phrase()} {phrase}"
+    days = days.map(day => move.from(day))
+  }
+
+  expect in_2027(phrase) == listed(days)
+}
+
+test "a span has both of its ends, and all that's between" (
+  start: Start,
+  before: Days,
+  after: Days,
+  weekday: Weekday,
+) {
+  span = "{before} days before {start.phrase()} to {after} days after {start.phrase()}"
+  if start is :nth(5, _, _) or span.ends_with("February 29") {
+    expect read_when(span) fails :missing_end
+    return
+  }
+
+  days =
+    start.days_from_2025_to_2029().flat_map(day => plus(day, -before).through(plus(day, after)))
+  expect in_2027(span) == listed(days)
+  expect in_2027("every {weekday.title} from {span}")
+    == listed(days.filter(day => is_a(day, weekday)))
+}
+
+type DayOfYear = Int where 0 <= it < 365
+
+test "a span between fixed days runs over the new year if it has to" (
+  from: DayOfYear,
+  to: DayOfYear,
+) {
+  year = date("2027-01-01").through(date("2027-12-31"))
+  days = if from <= to { year[from..to + 1] + [] } else { year[from..] + year[..to + 1] }
+  expect in_2027("{Start.fixed(year[from]).phrase()} to {Start.fixed(year[to]).phrase()}")
+    == listed(days)
 }

@@ -26,6 +26,17 @@ test "Easter agrees with the anonymous Gregorian algorithm in every year" {
   }
 }
 
+test "Orthodox Easter agrees with Meeus's Julian algorithm in every year" {
+  for year in 1583..=9999 {
+    d = (19 * (year % 19) + 15) % 30
+    e = (2 * (year % 4) + 4 * (year % 7) - d + 34) % 7
+
+    // March 22 in the Julian calendar, where every fourth year is a leap year, counted from 1970.
+    march_22 = 365 * year + year / 4 - 719_449
+    expect orthodox_easter(year) == march_22 + d + e
+  }
+}
+
 test "weekdays agree with the library's" (day: Date) {
   expect Int(weekday_of(day)) + 1 == day.weekday()
 }
