@@ -16,11 +16,11 @@ fn wrap_paragraph(paragraph: Paragraph, format: Format) -> List<Words> {
   room = format.room(style)
   var rows = List<Words>()
   for line in paragraph.lines {
-    var texts = wrap(line.text, style.weight, room)
-    hangs = texts.size > 1 and paragraph.lines.size > 1
-    if hangs { texts = wrap(line.text, style.weight, room - paper.indent) }
-    for at, text in texts {
-      rows.push(Words { role: paragraph.role, text, is_run_over: hangs and at > 0 })
+    var runs = wrap(line.text, style.weight, room)
+    hangs = runs.size > 1 and paragraph.lines.size > 1
+    if hangs { runs = wrap(line.text, style.weight, room - paper.indent) }
+    for at, run in runs {
+      rows.push(Words { role: paragraph.role, text: run.text, is_run_over: hangs and at > 0 })
     }
   }
 

@@ -39,10 +39,34 @@ fn character_width(character: Char, weight: Weight) -> Int {
   }
 }
 
+pub spec fn exact_width(text: [u8], weight: Weight) -> Int {
+  utf8_chars(text).sum(code => if Char.of(u32.wrap(code)) is some(character) {
+    character_width(character, weight)
+  } else {
+    0
+  })
+}
+
 pub fn width(text: Str, weight: Weight) -> Int {
+  claim result == exact_width(text, weight)
+  claim if text == " " { result > 0 }
+
   var total = 0
-  for character in text.chars { total += character_width(character, weight) }
+  for character in text.chars {
+    invariant total + exact_width(_rest, weight) == exact_width(text, weight)
+
+    total += character_width(character, weight)
+  }
+
   total
+}
+
+pub proof fn widths_add(first: [u8], second: [u8], weight: Weight) {
+  require is_utf8(first)
+  claim exact_width(first + second, weight)
+    == exact_width(first, weight) + exact_width(second, weight)
+
+  utf8_chars_join(first, second)
 }
 
 expect width("Amen.", :regular) == 667 + 833 + 556 + 556 + 278

@@ -1,23 +1,80 @@
 // Breaks a line of text into rows that fit the page.
 import unicode
-import ./metrics { Weight }
+import ./metrics { Weight, exact_width }
 
 // Text that's never split. `gap` is the width of the space before it, if there is one.
 data Piece { text: Text, width: Size, gap: Size }
 
+// The words of one row. It continues a word if the row above ended in the middle of one.
+pub data Run { text: Text, continues_word: Bool }
+
+// Claims compare text in this form, which has one space before each word. So it shows where words
+// begin and end, as well as their letters.
+pub spec fn spelling(line: [u8]) -> [u8] { line.word_list().flat_map(word => " " + word) }
+
+pub spec fn Run.spelling(self) -> [u8] {
+  if @continues_word { @text.bytes } else { " " + @text.bytes }
+}
+
+spec fn Piece.spelling(self) -> [u8] {
+  if @gap == 0 { @text.bytes } else { " " + @text.bytes }
+}
+
+// Unlike `unicode.graphemes`, this is proved to lose nothing.
+fn characters(word: Str) -> List<Str> {
+  claim result.flat_map(part => part.bytes) == word.bytes
+
+  var parts = List<Str>(), start = 0
+  while start < word.size {
+    invariant start <= word.size and parts.flat_map(part => part.bytes) == word.bytes[..start]
+
+    end = start + unicode.first_graphemes(word[start..], 1).size
+    parts.push(word[start..end])
+    start = end
+  }
+
+  parts
+}
+
+spec fn Piece.is_measured(self, weight: Weight) -> Bool {
+  @width == exact_width(@text, weight) and (@gap == 0 or @gap == exact_width(" ", weight))
+}
+
+// Nothing can be done about one character that's wider than the page.
+pub spec fn can_fit(line: Str, weight: Weight, room: Int) -> Bool {
+  line.words().list().all(word => characters(word).all(part => metrics.width(part, weight) <= room))
+}
+
 // A word that's too wide for any row may be split between characters. No hyphen is added.
 fn pieces(line: Str, weight: Weight, room: Int) -> List<Piece> {
-  var found = List<Piece>()
-  for word in line.words() {
-    parts: List<Str> = if metrics.width(word, weight) <= room {
-      [word]
-    } else {
-      unicode.graphemes(word).list()
-    }
+  claim result.flat_map(piece => piece.spelling()) == spelling(line)
+  claim if every word in line.words().list() { metrics.width(word, weight) <= room } {
+    every piece in result { piece.gap > 0 }
+  }
 
+  claim every piece in result { piece.is_measured(weight) }
+  claim if can_fit(line, weight, room) {
+    every piece in result { piece.width <= room }
+  }
+
+  space = metrics.width(" ", weight)
+  var found = List<Piece>()
+  words = line.words().list()
+  for done, word in words {
+    invariant found.flat_map(piece => piece.spelling())
+      == line.word_list()[..done].flat_map(each => " " + each)
+
+    parts: List<Str> = if metrics.width(word, weight) <= room { [word] } else { characters(word) }
+    spec before = found.flat_map(piece => piece.spelling())
     for at, text in parts {
-      gap = if at == 0 { metrics.width(" ", weight) } else { 0 }
-      found.push(Piece { text, width: metrics.width(text, weight), gap })
+      invariant found.flat_map(piece => piece.spelling())
+        == before + if at == 0 { [] } else { " " + parts[..at].flat_map(part => part.bytes) }
+
+      found.push(Piece {
+        text,
+        width: metrics.width(text, weight),
+        gap: if at == 0 { space } else { 0 },
+      })
     }
   }
 
@@ -59,15 +116,70 @@ fn row_length(rest: [Piece], room: Int) -> Int {
   length
 }
 
-// `room` is in thousandths of the type size.
-pub fn wrap(line: Str, weight: Weight, room: Int) -> List<Text> {
-  fill_rows(pieces(line, weight, room), room).map(row => {
-    var text = ""
-    for at, piece in row {
-      if at > 0 and piece.gap > 0 { text.push(' ') }
-      text.add(piece.text)
+fn join(row: [Piece]) -> Run {
+  require not row.is_empty()
+  claim result.spelling() == row.flat_map(piece => piece.spelling())
+  claim result.continues_word == (row[0].gap == 0)
+  claim every weight: Weight {
+    if every piece in row { piece.is_measured(weight) } {
+      exact_width(result.text, weight) == row_width(row)
+    }
+  }
+
+  var text = ""
+  for at, piece in row {
+    invariant (if at == 0 or row[0].gap == 0 { text.bytes } else { " " + text.bytes })
+      == row[..at].flat_map(each => each.spelling())
+
+    invariant every weight: Weight {
+      if every each in row { each.is_measured(weight) } {
+        exact_width(text, weight) == row_width(row[..at])
+      }
     }
 
-    text
-  })
+    prove every weight: Weight {
+      exact_width(text.bytes + " ", weight) == exact_width(text, weight) + exact_width(" ", weight)
+    } by {
+      metrics.widths_add(text, " ", weight)
+    }
+
+    if at > 0 and piece.gap > 0 { text.push(' ') }
+    prove every weight: Weight {
+      exact_width(text.bytes + piece.text.bytes, weight)
+        == exact_width(text, weight) + exact_width(piece.text, weight)
+    } by {
+      metrics.widths_add(text, piece.text, weight)
+    }
+
+    text.add(piece.text)
+  }
+
+  Run { text, continues_word: row[0].gap == 0 }
+}
+
+// `room` is in thousandths of the type size.
+pub fn wrap(line: Str, weight: Weight, room: Int) -> List<Run> {
+  // The rows have the line's words, letter for letter and in order.
+  claim result.flat_map(run => run.spelling()) == spelling(line)
+
+  // No word is split unless one is too wide for any row.
+  claim if every word in line.words().list() { metrics.width(word, weight) <= room } {
+    every run in result { not run.continues_word }
+  }
+
+  claim if can_fit(line, weight, room) {
+    every run in result { exact_width(run.text, weight) <= room }
+  }
+
+  all = pieces(line, weight, room)
+  rows = fill_rows(all, room)
+  var runs = List<Run>()
+  for done, row in rows {
+    invariant runs.flat_map(run => run.spelling())
+      == rows[..done].flat_map(each => each).flat_map(piece => piece.spelling())
+
+    runs.push(join(row))
+  }
+
+  runs
 }
