@@ -126,20 +126,20 @@ fn Writer.write_text(edit self, text: SuppliedText) {
 fn Writer.write_with_refrain(edit self, slot: Slot, steps: [Step]) {
   start = @service.paragraphs.size
   @fill(slot, is_required: true)
-  refrain = refrains.as_refrain(@service.paragraphs.split_off(start))
+  refrain = @service.paragraphs.split_off(start)
 
   @follow(steps)
   @is_in_paragraph = false
   verses = @service.paragraphs.split_off(start)
 
-  ends = refrains.verse_ends(verses)
+  repeated = refrains.repeat(refrain, verses)
 
   // A refrain is only left out along with its verses, as when they're optional.
   is_left_out = verses.is_empty() and steps.any(step => step is not :end_paragraph)
-  if ends.is_empty() and not is_left_out {
+  if repeated.times == 0 and not is_left_out {
     fail slot.line.mistake("this refrain has no verse to follow: put its verses before the @end")
   }
 
-  @service.paragraphs.append(refrains.interleave(verses, ends, refrain))
-  @explain(slot.line, :repeated(ends.size))
+  @service.paragraphs.append(repeated.paragraphs)
+  @explain(slot.line, :repeated(repeated.times))
 }
