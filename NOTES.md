@@ -44,6 +44,8 @@
 - An instruction between a prompt and its response stays with them, and counts toward whether they fit.
 - A response of several paragraphs keeps as many with its prompt as fit. If not even the first does,
   the prompt's last rows go with it.
+- A verse in bold is the prompt of its refrain. It's also the response to what's above it, unless
+  that's a response too. If the three don't fit on a page, it stays with what's above it.
 - Where they can, headings and instructions stay with what follows, and paragraphs stay whole.
 - The only words added to a booklet are page numbers, as "2 / 5", and what `@show` asks for.
 - Warnings go in the note and to standard error. They cover files in texts/ that don't end in .txt

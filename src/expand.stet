@@ -7,7 +7,13 @@ import ./slots { Candidate, Choice }
 import ./source { Line, Place }
 
 // There's no way to put a reference in one of these: it holds only words to print.
-pub data Paragraph { role: Role, lines: List<Line>, is_refrain: Bool = false }
+// `is_first_verse` marks the first thing that's said under a @refrain.
+pub data Paragraph {
+  role: Role,
+  lines: List<Line>,
+  is_refrain: Bool = false,
+  is_first_verse: Bool = false,
+}
 
 pub type Outcome =
   | used(name: Text, source: Place, passed_over: List<Candidate>)
@@ -130,7 +136,10 @@ fn Writer.write_with_refrain(edit self, slot: Slot, steps: [Step]) {
 
   @follow(steps)
   @is_in_paragraph = false
-  verses = @service.paragraphs.split_off(start)
+  var verses = @service.paragraphs.split_off(start)
+  if edit verses.first_where(verse => verse.role is :spoken | :response) is some(first) {
+    first.is_first_verse = true
+  }
 
   repeated = refrains.repeat(refrain, verses)
 

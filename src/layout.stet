@@ -101,7 +101,9 @@ fn continues_exchange(latest: Paragraph, next: Paragraph) -> Bool {
     :spoken => false
     :heading => next.is_refrain
     :instruction => true
-    // What comes after a refrain is the next verse, even if the people say that too.
-    :response => next.is_refrain or not (latest.is_refrain and latest.role is :response)
+    // A verse isn't more of the response above it, even if the people say that too.
+    :response => next.is_refrain
+      or latest.role is not :response
+      or not (latest.is_refrain or next.is_first_verse)
   }
 }

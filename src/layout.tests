@@ -23,6 +23,8 @@ test "a prompt moves to the next page with its response" {
 test "a refrain stays with its verse" {
   expect paged("@refrain R,1,2,,3,4,@end") == ["1,2,R", "3,4,R"]
   expect paged("@refrain R,> 1,,> 2,@end") == ["1,,R", "2,,R"]
+  expect paged("p,> r,> r,@refrain R,> 1,> 2,@end") == ["p,r,r", "1,2,,R"]
+  expect paged("p,> r,! i,@refrain R,> 1,@end") == ["p,r", "i,,1,,R"]
 }
 
 test "if both don't fit, the end of the prompt goes with the response" {
@@ -75,5 +77,99 @@ test "any service is printed whole, with each response beside its prompt if both
     if above is :spoken and below is :response and prompt_rows + response_rows <= height {
       expect on_pages["{at - 1}"].union(on_pages["{at}"]).size == 1
     }
+  }
+}
+
+type Short = Int where 1 <= it <= 5
+type Reply = instruction(Short) | response(Short)
+
+type Part =
+  | heading
+  | exchange(prompt: Length, replies: List<Reply>)
+  | psalm(verses: List<Short>, is_in_bold: Bool, refrain: Short)
+
+// The paragraphs that some parts should give, and the pairs that are a prompt and its response.
+type Plan { order: Text = "", paragraphs: List<(Role, Int)> = [], pairs: List<(Int, Int)> = [] }
+
+// Returns the new paragraph's position.
+fn Plan.write(edit self, role: Role, length: Int) -> Int {
+  @order.add("{role.mark else ""} w\n".repeat(length) + "\n")
+  @paragraphs.push((role, length))
+  @paragraphs.size - 1
+}
+
+fn Plan.add(edit self, part: Part) {
+  match part {
+    :heading => _ = @write(:heading, 1)
+    :exchange(length, replies) => {
+      prompt = @write(:spoken, length)
+      for reply in replies {
+        match reply {
+          :instruction(rows) => _ = @write(:instruction, rows)
+          :response(rows) => @pairs.push((prompt, @write(:response, rows)))
+        }
+      }
+    }
+    :psalm(verses, is_in_bold, refrain) => if not verses.is_empty() {
+      @order.add("@refrain {refrain}\n")
+      for length in verses {
+        // A verse in bold answers what's above it, unless that's a response too.
+        is_an_answer =
+          is_in_bold and @paragraphs.last() is some((above, _)) and above is not :response
+        verse = @write(if is_in_bold { :response } else { :spoken }, length)
+        @paragraphs.push((:response, refrain))
+        if not is_an_answer { @pairs.push((verse, verse + 1)) }
+      }
+
+      @order.add("@end\n")
+    }
+  }
+}
+
+fn Plan.rows_between(self, first: Int, last: Int) -> Int {
+  var rows = @paragraphs[first].1
+  for at in first + 1..=last {
+    ((above, _), (role, length)) = (@paragraphs[at - 1], @paragraphs[at])
+    rows += length + if above is :heading or (above, role) == (:spoken, :response) { 0 } else { 1 }
+  }
+
+  rows
+}
+
+// These give from 4 to 15 rows, so that most services have exchanges that only just fit.
+type LargeSize = Int where 28 <= it <= 72
+
+test "no page is turned between any prompt and its response or refrain, if they fit" (
+  parts: List<Part>,
+  size: LargeSize,
+) {
+  var plan = Plan {}
+  for part in parts { plan.add(part) }
+  refrains = [1, 2, 3, 4, 5].map(rows => "@text {rows}\n{"w\n".repeat(rows)}").join("")
+  format = Format { paper: :letter, size }
+  height = format.rows_per_page()
+
+  var printed = List<(Role, Int)>()
+  for number, page in lay_out(service(plan.order, refrains).paragraphs, format) {
+    printed.append(page.rows.filter_map(row => row.map(words => (words.role, number))))
+  }
+
+  expect printed.map(row => row.0)
+    == plan.paragraphs.flat_map(((role, length)) => List.filled(length, role))
+  var tops = List<Int>(), bottoms = List<Int>(), row = 0
+  for (_, length) in plan.paragraphs {
+    tops.push(printed[row].1)
+    row += length
+    bottoms.push(printed[row - 1].1)
+  }
+
+  for (prompt, response) in plan.pairs {
+    if plan.rows_between(prompt, response) <= height { expect tops[prompt] == bottoms[response] }
+  }
+
+  for at in 1..plan.paragraphs.size {
+    (above, role) = (plan.paragraphs[at - 1].0, plan.paragraphs[at].0)
+    if role is not :response or above is :response { continue }
+    if plan.rows_between(at - 1, at) <= height { expect tops[at - 1] == bottoms[at] }
   }
 }
