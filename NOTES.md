@@ -43,7 +43,7 @@
   the date. Then the refrain is left out too.
 - An instruction between a prompt and its response stays with them, and counts toward whether they fit.
 - A response of several paragraphs keeps as many with its prompt as fit. If not even the first does,
-  the prompt's last rows go with it.
+  a spoken prompt's last rows go with it. Across an instruction, that's only if they fit.
 - A verse in bold is the prompt of its refrain. It's also the response to what's above it, unless
   that's a response too. If the three don't fit on a page, it stays with what's above it.
 - Where they can, headings and instructions stay with what follows, and paragraphs stay whole.

@@ -52,7 +52,10 @@ fn rows_of(paragraphs: [Paragraph], format: Format, height: Size) -> List<Row> {
     }
   }
 
-  bind_exchanges(edit rows, paragraphs, positions, height)
+  for exchange in exchanges(paragraphs, positions, height) {
+    for at in exchange.start + 1..exchange.end { rows[at].bond = :exchange }
+  }
+
   rows
 }
 
@@ -75,25 +78,58 @@ fn inner_bond(index: Int, size: Int, may_split: Bool) -> Bond {
   if index == 1 or index == size - 1 { :lead_in } else if may_split { :loose } else { :paragraph }
 }
 
-// Binds each prompt to as many paragraphs of its response as will fit on a page with it. A heading
-// or an instruction counts as a prompt if a response follows it.
-fn bind_exchanges(edit rows: [Row], paragraphs: [Paragraph], positions: [Position], height: Size) {
-  var prompt = 0
+// Rows that are to share a page. `last` is the paragraph that they end in.
+data Exchange { start: Int, end: Int, last: Int }
+
+// A heading or an instruction counts as a prompt if a response follows it.
+fn exchanges(paragraphs: [Paragraph], positions: [Position], height: Size) -> List<Exchange> {
+  var found = List<Exchange>(), prompt = 0
   while prompt < paragraphs.size {
-    start = positions[prompt].start
-    var last = prompt
-    for next in prompt + 1..paragraphs.size {
-      if positions[next].end - start > height { break }
-      if not continues_exchange(paragraphs[last], paragraphs[next]) { break }
-      if paragraphs[next].role is :response { last = next }
+    if exchange_at(prompt, paragraphs, positions, height) is some(exchange) {
+      found.push(exchange)
+      prompt = exchange.last
     }
 
-    if last > prompt {
-      for at in start + 1..positions[last].end { rows[at].bond = :exchange }
-    }
-
-    prompt = last + 1
+    prompt += 1
   }
+
+  found
+}
+
+// Takes as many paragraphs of the response as will fit on a page with the prompt. If none will, a
+// spoken prompt's last rows go with it, so that the page isn't turned just as it's time to answer.
+fn exchange_at(
+  prompt: Int,
+  paragraphs: [Paragraph],
+  positions: [Position],
+  height: Size,
+) -> Exchange? {
+  Position { start, end } = positions[prompt]
+  if fit_response(prompt, start, paragraphs, positions, height) is some(whole) { return whole }
+  if paragraphs[prompt].role is not :spoken { return none }
+  last_rows = max(start, end - 2)
+  if fit_response(prompt, last_rows, paragraphs, positions, height) is some(part) { return part }
+  if paragraphs.get(prompt + 1)?.role is not some(:response) { return none }
+
+  Exchange { start: end - 1, end: end + 1, last: prompt + 1 }
+}
+
+// `start` is the row of the prompt that the page would begin with.
+fn fit_response(
+  prompt: Int,
+  start: Int,
+  paragraphs: [Paragraph],
+  positions: [Position],
+  height: Size,
+) -> Exchange? {
+  var last = prompt
+  for next in prompt + 1..paragraphs.size {
+    if positions[next].end - start > height { break }
+    if not continues_exchange(paragraphs[last], paragraphs[next]) { break }
+    if paragraphs[next].role is :response { last = next }
+  }
+
+  if last > prompt { Exchange { start, end: positions[last].end, last } } else { none }
 }
 
 fn continues_exchange(latest: Paragraph, next: Paragraph) -> Bool {

@@ -30,6 +30,9 @@ test "a refrain stays with its verse" {
 test "if both don't fit, the end of the prompt goes with the response" {
   expect paged("1,2,3,4,5,6,> r") == ["1,2,3,4", "5,6,r"]
   expect paged("1,2,3,4,> r,> r,> r,> r") == ["1,2", "3,4,r,r,r,r"]
+  expect paged("1,2,3,4,5,> r,> r,,> s,> s,> s") == ["1,2,3", "4,5,r,r", "s,s,s"]
+  expect paged("1,2,3,4,5,! i,> r") == ["1,2,3", "4,5,,i,,r"]
+  expect paged("# h,! i,1,2,3,> r,> r,> r,> r,> r,> r") == ["h,i,,1,2", "3,r,r,r,r", "r,r"]
 }
 
 test "a heading or an instruction stays with what it introduces" {
@@ -171,5 +174,6 @@ test "no page is turned between any prompt and its response or refrain, if they 
     (above, role) = (plan.paragraphs[at - 1].0, plan.paragraphs[at].0)
     if role is not :response or above is :response { continue }
     if plan.rows_between(at - 1, at) <= height { expect tops[at - 1] == bottoms[at] }
+    if above is :spoken { expect bottoms[at - 1] == tops[at] }
   }
 }
