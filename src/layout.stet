@@ -1,27 +1,94 @@
 // Turns paragraphs into rows, and says which rows belong together.
 import ./expand { Paragraph }
+import ./metrics
 import ./pages { Bond, Page, Row, Words }
 import ./paper { Format }
-import ./wrap { wrap }
+import ./script { Role }
+import ./wrap
+
+spec fn spelled(paragraph: Paragraph) -> [u8] {
+  paragraph.lines.flat_map(line => wrap.spelling(line.text))
+}
+
+// No one character is too wide for a row, even one that's indented.
+spec fn can_fit(paragraph: Paragraph, format: Format) -> Bool {
+  style = paper.style_of(paragraph.role)
+  every line in paragraph.lines {
+    wrap.can_fit(line.text, style.weight, format.room(style) - paper.indent)
+  }
+}
+
+spec fn fits(row: Words?, format: Format) -> Bool {
+  words = row else return true
+  style = paper.style_of(words.role)
+  margin = if words.is_run_over { paper.indent } else { 0 }
+  margin + metrics.exact_width(words.text, style.weight) <= format.room(style)
+}
 
 pub fn lay_out(paragraphs: [Paragraph], format: Format) -> List<Page> {
+  // The pages have the paragraphs' words, letter for letter and in order.
+  claim result.flat_map(page => page.spelled()) == paragraphs.flat_map(each => spelled(each))
+
+  // Nothing runs off the bottom or the side.
+  claim every page in result { page.rows.size <= format.rows_per_page() }
+  claim if every paragraph in paragraphs { can_fit(paragraph, format) } {
+    every page in result {
+      every row in page.rows { fits(row, format) }
+    }
+  }
+
   height = format.rows_per_page()
-  pages.paginate(rows_of(paragraphs, format, height), height)
+  Column { rows, positions } = take stack(paragraphs, format)
+  pages.paginate(bound(rows, find_exchanges(paragraphs, positions, height)), height)
 }
 
 // In a paragraph of several lines, such as a stanza, the rest of a long line is indented so that it
 // isn't taken for a new one.
-fn wrap_paragraph(paragraph: Paragraph, format: Format) -> List<Words> {
-  style = paper.style_of(paragraph.role)
+fn wrap_line(line: Str, role: Role, is_in_stanza: Bool, format: Format) -> List<Words> {
+  claim result.flat_map(words => pages.spelling(words)) == wrap.spelling(line)
+  claim if wrap.can_fit(
+    line,
+    paper.style_of(role).weight,
+    format.room(paper.style_of(role)) - paper.indent,
+  ) {
+    every words in result { fits(words, format) }
+  }
+
+  style = paper.style_of(role)
   room = format.room(style)
+  var runs = wrap.wrap(line, style.weight, room)
+  hangs = runs.size > 1 and is_in_stanza
+  if hangs { runs = wrap.wrap(line, style.weight, room - paper.indent) }
   var rows = List<Words>()
-  for line in paragraph.lines {
-    var runs = wrap(line.text, style.weight, room)
-    hangs = runs.size > 1 and paragraph.lines.size > 1
-    if hangs { runs = wrap(line.text, style.weight, room - paper.indent) }
-    for at, run in runs {
-      rows.push(Words { role: paragraph.role, text: run.text, is_run_over: hangs and at > 0 })
-    }
+  for at, run in runs {
+    invariant rows.flat_map(words => pages.spelling(words))
+      == runs[..at].flat_map(each => each.spelling())
+
+    rows.push(Words {
+      role,
+      text: run.text,
+      is_run_over: hangs and at > 0,
+      continues_word: run.continues_word,
+    })
+  }
+
+  rows
+}
+
+fn wrap_paragraph(paragraph: Paragraph, format: Format) -> List<Words> {
+  claim result.flat_map(words => pages.spelling(words)) == spelled(paragraph)
+  claim if can_fit(paragraph, format) {
+    every words in result { fits(words, format) }
+  }
+
+  var rows = List<Words>()
+  for done, line in paragraph.lines {
+    invariant rows.flat_map(words => pages.spelling(words))
+      == paragraph.lines[..done].flat_map(each => wrap.spelling(each.text))
+
+    rows.append(
+      wrap_line(line.text, paragraph.role, is_in_stanza: paragraph.lines.size > 1, format)
+    )
   }
 
   rows
@@ -30,9 +97,19 @@ fn wrap_paragraph(paragraph: Paragraph, format: Format) -> List<Words> {
 // Where a paragraph's rows are among all the rows.
 data Position { start: Int, end: Int }
 
-fn rows_of(paragraphs: [Paragraph], format: Format, height: Size) -> List<Row> {
+// All the rows, as if on one endless page, and the position of each paragraph.
+data Column { rows: List<Row>, positions: List<Position> }
+
+fn stack(paragraphs: [Paragraph], format: Format) -> Column {
+  claim pages.spelled(result.rows) == paragraphs.flat_map(each => spelled(each))
+  claim if every paragraph in paragraphs { can_fit(paragraph, format) } {
+    every row in result.rows { fits(row.words, format) }
+  }
+
   var rows = List<Row>(), positions = List<Position>()
   for at, paragraph in paragraphs {
+    invariant pages.spelled(rows) == paragraphs[..at].flat_map(each => spelled(each))
+
     bond: Bond = if at > 0 and leads_into(paragraphs[at - 1], paragraph) {
       :lead_in
     } else {
@@ -43,17 +120,32 @@ fn rows_of(paragraphs: [Paragraph], format: Format, height: Size) -> List<Row> {
       rows.push(Row { words: none, bond })
     }
 
-    wrapped = wrap_paragraph(paragraph, format)
     is_prompt = paragraph.role is :spoken and paragraphs.get(at + 1)?.role is some(:response)
-    positions.push(Position { start: rows.size, end: rows.size + wrapped.size })
-    for index, words in wrapped {
-      inner = inner_bond(index, wrapped.size, may_split: is_prompt or wrapped.size > height)
-      rows.push(Row { words, bond: if index == 0 { bond } else { inner } })
-    }
+    start = rows.size
+    rows.append(rows_of(paragraph, bond, is_prompt, format))
+    positions.push(Position { start, end: rows.size })
   }
 
-  for exchange in exchanges(paragraphs, positions, height) {
-    for at in exchange.start + 1..exchange.end { rows[at].bond = :exchange }
+  Column { rows, positions }
+}
+
+// `bond` is to the paragraph above.
+fn rows_of(paragraph: Paragraph, bond: Bond, is_prompt: Bool, format: Format) -> List<Row> {
+  claim pages.spelled(result) == spelled(paragraph)
+  claim if can_fit(paragraph, format) {
+    every row in result { fits(row.words, format) }
+  }
+
+  wrapped = wrap_paragraph(paragraph, format)
+  may_split = is_prompt or wrapped.size > format.rows_per_page()
+  var rows = List<Row>()
+  for index, words in wrapped {
+    invariant pages.spelled(rows) == wrapped[..index].flat_map(each => pages.spelling(each))
+
+    rows.push(Row {
+      words,
+      bond: if index == 0 { bond } else { inner_bond(index, wrapped.size, may_split) },
+    })
   }
 
   rows
@@ -81,8 +173,20 @@ fn inner_bond(index: Int, size: Int, may_split: Bool) -> Bond {
 // Rows that are to share a page. `last` is the paragraph that they end in.
 data Exchange { start: Int, end: Int, last: Int }
 
+fn bound(take rows: List<Row>, exchanges: [Exchange]) -> List<Row> {
+  claim result.size == (old rows).size
+    and every at, row in result { row.words == (old rows)[at].words }
+  claim pages.spelled(result) == pages.spelled(old rows)
+
+  for exchange in exchanges {
+    for at in exchange.start + 1..exchange.end { rows[at].bond = :exchange }
+  }
+
+  rows
+}
+
 // A heading or an instruction counts as a prompt if a response follows it.
-fn exchanges(paragraphs: [Paragraph], positions: [Position], height: Size) -> List<Exchange> {
+fn find_exchanges(paragraphs: [Paragraph], positions: [Position], height: Size) -> List<Exchange> {
   var found = List<Exchange>(), prompt = 0
   while prompt < paragraphs.size {
     if exchange_at(prompt, paragraphs, positions, height) is some(exchange) {

@@ -4,10 +4,18 @@ import ./script { Role }
 // How firmly a row holds to the one above it, from weakest to strongest.
 pub type Bond = loose | paragraph | lead_in | exchange
 
-pub data Words { role: Role, text: Text, is_run_over: Bool = false }
+pub data Words { role: Role, text: Text, is_run_over: Bool = false, continues_word: Bool = false }
 
 // A row that has no words is the space between two paragraphs.
 pub data Row { words: Words?, bond: Bond }
+
+// This is in the form that `wrap.spelling` gives a line.
+pub spec fn spelling(row: Words?) -> [u8] {
+  words = row else return []
+  if words.continues_word { words.text.bytes } else { " " + words.text.bytes }
+}
+
+pub spec fn spelled(rows: [Row]) -> [u8] { rows.flat_map(row => spelling(row.words)) }
 
 // Rows from..to are a prompt with its response, bound to each other and to nothing else.
 spec fn is_exchange(rows: [Row], from: Int, to: Int) -> Bool {
@@ -86,6 +94,31 @@ fn extents(rows: [Row], height: Size) -> List<Extent> {
 
 pub data Page { rows: List<Words?> }
 
+pub spec fn Page.spelled(self) -> [u8] { @rows.flat_map(row => spelling(row)) }
+
 pub fn paginate(rows: [Row], height: Size) -> List<Page> {
-  extents(rows, height).map(page => Page { rows: rows[page.top..page.end].map(row => row.words) })
+  require height > 0
+  claim result.flat_map(page => page.spelled()) == spelled(rows)
+  claim every page in result { page.rows.size <= height }
+  claim every page in result {
+    every words in page.rows {
+      any row in rows { row.words == words }
+    }
+  }
+
+  all = extents(rows, height)
+  var found = List<Page>()
+  for done, extent in all {
+    invariant found.flat_map(page => page.spelled())
+      == spelled(rows[..if done == 0 { 0 } else { all[done - 1].end }])
+
+    page = Page { rows: rows[extent.top..extent.end].map(row => row.words) }
+    prove page.spelled() == spelled(rows[extent.top..extent.end])
+    prove spelled(rows[..extent.top]) == spelled(rows[..extent.start])
+    prove spelled(rows[..extent.end])
+      == spelled(rows[..extent.top]) + spelled(rows[extent.top..extent.end])
+    found.push(page)
+  }
+
+  found
 }

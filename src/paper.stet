@@ -45,6 +45,11 @@ pub fn Format.rows_per_page(self) -> Size {
 
 // Returns the width of a row, in thousandths of the style's own type size.
 pub fn Format.room(self, style: Style) -> Int {
+  // In the units of the page, a full row and its indent are within the margins.
+  claim result * @size * style.percent_size / 100
+      + (if style.is_indented { indent * @size } else { 0 })
+    <= (@paper.width - 2 * margin) * 1000
+
   full = (@paper.width - 2 * margin) * 1000 * 100 / (@size * style.percent_size)
   if style.is_indented { full - indent } else { full }
 }
