@@ -1,5 +1,6 @@
-// Turns paragraphs into rows, and says which rows belong together.
+// Turns paragraphs into rows, and rows into pages.
 import ./expand { Paragraph }
+import ./exchanges { Position, answers }
 import ./metrics
 import ./pages { Bond, Page, Row, Words }
 import ./paper { Format }
@@ -25,6 +26,11 @@ spec fn fits(row: Words?, format: Format) -> Bool {
   margin + metrics.exact_width(words.text, style.weight) <= format.room(style)
 }
 
+// No page ends with some of the rows from..to on it, and some still to come.
+spec fn share_a_page(all: [Page], from: Int, to: Int) -> Bool {
+  every page in all { page.end <= from or to <= page.end }
+}
+
 pub fn lay_out(paragraphs: [Paragraph], format: Format) -> List<Page> {
   // The pages have the paragraphs' words, letter for letter and in order.
   claim result.flat_map(page => page.spelled()) == paragraphs.flat_map(each => spelled(each))
@@ -37,9 +43,38 @@ pub fn lay_out(paragraphs: [Paragraph], format: Format) -> List<Page> {
     }
   }
 
+  // A prompt and its response are on one page if they fit on one.
+  claim if stack(paragraphs, format) returns column {
+    every prompt, first in column.positions {
+      every response, last in column.positions {
+        if answers(paragraphs, prompt, response)
+            and last.end - first.start <= format.rows_per_page() {
+          share_a_page(result, first.start, last.end)
+        }
+      }
+    }
+  }
+
+  // Whether or not they fit, a page is never turned just as the people have to answer the leader.
+  claim if stack(paragraphs, format) returns column {
+    every at in 1..paragraphs.size {
+      if exchanges.is_answered_at_once(paragraphs, at - 1) {
+        share_a_page(result, column.positions[at - 1].end - 1, column.positions[at].start + 1)
+      }
+    }
+  }
+
+  // The ends that those two claims speak of are where the pages really end.
+  claim if stack(paragraphs, format) returns column {
+    every page in result { page.is_cut_from(column.rows) }
+  }
+
   height = format.rows_per_page()
   Column { rows, positions } = take stack(paragraphs, format)
-  pages.paginate(bound(rows, find_exchanges(paragraphs, positions, height)), height)
+  found = exchanges.find(paragraphs, positions, height)
+  laid_out = pages.paginate(exchanges.mark(rows, found), height)
+  prove every exchange in found { share_a_page(laid_out, exchange.start, exchange.end) }
+  laid_out
 }
 
 // In a paragraph of several lines, such as a stanza, the rest of a long line is indented so that it
@@ -94,9 +129,6 @@ fn wrap_paragraph(paragraph: Paragraph, format: Format) -> List<Words> {
   rows
 }
 
-// Where a paragraph's rows are among all the rows.
-data Position { start: Int, end: Int }
-
 // All the rows, as if on one endless page, and the position of each paragraph.
 data Column { rows: List<Row>, positions: List<Position> }
 
@@ -106,8 +138,29 @@ fn stack(paragraphs: [Paragraph], format: Format) -> Column {
     every row in result.rows { fits(row.words, format) }
   }
 
+  claim result.positions.size == paragraphs.size and exchanges.is_in_order(result.positions)
+  claim every row in result.rows { row.bond != :exchange }
+
+  // Each position has just its paragraph's rows, and there's at most one row of space above it.
+  claim every at, position in result.positions {
+    position.end <= result.rows.size
+      and pages.spelled(result.rows[position.start..position.end]) == spelled(paragraphs[at])
+      and (every row in position.start..position.end { result.rows[row].words is not none })
+      and (at == 0 or position.start <= result.positions[at - 1].end + 1)
+  }
+
   var rows = List<Row>(), positions = List<Position>()
   for at, paragraph in paragraphs {
+    invariant positions.size == at and exchanges.is_in_order(positions)
+    invariant rows.size == (positions.last()?.end else 0)
+    invariant every row in rows { row.bond != :exchange }
+    invariant every done, position in positions {
+      position.end <= rows.size
+        and pages.spelled(rows[position.start..position.end]) == spelled(paragraphs[done])
+        and (every row in position.start..position.end { rows[row].words is not none })
+        and (done == 0 or position.start <= positions[done - 1].end + 1)
+    }
+
     invariant pages.spelled(rows) == paragraphs[..at].flat_map(each => spelled(each))
 
     bond: Bond = if at > 0 and leads_into(paragraphs[at - 1], paragraph) {
@@ -120,9 +173,9 @@ fn stack(paragraphs: [Paragraph], format: Format) -> Column {
       rows.push(Row { words: none, bond })
     }
 
-    is_prompt = paragraph.role is :spoken and paragraphs.get(at + 1)?.role is some(:response)
+    has_response = paragraph.role is :spoken and paragraphs.get(at + 1)?.role is some(:response)
     start = rows.size
-    rows.append(rows_of(paragraph, bond, is_prompt, format))
+    rows.append(rows_of(paragraph, bond, has_response, format))
     positions.push(Position { start, end: rows.size })
   }
 
@@ -130,14 +183,18 @@ fn stack(paragraphs: [Paragraph], format: Format) -> Column {
 }
 
 // `bond` is to the paragraph above.
-fn rows_of(paragraph: Paragraph, bond: Bond, is_prompt: Bool, format: Format) -> List<Row> {
+fn rows_of(paragraph: Paragraph, bond: Bond, has_response: Bool, format: Format) -> List<Row> {
   claim pages.spelled(result) == spelled(paragraph)
+  claim every row in result {
+    row.words is not none and (row.bond == bond or row.bond != :exchange)
+  }
+
   claim if can_fit(paragraph, format) {
     every row in result { fits(row.words, format) }
   }
 
   wrapped = wrap_paragraph(paragraph, format)
-  may_split = is_prompt or wrapped.size > format.rows_per_page()
+  may_split = has_response or wrapped.size > format.rows_per_page()
   var rows = List<Row>()
   for index, words in wrapped {
     invariant pages.spelled(rows) == wrapped[..index].flat_map(each => pages.spelling(each))
@@ -168,82 +225,4 @@ fn leads_into(above: Paragraph, below: Paragraph) -> Bool {
 // A prompt that can't share a page with all of its response is split, so that its last rows do.
 fn inner_bond(index: Int, size: Int, may_split: Bool) -> Bond {
   if index == 1 or index == size - 1 { :lead_in } else if may_split { :loose } else { :paragraph }
-}
-
-// Rows that are to share a page. `last` is the paragraph that they end in.
-data Exchange { start: Int, end: Int, last: Int }
-
-fn bound(take rows: List<Row>, exchanges: [Exchange]) -> List<Row> {
-  claim result.size == (old rows).size
-    and every at, row in result { row.words == (old rows)[at].words }
-  claim pages.spelled(result) == pages.spelled(old rows)
-
-  for exchange in exchanges {
-    for at in exchange.start + 1..exchange.end { rows[at].bond = :exchange }
-  }
-
-  rows
-}
-
-// A heading or an instruction counts as a prompt if a response follows it.
-fn find_exchanges(paragraphs: [Paragraph], positions: [Position], height: Size) -> List<Exchange> {
-  var found = List<Exchange>(), prompt = 0
-  while prompt < paragraphs.size {
-    if exchange_at(prompt, paragraphs, positions, height) is some(exchange) {
-      found.push(exchange)
-      prompt = exchange.last
-    }
-
-    prompt += 1
-  }
-
-  found
-}
-
-// Takes as many paragraphs of the response as will fit on a page with the prompt. If none will, a
-// spoken prompt's last rows go with it, so that the page isn't turned just as it's time to answer.
-fn exchange_at(
-  prompt: Int,
-  paragraphs: [Paragraph],
-  positions: [Position],
-  height: Size,
-) -> Exchange? {
-  Position { start, end } = positions[prompt]
-  if fit_response(prompt, start, paragraphs, positions, height) is some(whole) { return whole }
-  if paragraphs[prompt].role is not :spoken { return none }
-  last_rows = max(start, end - 2)
-  if fit_response(prompt, last_rows, paragraphs, positions, height) is some(part) { return part }
-  if paragraphs.get(prompt + 1)?.role is not some(:response) { return none }
-
-  Exchange { start: end - 1, end: end + 1, last: prompt + 1 }
-}
-
-// `start` is the row of the prompt that the page would begin with.
-fn fit_response(
-  prompt: Int,
-  start: Int,
-  paragraphs: [Paragraph],
-  positions: [Position],
-  height: Size,
-) -> Exchange? {
-  var last = prompt
-  for next in prompt + 1..paragraphs.size {
-    if positions[next].end - start > height { break }
-    if not continues_exchange(paragraphs[last], paragraphs[next]) { break }
-    if paragraphs[next].role is :response { last = next }
-  }
-
-  if last > prompt { Exchange { start, end: positions[last].end, last } } else { none }
-}
-
-fn continues_exchange(latest: Paragraph, next: Paragraph) -> Bool {
-  match next.role {
-    :spoken => false
-    :heading => next.is_refrain
-    :instruction => true
-    // A verse isn't more of the response above it, even if the people say that too.
-    :response => next.is_refrain
-      or latest.role is not :response
-      or not (latest.is_refrain or next.is_first_verse)
-  }
 }

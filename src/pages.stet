@@ -18,7 +18,7 @@ pub spec fn spelling(row: Words?) -> [u8] {
 pub spec fn spelled(rows: [Row]) -> [u8] { rows.flat_map(row => spelling(row.words)) }
 
 // Rows from..to are a prompt with its response, bound to each other and to nothing else.
-spec fn is_exchange(rows: [Row], from: Int, to: Int) -> Bool {
+pub spec fn is_exchange(rows: [Row], from: Int, to: Int) -> Bool {
   0 <= from < to <= rows.size
     and rows[from].bond != :exchange
     and (to == rows.size or rows[to].bond != :exchange)
@@ -92,7 +92,14 @@ fn extents(rows: [Row], height: Size) -> List<Extent> {
   found
 }
 
-pub data Page { rows: List<Words?> }
+// `end` is the position, among all the rows, of the first that comes after this page.
+pub data Page { rows: List<Words?>, end: Int }
+
+// The page has just the rows that lead up to its end.
+pub spec fn Page.is_cut_from(self, all: [Row]) -> Bool {
+  @rows.size <= @end <= all.size
+    and every at, words in @rows { words == all[@end - @rows.size + at].words }
+}
 
 pub spec fn Page.spelled(self) -> [u8] { @rows.flat_map(row => spelling(row)) }
 
@@ -100,11 +107,8 @@ pub fn paginate(rows: [Row], height: Size) -> List<Page> {
   require height > 0
   claim result.flat_map(page => page.spelled()) == spelled(rows)
   claim every page in result { page.rows.size <= height }
-  claim every page in result {
-    every words in page.rows {
-      any row in rows { row.words == words }
-    }
-  }
+  claim every page in result { page.is_cut_from(rows) }
+  claim every page in result { splits_no_exchange(rows, height, page.end) }
 
   all = extents(rows, height)
   var found = List<Page>()
@@ -112,7 +116,7 @@ pub fn paginate(rows: [Row], height: Size) -> List<Page> {
     invariant found.flat_map(page => page.spelled())
       == spelled(rows[..if done == 0 { 0 } else { all[done - 1].end }])
 
-    page = Page { rows: rows[extent.top..extent.end].map(row => row.words) }
+    page = Page { rows: rows[extent.top..extent.end].map(row => row.words), end: extent.end }
     prove page.spelled() == spelled(rows[extent.top..extent.end])
     prove spelled(rows[..extent.top]) == spelled(rows[..extent.start])
     prove spelled(rows[..extent.end])
