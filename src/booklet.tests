@@ -1,0 +1,203 @@
+// Draws an order and its texts, and compares the HTML and the note with a plain model's.
+import ./fixtures { calendar_text, date, ranking_text }
+import ./printable
+import ./script { Role }
+
+// What the fixtures' calendar has on three dates.
+table Day | when: Str    | kept: Str?        | seasons: Str {
+  feast   | "2027-03-25" | "Maundy Thursday" | "Holy Week,Lent"
+  fast    | "2027-03-01" | none              | "Lent"
+  feria   | "2027-07-01" | none              | ""
+}
+
+table Fallback | written: Str {
+  usual        | "Usual"
+  by_day       | `For {day}`
+  by_season    | `For {season}`
+  missing      | "Missing"
+  amen         | "Amen"
+}
+
+type Fallbacks = List<Fallback> where 1 <= it.size <= 3
+type Items = List<Item> where it.size <= 4
+type Verses = List<Bool> where 1 <= it.size <= 3  // True for a verse that has a response.
+
+type Item =
+  | words(Role, u8)
+  | blank
+  | use(Fallbacks, is_required: Bool)
+  | in_lent(is_negated: Bool, then: List<Item>, otherwise: List<Item>)
+  | psalm(Fallbacks, Verses)
+
+fn typed(role: Role, number: Int) -> Text { "{role.mark else ""} <i>{number}  &  Señor\n" }
+
+fn typed_slot(fallbacks: [Fallback]) -> Text { fallbacks.map(each => each.written).join(" | ") }
+
+fn typed_items(items: [Item]) -> Text {
+  items
+    .map(item => match item {
+      :words(role, number) => typed(role, number)
+      :blank => "\n"
+      :use(slot, is_required) =>
+        "{if is_required { "@use" } else { "@optional" }} {typed_slot(slot)}\n"
+      :in_lent(is_negated, then, otherwise) =>
+        "@if season is {if is_negated { "not" } else { "" }} Lent\n"
+          + "{typed_items(then)}@else\n{typed_items(otherwise)}@end\n"
+      :psalm(slot, verses) => {
+        body = verses.map(
+          has_response => typed(:spoken, 1) + if has_response { typed(:response, 2) } else { "" }
+        )
+        "@refrain {typed_slot(slot)}\n{body.join("\n")}@end\n"
+      }
+    })
+    .join("")
+}
+
+type Refused {}
+
+// Each text is in a file of its own name.
+type Model { day: Day, texts: Map<Text, List<Item>>, open: List<Text> = [], note: List<Text> = [] }
+
+fn Model.lines(edit self, items: [Item]) -> List<(Role, Int)> {
+  var lines = List<(Role, Int)>()
+  for item in items {
+    match item {
+      :words(role, number) => lines.push((role, number))
+      :blank => {}
+      :use(slot, is_required) => lines.append(@slot(slot, is_required))
+      :in_lent(is_negated, then, otherwise) => {
+        holds = (@day is not :feria) != is_negated
+        @note.append(if holds { ["Followed"] } else { ["Skipped", "Followed"] })
+        lines.append(@lines(if holds { then } else { otherwise }))
+      }
+      :psalm(slot, verses) => {
+        var refrain = @slot(slot, is_required: true)
+        if refrain.all(line => line.0 is not :response) {
+          refrain =
+            refrain.map(line => if line.0 is :spoken { (Role.response, line.1) } else { line })
+        }
+
+        for has_response in verses {
+          lines.push((:spoken, 1))
+          if has_response { lines.push((:response, 2)) }
+          lines.extend(refrain)
+        }
+
+        @note.push("The refrain is written out after {verses.size.with_noun("verse", "verses")}.")
+      }
+    }
+  }
+
+  lines
+}
+
+fn Model.slot(edit self, fallbacks: [Fallback], is_required: Bool) -> List<(Role, Int)> {
+  for fallback in fallbacks {
+    names: List<Text> = match fallback {
+      :by_day => if @day.kept is some(name) { ["For {name}"] } else { [] }
+      :by_season => @day.seasons.split(',').filter(name => name != "").map(name => "For {name}")
+      else => [fallback.written]
+    }
+
+    if names.is_empty() {
+      @note.push("\"{fallback.written}\" doesn't apply on this date.")
+    }
+
+    for name in names {
+      items = copy @texts.get(name) else {
+        @note.push("\"{name}\" isn't supplied.")
+        continue
+      }
+
+      if @open.has(name) { fail Refused {} }
+      @note.push("Used \"{name}\", from {name}:1.")
+      @open.push(name)
+      lines = @lines(items)
+      _ = @open.pop()
+      if is_required and lines.is_empty() { fail Refused {} }
+      return lines
+    }
+  }
+
+  if is_required { fail Refused {} }
+  @note.push("Left out, as it's optional.")
+  []
+}
+
+// The note's indented sentences, with a condition's cut down to its verdict.
+fn explanations(note: Str) -> List<Text> {
+  note.lines()
+    .filter(
+      line => line.starts_with("  ") and not line.contains(": @") and not line.contains("outranks")
+    )
+    .map(line => "{line.trim().cut_text(", as the").0.cut_text(", as no").0}")
+}
+
+table style_for(role: Role) -> Str {
+  :heading     => "large"
+  :instruction => "aside"
+  :response    => "strong"
+  :spoken      => "plain"
+}
+
+fn check_against_model(order: [Item], texts: Map<Text, List<Item>>, day: Day) {
+  sources = Sources {
+    calendar: File { name: "calendar", contents: calendar_text },
+    ranking: File { name: "ranking", contents: ranking_text },
+    order: File { name: "order", contents: typed_items(order) },
+    texts: texts.map((name, items) => File {
+      name,
+      contents: "@text {name}\n{typed_items(items)}\n>",
+    }),
+    unread: [],
+  }
+
+  request = Request {
+    order_name: "o",
+    date: date(day.when),
+    preferred: none,
+    format: Format { paper: :a4, size: 24 },
+  }
+
+  var model = Model { day, texts }
+  lines = model.lines(order) catch _ { [] }
+  if lines.is_empty() {
+    expect make(sources, request) fails Mistake { .. }
+    return
+  }
+
+  made = make(sources, request)
+  expect printable.html(made)
+      .into_text()
+      .lines()
+      .filter(line => line.starts_with("<p "))
+      .map(line => "{line}")
+    == lines.map(((role, number)) => {
+      "<p class=\"{style_for(role)}\" dir=\"auto\"><span>&lt;i&gt;{number} &amp; Señor</span></p>"
+    })
+
+  expect made.preview().lines().filter(line => line.contains("<i>")).map(line => "{line}")
+    == lines.map(((role, number)) => "{role.mark else " "} <i>{number} & Señor")
+  expect explanations(made.note) == model.note
+}
+
+test "any order gives the model's booklet and note, or neither" (
+  order: Items,
+  usual: Items,
+  proper: Items?,
+  holy_week: Items?,
+  lent: Items?,
+) {
+  var texts = Map<Text, List<Item>>()
+  texts["Amen"] = [:words(:spoken, 0)]
+  texts["Usual"] = usual
+  if proper is some(items) { texts["For Maundy Thursday"] = items }
+  if holy_week is some(items) { texts["For Holy Week"] = items }
+  if lent is some(items) { texts["For Lent"] = items }
+
+  // A drawn order is often refused for one of its items, so each is tried by itself too.
+  for day in Day.all {
+    check_against_model(order, texts, day)
+    for item in order { check_against_model([item], texts, day) }
+  }
+}
