@@ -33,7 +33,14 @@ test "a slot that nothing fills is a mistake, unless it's optional" {
 }
 
 test "a text that prints nothing doesn't fill a slot, and isn't passed over either" {
-  body = each("@optional Nothing", "@if weekday is Sunday\na\n@end", `@show {kind}`, ">", `\`)
+  body = each(
+    "@optional Nothing",
+    "@if weekday is Sunday\na\n@end",
+    `@show {kind}`,
+    ">",
+    "> \u{200b}",
+    `\`,
+  )
   texts = "@text A\n{body}\n@text B\nb"
   required = each("@use A | B", "@refrain A | B\nverse\n@end")
   expect written("before\n{required}\nafter", texts, "2027-07-01")
@@ -91,6 +98,7 @@ fn with_refrain(verses: Str, refrain: Str = "R") -> Text {
 
 test "a refrain follows every verse, as a response" {
   expect with_refrain("a\nb\n\nc") == "a b / > R / c / > R"
+  expect with_refrain("a\n\u{200b}\nb") == "a / > R / b / > R"
   expect with_refrain("@use Psalm") == "p / > R / q / > R"
   expect with_refrain("> a\n\n> b") == "> a / > R / > b / > R"
   expect written("a\n@refrain R\nb\n@end\n> c", "@text R\nR") == "a / b / > R / > c"

@@ -63,7 +63,7 @@ fn read_words(line: Line) -> Step {
 }
 
 fn print(role: Role, marked: Str, line: Line) -> Step {
-  text = unicode.trim(marked)
+  text = source.trim(marked)
   if text.is_empty() { :end_paragraph } else { :print(role, Line { place: line.place, text }) }
 }
 

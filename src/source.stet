@@ -26,11 +26,21 @@ fn is_control(character: Char) -> Bool {
     and unicode.category(character) is :control | :line_separator | :paragraph_separator
 }
 
+// Text that's pasted from a web page often has characters of no width, such as U+200B.
+fn looks_blank(text: Str) -> Bool {
+  text.chars.all(character => character.is_space() or unicode.is_default_ignorable(character))
+}
+
+// Returns `text` without the spaces around it, or nothing if none of it can be seen.
+pub fn trim(text: Str) -> Str {
+  if looks_blank(text) { "" } else { unicode.trim(text) }
+}
+
 // Returns the lines that aren't comments, without the spaces around them. Blank ones are kept.
 pub fn File.lines(self) -> List<Line> {
   var lines = List<Line>()
   for index, text in @contents.lines() {
-    line = Line { place: Place { file: @name, line: index + 1 }, text: unicode.trim(text) }
+    line = Line { place: Place { file: @name, line: index + 1 }, text: trim(text) }
     if line.text.chars.first_where(is_control) is some(character) {
       fail line.mistake("this line has a control character, U+{Int(character).hex(4)}")
     }
@@ -44,10 +54,24 @@ pub fn File.lines(self) -> List<Line> {
 // Two names are the same if their keys are. A word processor's apostrophes and spaces don't count,
 // or a text that was supplied would be passed over for a difference that nobody can see.
 pub fn key(name: Str) -> Text {
-  unicode.name_key(unicode.words(name).join(" ").replace("’", "'"))
+  var plain = ""
+  for character in name.chars {
+    if character is '’' | '‘' | 'ʼ' {
+      plain.push('\'')
+    } else if not unicode.is_default_ignorable(character) {
+      plain.push_char(character)
+    }
+  }
+
+  unicode.name_key(unicode.words(plain).join(" "))
 }
 
 expect key("All  Saints’\u{a0}DAY ") == key("all saints' day")
+
+test "a name is the same with any apostrophe, and with characters that can't be seen" {
+  expect key("All Saints{each("‘", "ʼ", "'\u{200b}")} Day") == key("All Saints' Day")
+  expect key("Annun\u{ad}ciation \u{feff}") == key("Annunciation")
+}
 
 test "lines keep their numbers, and lose comments, padding and Windows line ends" {
   lines = File { name: "a", contents: "\u{feff}// note\r\n  one \r\n\r\ntwo // three" }.lines()
