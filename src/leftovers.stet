@@ -27,7 +27,10 @@ fn has_numbered(words: [Str], nouns: Str) -> Bool {
   false
 }
 
-const pointers = "see repeat sing turn go refer return cf"
+fn is_pointer(word: Str) -> Bool {
+  word is "see" | "repeat" | "sing" | "turn" | "go" | "refer" | "return" | "cf"
+}
+
 const fillers = "the to also back from first second third last final previous opening"
 
 const targets = "verse verses stanza line refrain chorus antiphon above below overleaf "
@@ -38,7 +41,7 @@ fn points_elsewhere(words: [Str]) -> Bool {
   for at, word in words {
     rest = words[at + 1..]
     if word == "as" and rest.first() is some("above" | "below") { return true }
-    if not is_one_of(word, pointers) { continue }
+    if not is_pointer(word) { continue }
     object = rest[rest.find_where(next => not is_one_of(next, fillers)) else continue..]
     if is_one_of(object[0], targets) or is_number(object[0]) or is_number(object.get(1)) {
       return true
@@ -48,13 +51,17 @@ fn points_elsewhere(words: [Str]) -> Bool {
   false
 }
 
-const cues = "refrain chorus antiphon repeat r ℟ twice x2 x3 2x 3x"
+fn is_cue_word(word: Str) -> Bool {
+  word is "refrain" | "chorus" | "antiphon" | "r" | "℟" | "repeat" | "twice" | "x2" | "x3" | "2x"
+    | "3x"
+}
+
 const opening = ascii_set("([")
 const closing = ascii_set(")]")
 
 fn is_cue(text: Str) -> Bool {
   words = words_of(text).filter(word => word != "the")
-  not words.is_empty() and words.all(word => is_one_of(word, cues))
+  not words.is_empty() and words.all(is_cue_word)
 }
 
 // A cue counts at the end of a line or in brackets. At the start it only labels what follows.
@@ -87,7 +94,7 @@ fn seems_a_reference(line: Str, role: Role, has_words_below: Bool) -> Bool {
     // A heading may well be "Refrain" or "Hymn 345", so long as its words are there.
     :heading => not has_words_below and has_numbered(words, "hymn song psalm canticle")
     :response if text.ends_with("...") or text.ends_with("…") => true
-    else => has_cue(text) or has_numbered(words, "hymn")
+    else => (words.any(is_cue_word) and has_cue(text)) or has_numbered(words, "hymn")
   }
 }
 
