@@ -11,14 +11,6 @@ spec fn spelled(paragraph: Paragraph) -> [u8] {
   paragraph.lines.flat_map(line => wrap.spelling(line.text))
 }
 
-// No one character is too wide for a row, even one that's indented.
-spec fn can_fit(paragraph: Paragraph, format: Format) -> Bool {
-  style = paper.style_of(paragraph.role)
-  every line in paragraph.lines {
-    wrap.can_fit(line.text, style.weight, format.room(style) - paper.indent)
-  }
-}
-
 spec fn fits(row: Words?, format: Format) -> Bool {
   words = row else return true
   style = paper.style_of(words.role)
@@ -37,10 +29,8 @@ pub fn lay_out(paragraphs: [Paragraph], format: Format) -> List<Page> {
 
   // Nothing runs off the bottom or the side.
   claim every page in result { page.rows.size <= format.rows_per_page() }
-  claim if every paragraph in paragraphs { can_fit(paragraph, format) } {
-    every page in result {
-      every row in page.rows { fits(row, format) }
-    }
+  claim every page in result {
+    every row in page.rows { fits(row, format) }
   }
 
   // A prompt and its response are on one page if they fit on one.
@@ -81,13 +71,7 @@ pub fn lay_out(paragraphs: [Paragraph], format: Format) -> List<Page> {
 // isn't taken for a new one.
 fn wrap_line(line: Str, role: Role, is_in_stanza: Bool, format: Format) -> List<Words> {
   claim result.flat_map(words => pages.spelling(words)) == wrap.spelling(line)
-  claim if wrap.can_fit(
-    line,
-    paper.style_of(role).weight,
-    format.room(paper.style_of(role)) - paper.indent,
-  ) {
-    every words in result { fits(words, format) }
-  }
+  claim every words in result { fits(words, format) }
 
   style = paper.style_of(role)
   room = format.room(style)
@@ -112,9 +96,7 @@ fn wrap_line(line: Str, role: Role, is_in_stanza: Bool, format: Format) -> List<
 
 fn wrap_paragraph(paragraph: Paragraph, format: Format) -> List<Words> {
   claim result.flat_map(words => pages.spelling(words)) == spelled(paragraph)
-  claim if can_fit(paragraph, format) {
-    every words in result { fits(words, format) }
-  }
+  claim every words in result { fits(words, format) }
 
   var rows = List<Words>()
   for done, line in paragraph.lines {
@@ -134,9 +116,7 @@ data Column { rows: List<Row>, positions: List<Position> }
 
 fn stack(paragraphs: [Paragraph], format: Format) -> Column {
   claim pages.spelled(result.rows) == paragraphs.flat_map(each => spelled(each))
-  claim if every paragraph in paragraphs { can_fit(paragraph, format) } {
-    every row in result.rows { fits(row.words, format) }
-  }
+  claim every row in result.rows { fits(row.words, format) }
 
   claim result.positions.size == paragraphs.size and exchanges.is_in_order(result.positions)
   claim every row in result.rows { row.bond != :exchange }
@@ -189,9 +169,7 @@ fn rows_of(paragraph: Paragraph, bond: Bond, has_response: Bool, format: Format)
     row.words is not none and (row.bond == bond or row.bond != :exchange)
   }
 
-  claim if can_fit(paragraph, format) {
-    every row in result { fits(row.words, format) }
-  }
+  claim every row in result { fits(row.words, format) }
 
   wrapped = wrap_paragraph(paragraph, format)
   may_split = has_response or wrapped.size > format.rows_per_page()

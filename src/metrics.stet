@@ -23,7 +23,12 @@ const bold_widths: [Int; 95] = [
   611, 611, 389, 556, 333, 611, 556, 778, 556, 556, 500, 389, 280, 389, 584,
 ]
 
+// No character is taken to be wider than this.
+pub const widest = 1100
+
 fn character_width(character: Char, weight: Weight) -> Int {
+  claim result <= widest
+
   match character {
     ' '..='~' => match weight {
       :regular => regular_widths[Int(character) - 32]
@@ -34,7 +39,7 @@ fn character_width(character: Char, weight: Weight) -> Int {
     else => match unicode.category(character) {
       :nonspacing_mark | :format => 0
       :lowercase_letter => 950
-      else => 1100
+      else => widest
     }
   }
 }
@@ -59,6 +64,14 @@ pub fn width(text: Str, weight: Weight) -> Int {
   }
 
   total
+}
+
+pub fn first_char(text: Str) -> Str {
+  claim every weight: Weight { exact_width(result, weight) <= widest }
+  claim text.starts_with(result)
+
+  first = text.chars.first() else return ""
+  text[..first.utf8_size()]
 }
 
 pub proof fn widths_add(first: [u8], second: [u8], weight: Weight) {

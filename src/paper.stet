@@ -45,6 +45,8 @@ pub fn Format.rows_per_page(self) -> Size {
 
 // Returns the width of a row, in thousandths of the style's own type size.
 pub fn Format.room(self, style: Style) -> Int {
+  claim result - indent >= metrics.widest
+
   // In the units of the page, a full row and its indent are within the margins.
   claim result * @size * style.percent_size / 100
       + (if style.is_indented { indent * @size } else { 0 })

@@ -20,17 +20,31 @@ spec fn Piece.spelling(self) -> [u8] {
   if @gap == 0 { @text.bytes } else { " " + @text.bytes }
 }
 
-// Unlike `unicode.graphemes`, this is proved to lose nothing.
-fn characters(word: Str) -> List<Str> {
+// Keeps each letter with its accents, unless so many are stacked up that no row could hold them.
+fn characters(word: Str, weight: Weight, room: Int) -> List<Str> {
   claim result.flat_map(part => part.bytes) == word.bytes
+  claim if room >= metrics.widest {
+    every part in result { exact_width(part, weight) <= room }
+  }
 
-  var parts = List<Str>(), start = 0
+  var parts = List<Str>(), start = 0, stack_end = 0
   while start < word.size {
     invariant start <= word.size and parts.flat_map(part => part.bytes) == word.bytes[..start]
 
-    end = start + unicode.first_graphemes(word[start..], 1).size
-    parts.push(word[start..end])
-    start = end
+    rest = word[start..]
+    var part = if start < stack_end {
+      metrics.first_char(rest)
+    } else {
+      unicode.first_graphemes(rest, 1)
+    }
+
+    if metrics.width(part, weight) > room {
+      stack_end = max(stack_end, start + part.size)
+      part = metrics.first_char(rest)
+    }
+
+    parts.push(part)
+    start += part.size
   }
 
   parts
@@ -38,11 +52,6 @@ fn characters(word: Str) -> List<Str> {
 
 spec fn Piece.is_measured(self, weight: Weight) -> Bool {
   @width == exact_width(@text, weight) and (@gap == 0 or @gap == exact_width(" ", weight))
-}
-
-// Nothing can be done about one character that's wider than the page.
-pub spec fn can_fit(line: Str, weight: Weight, room: Int) -> Bool {
-  line.words().list().all(word => characters(word).all(part => metrics.width(part, weight) <= room))
 }
 
 // A word that's too wide for any row may be split between characters. No hyphen is added.
@@ -53,7 +62,7 @@ fn pieces(line: Str, weight: Weight, room: Int) -> List<Piece> {
   }
 
   claim every piece in result { piece.is_measured(weight) }
-  claim if can_fit(line, weight, room) {
+  claim if room >= metrics.widest {
     every piece in result { piece.width <= room }
   }
 
@@ -64,7 +73,12 @@ fn pieces(line: Str, weight: Weight, room: Int) -> List<Piece> {
     invariant found.flat_map(piece => piece.spelling())
       == line.word_list()[..done].flat_map(each => " " + each)
 
-    parts: List<Str> = if metrics.width(word, weight) <= room { [word] } else { characters(word) }
+    parts: List<Str> = if metrics.width(word, weight) <= room {
+      [word]
+    } else {
+      characters(word, weight, room)
+    }
+
     spec before = found.flat_map(piece => piece.spelling())
     for at, text in parts {
       invariant found.flat_map(piece => piece.spelling())
@@ -167,7 +181,7 @@ pub fn wrap(line: Str, weight: Weight, room: Int) -> List<Run> {
     every run in result { not run.continues_word }
   }
 
-  claim if can_fit(line, weight, room) {
+  claim if room >= metrics.widest {
     every run in result { exact_width(run.text, weight) <= room }
   }
 

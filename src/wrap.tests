@@ -17,10 +17,14 @@ test "an accent stays with its letter, and a no-break space holds" {
   expect wrapped("1 2\u{a0}3", :regular, 1500) == ["1", "2\u{a0}3"]
 }
 
+test "letters that stack up into one character are split if they'd run off the page" {
+  expect wrapped("ᄀᄀᄀᄀᄀ", :regular, 2200) == ["ᄀᄀ", "ᄀᄀ", "ᄀ"]
+}
+
 test "any text keeps its characters, and fits" (line: Text, weight: Weight, room: u16) {
   rows = wrapped(line, weight, room)
   expect rows.join("").replace(" ", "") == line.words().list().join("")
-  expect rows.all(row => metrics.width(row, weight) <= room or unicode.grapheme_count(row) == 1)
+  expect rows.all(row => metrics.width(row, weight) <= room or row.char_count() == 1)
   if line.words().all(word => metrics.width(word, weight) <= room) {
     expect rows.join(" ") == line.words().list().join(" ")
   }
