@@ -118,6 +118,17 @@ test "the booklet and its note are saved, but only once a tie is settled" with s
   })
 }
 
+test "type is 20 points on letter paper, unless the command says otherwise" with scenarios {
+  with_church(() => {
+    for (options, paper, size) in [("", "letter", 20), (" --paper a4 --size 28", "a4", 28)] {
+      expect run_command(keep_andrew + options).exit_code == 0
+      expect read_file(saved_booklet) is some(html)
+        and html.contains("size: {paper};")
+        and html.contains("font: {size}pt/")
+    }
+  })
+}
+
 test "a folder that can't be written exits with 3" with scenarios {
   with_church(() => {
     write_file("out", "a file is in the way")

@@ -85,3 +85,11 @@ pub proof fn widths_add(first: [u8], second: [u8], weight: Weight) {
 expect width("Amen.", :regular) == 667 + 833 + 556 + 556 + 278
 expect width("Amen.", :bold) == 722 + 889 + 556 + 611 + 278
 expect width("e\u{301}", :regular) == width("e", :regular)
+expect width("“é”—’", :regular) == 500 + 950 + 500 + 1100 + 278
+
+test "no character of the tables is out of proportion" {
+  for code in 0..95 {
+    expect 190 < regular_widths[code] <= 1015 and 230 < bold_widths[code] <= 1015
+    expect -40 <= bold_widths[code] - regular_widths[code] <= 119
+  }
+}

@@ -58,3 +58,4 @@ pub fn Format.room(self, style: Style) -> Int {
 
 expect Format { paper: :letter, size: 20 }.rows_per_page() == 22
 expect Format { paper: :letter, size: 20 }.room(:large) == 21_000
+expect Format { paper: :a4, size: 16 }.room(:plain) == 30_437

@@ -1,5 +1,8 @@
+import unicode
 import ./fixtures { service }
 import ./layout
+import ./metrics { Weight }
+import ./script { Role }
 
 fn printed(order: Str, format: Format = Format { paper: :letter, size: 20 }) -> Text {
   pages = layout.lay_out(service(order).paragraphs, format)
@@ -27,4 +30,71 @@ test "pages are numbered, and have the size that was asked for" {
   expect page.count("<section>") == 2 and page.contains("<footer>2 / 2</footer>")
   expect page.contains("size: a4;") and page.contains("font: 36pt/50.400pt Arial")
   expect page.contains(`.rows { height: 655.200pt; }`)
+}
+
+// Each of these lengths is one that the layout counts on.
+test "the style sheet gives each row the size, weight and place that it was measured for" {
+  expect printed("a").contains("""
+    @page \{ size: letter; margin: 54pt; }
+    body \{ margin: 0; color: #000; background: #fff; }
+    body \{ font: 20pt/28.000pt Arial, "Liberation Sans", Helvetica, sans-serif; }
+    section \{ width: 504pt; break-inside: avoid; }
+    section + section \{ break-before: page; }
+    .rows \{ height: 644.000pt; }
+    p, footer \{ margin: 0; height: 28.000pt; white-space: pre; }
+    footer \{ text-align: center; }
+    .large \{ font-weight: bold; font-size: 120%; }
+    .aside \{ font-weight: normal; font-size: 100%; border-inline-start: 4.000pt solid #777; padding-inline-start: 16.000pt; }
+    .strong \{ font-weight: bold; font-size: 100%; }
+    .plain \{ font-weight: normal; font-size: 100%; }
+    .run-over span \{ margin-inline-start: 20.000pt; }
+    """)
+}
+
+// Reads the number that follows `label` in a rule of the style sheet, or 0 if the rule has none.
+fn number_in(page: Str, selector: Str, label: Str) -> F64 {
+  rule = page.lines().first_where(line => line.starts_with(selector)) else panic("no such rule")
+  rest = rule.cut_text(label).1 else return 0.0
+  rest.split_in(ascii_set("p%"))[0].to_float() else panic("not a number")
+}
+
+test "by the HTML's own lengths, the print is large and inside the paper's margins" (
+  format: Format,
+  role: Role,
+  words: List<(Char, u8)>,
+) {
+  letters = words.filter(word => unicode.is_letter(word.0))
+  line = letters.map(((letter, count)) => "{letter}".repeat(Int(count) % 40)).join(" ")
+  page = printed("{role.mark else ""} W {line}\n".repeat(2), format)
+
+  (width_mm, height_mm) = if page.contains("size: a4;") { (210.0, 297.0) } else { (215.9, 279.4) }
+  margins = 2.0 * number_in(page, "@page", "margin: ")
+  pitch = number_in(page, "p, footer", "height: ")
+  rows_height = number_in(page, ".rows", "height: ")
+  expect margins + rows_height + pitch <= height_mm * 72.0 / 25.4 + 0.001
+  for sheet in page.split_text("<section>") { expect F64(sheet.count("<p")) * pitch < rows_height }
+
+  for row in page.lines().filter(row => row.starts_with("<p ")) {
+    style = ".{row.split('"').list()[1].cut(' ').0} "
+    size = number_in(page, "body \{ font", "font: ") * number_in(page, style, "font-size: ") / 100.0
+    expect 16.0 <= size <= pitch
+
+    var edge = number_in(page, style, "border-inline-start: ")
+      + number_in(page, style, "padding-inline-start: ")
+    if row.contains(" run-over") { edge += number_in(page, ".run-over", "start: ") }
+    text = row.split_text("<span>")[1].trim_suffix("</span></p>")
+    weight: Weight = if page.contains("{style}\{ font-weight: bold") { :bold } else { :regular }
+    expect margins + edge + size * F64(metrics.width(text, weight)) / 1000.0
+      <= width_mm * 72.0 / 25.4 + 0.001
+  }
+}
+
+test "the rest of a stanza's long line is indented, in the HTML and the preview" {
+  format = Format { paper: :letter, size: 60 }
+  order = "one two three four five\nsix"
+  expect printed(order, format)
+    .contains(`<p class="plain run-over" dir="auto"><span>four five</span>`)
+  pages = layout.lay_out(service(order).paragraphs, format)
+  expect Booklet { title: "", format, pages, note: "" }.preview()
+    .contains("\n    four five\n  six\n")
 }
