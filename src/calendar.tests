@@ -11,6 +11,11 @@ test "a date has every season and day that falls on it" {
   expect calendar.days_on(date("2027-07-01")).is_empty()
 }
 
+test "a name may have a colon in it" {
+  calendar = read_calendar("[Days]\nAdvent: First Sunday: May 1", "[High]\nAdvent: First Sunday")
+  expect calendar.days_on(date("2027-05-01")).map(day => day.name) == ["Advent: First Sunday"]
+}
+
 fn mistake(days: Str, ranks: Str) -> Text {
   _ = read_calendar(days, ranks) catch e { return "{e}" }
   "no mistake"

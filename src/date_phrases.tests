@@ -38,6 +38,7 @@ test "spans" {
   expect in_2027("December 30 to January 2") == "01-01 01-02 12-30 12-31"
   expect in_2027("2026-12-30 to 2027-01-02") == "01-01 01-02"
   expect in_2027("every Sunday from November 27 to December 24") == "11-28 12-05 12-12 12-19"
+  expect in_2027("Easter to March 22") == ""  // Its ends are next in order in 2285.
   expect in_2027("every Friday").words().count() == 53
   expect in_2027("every day").words().count() == 365
 }
@@ -45,7 +46,7 @@ test "spans" {
 test "a phrase that could be misread is refused" {
   expect read_when("2027-01-01 to March 1") fails :uneven_span
   expect read_when("2027-03-01 to 2027-01-01") fails :backward_span
-  expect read_when("December 1 to February 29") fails :missing_end
+  expect read_when(each("December 1 to February 29", "February 29 to May 1")) fails :missing_end
   expect read_when(
     each(
       "",

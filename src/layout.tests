@@ -6,8 +6,8 @@ import ./script { Role }
 const six_rows = Format { paper: :letter, size: 60 }
 
 // Takes an order with commas for its line ends, and shows each page's rows in the same way.
-fn paged(order: Str) -> List<Text> {
-  paragraphs = service(order.replace(",", "\n"), "@text R\nR").paragraphs
+fn paged(order: Str, refrain: Str = "R") -> List<Text> {
+  paragraphs = service(order.replace(",", "\n"), "@text R\n{refrain}").paragraphs
   lay_out(paragraphs, six_rows).map(page => {
     page.rows.map(row => row?.text else "").join(",").trim_chars(",")
   })
@@ -25,6 +25,16 @@ test "a refrain stays with its verse" {
   expect paged("@refrain R,> 1,,> 2,@end") == ["1,,R", "2,,R"]
   expect paged("p,> r,> r,@refrain R,> 1,> 2,@end") == ["p,r,r", "1,2,,R"]
   expect paged("p,> r,! i,@refrain R,> 1,@end") == ["p,r", "i,,1,,R"]
+}
+
+test "a refrain that has a prompt of its own stays with its verse where it can" {
+  expect paged("1,2,3,,@refrain R,a,@end", "R\n> S") == ["1,2,3", "a,,R,S"]
+  expect paged("1,2,3,,@refrain R,a,> b,@end", "R\n> S") == ["1,2,3", "a,b,,R,S"]
+}
+
+test "a paragraph that has to be split anyway starts where it falls" {
+  expect paged("1,,a,b,c,d,e,f,g") == ["1,,a,b,c,d", "e,f,g"]
+  expect paged("1,,a,b,c,d,e,f,> r") == ["1,,a,b,c,d", "e,f,r"]
 }
 
 test "if both don't fit, the end of the prompt goes with the response" {

@@ -12,6 +12,7 @@ fn with_church(scene: fn()) {
       ("church/orders/noon.txt", "@show \{day}\n@use Greeting"),
       ("church/texts/common.TXT", "@text Greeting\nThe Lord be with you.\n> And also with you."),
       ("church/texts/._common.txt", "not ours"),
+      ("church/texts/~$common.txt", "not ours"),
     ],
     scene,
   )

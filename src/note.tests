@@ -54,3 +54,8 @@ test "an ordinary day is explained too" {
   expect note.contains("Season: none\nSpecial day: none\n")
   expect note.ends_with("Followed, as no day in the calendar applies.\n")
 }
+
+test "a condition on the season is explained by all of the date's seasons" {
+  expect write("", occasion("2027-03-25"), service("@if season is Lent\n@end").reasons)
+    .ends_with("Followed, as the season is Holy Week and Lent.\n")
+}

@@ -64,6 +64,8 @@ test "every @if has its own @end" {
 test "a mistyped condition is refused" {
   fact = each("day", "kind", "season", "weekday", "date")
   expect outline("@if {fact} is not Lnet\n@end") == "a:1: there's no {fact} called \"Lnet\""
+  expect outline("@if kind is Saint Andrew\n@end") == `a:1: there's no kind called "Saint Andrew"`
+  expect outline("@if day is Lent\n@end") == `a:1: there's no day called "Lent"`
   expect outline("@if color is red\n@end").starts_with("a:1: a condition is about")
   expect outline("@if Lent\n@end").starts_with("a:1: write a condition such as")
 }

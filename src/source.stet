@@ -78,4 +78,8 @@ test "lines keep their numbers, and lose comments, padding and Windows line ends
   expect lines.map(line => "{line.place} {line.text}") == ["a:2 one", "a:3 ", "a:4 two // three"]
 }
 
-expect File { name: "a", contents: "one\rtwo" }.lines() fails Mistake { .. }
+test "a control character is refused, unless it's a tab" {
+  control = each("\r", "\u{1b}", "\u{2028}", "\u{2029}")
+  expect File { name: "a", contents: "one{control}two" }.lines() fails Mistake { .. }
+  expect File { name: "a", contents: "one\ttwo" }.lines().size == 1
+}
