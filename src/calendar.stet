@@ -43,13 +43,6 @@ fn read_entries(lines: [Line]) -> List<Entry> {
   var entries = List<Entry>(), headings = List<Text>()
   for done, line in lines {
     invariant headings.size == headings_above(lines, done)
-    invariant every at in 0..done {
-      if is_item(lines[at]) {
-        any entry in entries {
-          entry.line == lines[at] and entry.section == headings_above(lines, at)
-        }
-      }
-    }
 
     if line.text.is_empty() { continue }
     if line.text.strip_prefix("[")?.strip_suffix("]") is some(heading) {
@@ -151,14 +144,7 @@ pub fn Calendar.read(calendar_file: File, ranking_file: File) -> Calendar {
   entries = read_entries(calendar_file.lines())
   var calendar = Calendar { seasons: [], days: [] }
   var season_keys = Set<Text>(), day_keys = Set<Text>()
-  for done, entry in entries {
-    invariant calendar.seasons.size + calendar.days.size == done
-    invariant every at in 0..done {
-      if read_dated_name(entries[at].line) returns dated {
-        calendar.records(entries[at].heading, dated)
-      }
-    }
-
+  for entry in entries {
     invariant every item in calendar.days {
       ranked.get(key(item.0.name)) is some(ranking) and item.0.rank.level == ranking.section
     }

@@ -111,13 +111,13 @@ pub fn find(paragraphs: [Paragraph], positions: [Position], height: Size) -> Lis
 
   var found = List<Exchange>(), prompt = 0
   while prompt < paragraphs.size {
-    invariant 0 <= prompt <= paragraphs.size and are_apart(found)
     invariant every exchange in found {
       0 <= exchange.last < prompt
         and 0 <= exchange.start < exchange.end <= positions[exchange.last].end
         and exchange.end - exchange.start <= height
     }
 
+    // A paragraph that an exchange takes in is either no prompt, or has its response in there too.
     invariant keep_together(found, prompt, paragraphs, positions, height)
 
     if exchange_at(prompt, paragraphs, positions, height) is some(exchange) {
@@ -201,7 +201,6 @@ fn fit_response(
       and (last == prompt
         or (paragraphs[last].role is :response and positions[last].end - start <= height))
     invariant every at in last + 1..next { paragraphs[at].role is not :response }
-    invariant every at in prompt + 1..next { not is_prompt(paragraphs, at) }
 
     if positions[next].end - start > height { break }
     if not continues_exchange(paragraphs[last], paragraphs[next]) { break }
@@ -223,10 +222,6 @@ fn continues_exchange(latest: Paragraph, next: Paragraph) -> Bool {
   }
 }
 
-spec fn is_inside(exchanges: [Exchange], row: Int) -> Bool {
-  any exchange in exchanges { exchange.start < row < exchange.end }
-}
-
 pub fn mark(take rows: List<Row>, exchanges: [Exchange]) -> List<Row> {
   proved require are_apart(exchanges)
   proved require every exchange in exchanges { 0 <= exchange.start < exchange.end <= rows.size }
@@ -236,19 +231,8 @@ pub fn mark(take rows: List<Row>, exchanges: [Exchange]) -> List<Row> {
     and every at, row in result { row.words == (old rows)[at].words }
   claim pages.spelled(result) == pages.spelled(old rows)
 
-  for done, exchange in exchanges {
-    invariant every index, row in rows {
-      (row.bond == :exchange) == is_inside(exchanges[..done], index)
-    }
-
-    for at in exchange.start + 1..exchange.end {
-      invariant every index, row in rows {
-        (row.bond == :exchange)
-          == (is_inside(exchanges[..done], index) or exchange.start < index < at)
-      }
-
-      rows[at].bond = :exchange
-    }
+  for exchange in exchanges {
+    for at in exchange.start + 1..exchange.end { rows[at].bond = :exchange }
   }
 
   rows

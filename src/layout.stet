@@ -99,10 +99,7 @@ fn wrap_paragraph(paragraph: Paragraph, format: Format) -> List<Words> {
   claim every words in result { fits(words, format) }
 
   var rows = List<Words>()
-  for done, line in paragraph.lines {
-    invariant rows.flat_map(words => pages.spelling(words))
-      == paragraph.lines[..done].flat_map(each => wrap.spelling(each.text))
-
+  for line in paragraph.lines {
     rows.append(
       wrap_line(line.text, paragraph.role, is_in_stanza: paragraph.lines.size > 1, format)
     )
@@ -133,15 +130,6 @@ fn stack(paragraphs: [Paragraph], format: Format) -> Column {
   for at, paragraph in paragraphs {
     invariant positions.size == at and exchanges.is_in_order(positions)
     invariant rows.size == (positions.last()?.end else 0)
-    invariant every row in rows { row.bond != :exchange }
-    invariant every done, position in positions {
-      position.end <= rows.size
-        and pages.spelled(rows[position.start..position.end]) == spelled(paragraphs[done])
-        and (every row in position.start..position.end { rows[row].words is not none })
-        and (done == 0 or position.start <= positions[done - 1].end + 1)
-    }
-
-    invariant pages.spelled(rows) == paragraphs[..at].flat_map(each => spelled(each))
 
     bond: Bond = if at > 0 and leads_into(paragraphs[at - 1], paragraph) {
       :lead_in

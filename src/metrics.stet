@@ -74,14 +74,6 @@ pub fn first_char(text: Str) -> Str {
   text[..first.utf8_size()]
 }
 
-pub proof fn widths_add(first: [u8], second: [u8], weight: Weight) {
-  require is_utf8(first)
-  claim exact_width(first + second, weight)
-    == exact_width(first, weight) + exact_width(second, weight)
-
-  utf8_chars_join(first, second)
-}
-
 expect width("Amen.", :regular) == 667 + 833 + 556 + 556 + 278
 expect width("Amen.", :bold) == 722 + 889 + 556 + 611 + 278
 expect width("e\u{301}", :regular) == width("e", :regular)

@@ -117,8 +117,17 @@ pub fn paginate(rows: [Row], height: Size) -> List<Page> {
       == spelled(rows[..if done == 0 { 0 } else { all[done - 1].end }])
 
     page = Page { rows: rows[extent.top..extent.end].map(row => row.words), end: extent.end }
-    prove page.spelled() == spelled(rows[extent.top..extent.end])
-    prove spelled(rows[..extent.top]) == spelled(rows[..extent.start])
+
+    // The page has the same words as the rows that it was made from.
+    prove page.spelled() == spelled(rows[extent.top..extent.end]) by {
+      flat_map_same(
+        page.rows,
+        row => spelling(row),
+        rows[extent.top..extent.end],
+        row => spelling(row.words),
+      )
+    }
+
     prove spelled(rows[..extent.end])
       == spelled(rows[..extent.top]) + spelled(rows[extent.top..extent.end])
     found.push(page)

@@ -105,6 +105,9 @@ pub fn repeat(text: [Paragraph], verses: [Paragraph]) -> Repeated {
   // If anything is said, the refrain isn't lost.
   claim (result.times > 0) == any paragraph in verses { is_said(paragraph) }
 
+  // The last thing that's said always ends a verse.
+  prove if verses.find_last_where(each => is_said(each)) is some(last) { ends_verse(verses, last) }
+
   refrain = as_refrain(text)
   ends = verse_ends(verses)
   var paragraphs = List<Paragraph>(), times = 0

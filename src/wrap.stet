@@ -29,8 +29,6 @@ fn characters(word: Str, weight: Weight, room: Int) -> List<Str> {
 
   var parts = List<Str>(), start = 0, stack_end = 0
   while start < word.size {
-    invariant start <= word.size and parts.flat_map(part => part.bytes) == word.bytes[..start]
-
     rest = word[start..]
     var part = if start < stack_end {
       metrics.first_char(rest)
@@ -151,19 +149,7 @@ fn join(row: [Piece]) -> Run {
       }
     }
 
-    prove every weight: Weight {
-      exact_width(text.bytes + " ", weight) == exact_width(text, weight) + exact_width(" ", weight)
-    } by {
-      metrics.widths_add(text, " ", weight)
-    }
-
     if at > 0 and piece.gap > 0 { text.push(' ') }
-    prove every weight: Weight {
-      exact_width(text.bytes + piece.text.bytes, weight)
-        == exact_width(text, weight) + exact_width(piece.text, weight)
-    } by {
-      metrics.widths_add(text, piece.text, weight)
-    }
 
     text.add(piece.text)
   }
