@@ -7,6 +7,8 @@
   outranked, and the congregation can add the new date to its calendar.
 - **What if a supplied text itself says "see page 12"?** Two rules collide. Word for word wins: the
   line is printed as supplied, and the volunteer is warned.
+- **What if the text that a slot chooses prints nothing on the date?** Rules 2 and 3 both hold only if
+  there's no booklet, so that's what happens. Trying the next fallback would be the other choice.
 
 ## Rules that must always hold
 1. Our texts are printed word for word: nothing is dropped, added, changed or put out of order.
@@ -32,8 +34,8 @@
   only in some years, it's empty in those. It can't end or start on February 29 or a fifth Sunday.
 - A condition that names something unknown is a mistake on any date. An unfilled slot, or a text that
   uses itself, is only a mistake on a date that reaches it.
-- A text that prints nothing on the date doesn't fill an `@use` or a `@refrain`, and the next fallback
-  isn't tried. With `@optional` it may print nothing. A heading or an instruction counts as printing.
+- A text that prints nothing on the date doesn't fill an `@use` or a `@refrain`. With `@optional` it
+  may print nothing. A heading or an instruction counts as printing.
 - Two texts can't share a name, a text can't be blank, and a booklet can't be empty.
 - Line breaks are kept, but indentation and runs of spaces aren't. Control characters are refused.
 - A word that's wider than the page is split without a hyphen, and so is a stack of letters that is.
