@@ -90,6 +90,15 @@ spec fn interleaved(verses: [Paragraph], refrain: [Paragraph], count: Int) -> [P
     + if ends_verse(verses, count - 1) { refrain } else { [] }
 }
 
+// The last thing that's said always ends a verse.
+proof fn speech_ends_a_verse(verses: [Paragraph]) {
+  claim if any paragraph in verses { is_said(paragraph) } {
+    any at in 0..verses.size { ends_verse(verses, at) }
+  }
+
+  if verses.find_last_where(each => is_said(each)) is some(last) { prove ends_verse(verses, last) }
+}
+
 // `times` is the number of times that the refrain is written out.
 pub data Repeated { paragraphs: List<Paragraph>, times: Size }
 
@@ -105,14 +114,13 @@ pub fn repeat(text: [Paragraph], verses: [Paragraph]) -> Repeated {
   // If anything is said, the refrain isn't lost.
   claim (result.times > 0) == any paragraph in verses { is_said(paragraph) }
 
-  // The last thing that's said always ends a verse.
-  prove if verses.find_last_where(each => is_said(each)) is some(last) { ends_verse(verses, last) }
-
+  proof speech_ends_a_verse(verses)
   refrain = as_refrain(text)
   ends = verse_ends(verses)
   var paragraphs = List<Paragraph>(), times = 0
   for done, paragraph in verses {
     invariant paragraphs == interleaved(verses, refrain, done)
+    invariant (times > 0) == any at in 0..done { ends_verse(verses, at) }
     invariant times == range_list(0, done).count(at => ends_verse(verses, at))
     invariant paragraphs.filter(each => not each.is_refrain)
       == verses[..done].filter(each => not each.is_refrain)
