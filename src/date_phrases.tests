@@ -43,6 +43,14 @@ test "spans" {
   expect in_2027("every day").words().count() == 365
 }
 
+test "a span stays short when one of its ends is counted across the new year" {
+  expect in_2027("January 6 to 39 days after December 25") == in_2027("January 6 to February 2")
+  expect in_2027("January 2 to 2nd Sunday after December 25") == "01-02 01-03"
+  expect in_2027("3 days before January 1 to December 31") == "12-29 12-30 12-31"
+  expect in_2027("39 days after December 25 to Sunday before January 1")
+    == in_2027("February 2 to December 26")
+}
+
 test "a phrase that could be misread is refused" {
   expect read_when("2027-01-01 to March 1") fails :uneven_span
   expect read_when("2027-03-01 to 2027-01-01") fails :backward_span
