@@ -209,3 +209,32 @@ test "a span between fixed days runs over the new year if it has to" (
   expect in_2027("{Start.fixed(year[from]).phrase()} to {Start.fixed(year[to]).phrase()}")
     == listed(days)
 }
+
+// Returns the phrase for one end of a span, and the days that it falls on.
+fn span_end(start: Start, move: Move) -> (Text, List<Date>) {
+  ("{move.phrase()} {start.phrase()}", start.days_from_2025_to_2029().map(day => move.from(day)))
+}
+
+test "a span runs from each start to the next end, however its ends are counted" (
+  from: (Start, Move),
+  to: (Start, Move),
+) {
+  (first, starts) = span_end(from.0, from.1)
+  (last, ends) = span_end(to.0, to.1)
+  span = "{first} to {last}"
+  if [from.0, to.0].any(end => end is :nth(5, _, _) or end.phrase() == "February 29") {
+    expect read_when(span) fails :missing_end
+    return
+  }
+
+  // Ends that come within four weeks of each other may cross in a year that the model lacks.
+  if starts.any(start => ends.any(end => (end.day_number() - start.day_number()).abs() < 28)) {
+    return
+  }
+
+  days = starts.flat_map(start => {
+    start.through(ends.first_where(end => end > start) else date("2030-12-31"))
+  })
+
+  expect in_2027(span) == listed(days)
+}
