@@ -30,8 +30,8 @@
 - The ranking can't list days under the same heading in two places, since they'd be both equal and not.
 - `--prefer` can't choose a day that's outranked, or that doesn't fall on the date.
 - Dates are Gregorian, and a day runs from midnight. Eves and lunar feasts are listed by their dates.
-- A span runs into the next year only if it ends before it starts in every year. If its ends cross
-  only in some years, it's empty in those. It can't end or start on February 29 or a fifth Sunday.
+- A span runs from its start to its next end, even over the new year. If its ends cross only in some
+  years, it's empty in those. It can't end or start on February 29 or a fifth Sunday.
 - A condition that names something unknown is a mistake on any date. An unfilled slot, or a text that
   uses itself, is only a mistake on a date that reaches it.
 - A text that prints nothing on the date doesn't fill an `@use` or a `@refrain`. With `@optional` it

@@ -93,7 +93,7 @@ fn read_span(words: [Str]) -> Span {
   if (first.anchor is :once(_)) != (last.anchor is :once(_)) { fail BadPhrase.uneven_span }
   if first.anchor.skips_years() or last.anchor.skips_years() { fail BadPhrase.missing_end }
   span = Span(first, last)
-  if first.anchor is :once(_) and span.ends_next_year { fail BadPhrase.backward_span }
+  if span.is_backward() { fail BadPhrase.backward_span }
 
   span
 }

@@ -105,26 +105,45 @@ fn Rule.reach(self) -> Int {
   @shifts.sum(shift => if shift is :days(count) { count.abs() } else { 6 }).ceil_div(365)
 }
 
-// The days from `first` to `last`, including both.
-pub type Span { first: Rule, last: Rule, pub readonly ends_next_year: Bool }
+// The days from `first` to `last`, including both. `last` is counted in the year that's
+// `years_ahead` of the one that `first` is counted in.
+pub type Span { first: Rule, last: Rule, years_ahead: Int }
 
-// A span runs into the next year only if its end comes before its start in every year, as with
-// December 25 to January 5. One whose ends cross only in some years is empty in those years.
+// A span takes the earliest end that ever comes on or after its start. That's next year's for
+// December 25 to January 5, and last year's for January 6 to 39 days after December 25. If those
+// ends cross in some years, it's empty in those years.
 pub fn Span.new(take first: Rule, take last: Rule) -> Span {
-  for year in 2000..2400 {
-    if first.day_in(year) is some(start) and last.day_in(year) is some(end) and start <= end {
-      return Span { first, last, ends_next_year: false }
-    }
+  var years_ahead = 0
+  if first.anchor is :once(_) or last.anchor is :once(_) {
+    return Span { first, last, years_ahead }
   }
 
-  Span { first, last, ends_next_year: true }
+  // A long span around one Easter mustn't end by the Easter before it.
+  while first.anchor != last.anchor and is_ever_in_order(first, last, years_ahead - 1) {
+    years_ahead -= 1
+  }
+
+  while not is_ever_in_order(first, last, years_ahead) { years_ahead += 1 }
+  Span { first, last, years_ahead }
 }
+
+fn is_ever_in_order(first: Rule, last: Rule, years_ahead: Int) -> Bool {
+  for year in 2000..2400 {
+    start = first.day_in(year) else continue
+    if last.day_in(year + years_ahead) is some(end) and start <= end { return true }
+  }
+
+  false
+}
+
+// This can only be true of a span whose ends have years of their own.
+pub fn Span.is_backward(self) -> Bool { not is_ever_in_order(@first, @last, @years_ahead) }
 
 pub fn Span.has(self, date: Date) -> Bool {
   reach = max(@first.reach(), @last.reach()) + 1
   for year in date.year - reach..=date.year + reach {
     start = @first.day_in(year) else continue
-    end = @last.day_in(if @ends_next_year { year + 1 } else { year }) else continue
+    end = @last.day_in(year + @years_ahead) else continue
     if start <= date.day_number() <= end { return true }
   }
 
