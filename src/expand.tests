@@ -26,6 +26,18 @@ test "a slot takes the first fallback that's supplied" {
   expect written(order, texts, "2027-07-01") == "usual"
 }
 
+test "a mark still counts after a character that can't be seen" {
+  unseen = each("\u{feff}", "\u{200b}", "\u{200f}")
+  expect written("@use B | C", "@text A\na\n{unseen}@text B\nb\n@text C\nc") == "b"
+  expect written("a\n{unseen}> Amen\n{unseen}// private") == "a / > Amen"
+}
+
+test "a name is the same with any hyphen, dash or quotation marks" {
+  expect written("@use Mid-Lent | C", "@text Mid\u{2011}Lent\nb\n@text C\nc") == "b"
+  expect written("@use Psalm 9:1-8 | C", "@text Psalm 9:1–8\nb\n@text C\nc") == "b"
+  expect written(`@use "Stir up" | C`, "@text “Stir up”\nb\n@text C\nc") == "b"
+}
+
 test "a slot that nothing fills is a mistake, unless it's optional" {
   expect written(`@use For {day} | B`, day: "2027-07-01")
     == `order:1: nothing fills this slot: "For {day}" doesn't apply on this date; "B" isn't supplied`
