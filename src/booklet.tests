@@ -1,4 +1,5 @@
 // Draws an order and its texts, and compares the HTML and the note with a plain model's.
+import unicode
 import ./fixtures { calendar_text, date, ranking_text }
 import ./printable
 import ./script { Role }
@@ -200,4 +201,87 @@ test "any order gives the model's booklet and note, or neither" (
     check_against_model(order, texts, day)
     for item in order { check_against_model([item], texts, day) }
   }
+}
+
+const plain_order = """
+  // A comment
+  @show \{day}
+  @if season is not Lent
+  Alleluia
+  @else
+  ! Stand
+  @end
+  @refrain Mid-Lent "O" | Other
+  # Psalm
+  \\# 1
+  > Amen
+  @end
+  @use Saint's - day | Other
+  """
+
+const plain_texts = """
+  @text Other
+  other
+  @text Mid-Lent "O"
+  refrain
+  @text Saint's - day
+  collect
+  """
+
+fn made_from(files: [Text]) -> Text {
+  file = files.map(contents => File { name: "a", contents })
+  sources = Sources {
+    calendar: file[0],
+    ranking: file[1],
+    order: file[2],
+    texts: [file[3]],
+    unread: [],
+  }
+
+  format = Format { paper: :a4, size: 24 }
+  request = Request { order_name: "o", date: date("2027-03-25"), preferred: none, format }
+  visible(make(sources, request).preview())
+}
+
+fn visible(text: Str) -> Text {
+  var seen = ""
+  for character in text.chars {
+    if not unicode.is_default_ignorable(character) { seen.push_char(character) }
+  }
+
+  seen
+}
+
+table Unseen      | text: Str {
+  byte_order_mark | "\u{feff}"
+  zero_width      | "\u{200b}"
+  joiner          | "\u{2060}"
+  soft_hyphen     | "\u{ad}"
+  right_to_left   | "\u{200f}"
+  isolate         | "\u{2067}"
+  indented        | "\u{200e} \u{200e}"
+}
+
+test "what can't be seen at the start of a line never changes the booklet" (
+  changes: List<(u8, u8, Unseen)>,
+) {
+  plain: List<Text> = [calendar_text, ranking_text, plain_order, plain_texts]
+  var files = plain.map(file => file.lines().map(line => "{line}"))
+  for (file, line, unseen) in changes {
+    edit lines = files[Int(file) % files.size]
+    lines[Int(line) % lines.size].insert(0, unseen.text)
+  }
+
+  expect made_from(files.map(lines => lines.join("\n"))).words().list()
+    == made_from(plain).words().list()
+}
+
+test "a word processor's punctuation never changes which text is chosen" {
+  plain: List<Text> = [calendar_text, ranking_text, plain_order, plain_texts]
+  var files = copy plain, at = each(2, 3)
+  files[at] = files[at]
+    .replace("-", each("\u{2010}", "\u{2011}", "\u{2012}", "–", "—"))
+    .replace("'", each("‘", "’", "ʼ"))
+    .replace(`"`, each("“", "”", "„"))
+  expect made_from(files) == made_from(plain)
 }
