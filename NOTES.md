@@ -22,8 +22,9 @@
 7. The note tells the truth about why each text was chosen.
 
 ## Other rules
-- Names match whatever their capitals, spacing, or style of apostrophe. Characters that can't be seen,
-  such as a zero-width space, don't count in a name, and a line that has no others is blank.
+- Names match whatever their capitals, spacing, or style of apostrophe, quotation mark or dash.
+  Characters that can't be seen, such as a zero-width space, don't count in a name or before a line's
+  mark, and a line that has no others is blank.
 - Seasons aren't ranked, and may overlap. A condition sees them all, and `{season}` tries each in the
   calendar's order. So a lectionary's years can be seasons too.
 - `day` and `kind` mean only the day that's kept. A tie below the highest rank doesn't matter.

@@ -27,13 +27,18 @@ fn is_control(character: Char) -> Bool {
 }
 
 // Text that's pasted from a web page often has characters of no width, such as U+200B.
-fn looks_blank(text: Str) -> Bool {
-  text.chars.all(character => character.is_space() or unicode.is_default_ignorable(character))
+fn is_unseen(character: Char) -> Bool {
+  character.is_space() or unicode.is_default_ignorable(character)
 }
 
-// Returns `text` without the spaces around it, or nothing if none of it can be seen.
+// What a line can begin with, in any of the files, to be something other than words.
+const marks = ascii_set(`/[@#!>\`)
+
+// Returns `text` without the spaces around it, or nothing if none of it can be seen. Characters
+// that can't be seen would hide a mark, but before words they're kept, as they can set a direction.
 pub fn trim(text: Str) -> Str {
-  if looks_blank(text) { "" } else { unicode.trim(text) }
+  (_, seen) = unicode.split_prefix_where(text, is_unseen)
+  if seen.is_empty() or marks.has(seen[0]) { unicode.trim(seen) } else { unicode.trim(text) }
 }
 
 // Returns the lines that aren't comments, without the spaces around them. Blank ones are kept.
@@ -51,15 +56,16 @@ pub fn File.lines(self) -> List<Line> {
   lines
 }
 
-// Two names are the same if their keys are. A word processor's apostrophes and spaces don't count,
-// or a text that was supplied would be passed over for a difference that nobody can see.
+// Two names are the same if their keys are. A word processor's punctuation and spaces don't count,
+// or a text that was supplied would be passed over for a difference that nobody notices.
 pub fn key(name: Str) -> Text {
   var plain = ""
   for character in name.chars {
-    if character is '’' | '‘' | 'ʼ' {
-      plain.push('\'')
-    } else if not unicode.is_default_ignorable(character) {
-      plain.push_char(character)
+    match character {
+      '’' | '‘' | 'ʼ' => plain.push('\'')
+      '“' | '”' | '„' => plain.push('"')
+      '\u{2010}'..='\u{2015}' => plain.push('-')  // These are the hyphens and dashes.
+      else => if not unicode.is_default_ignorable(character) { plain.push_char(character) }
     }
   }
 
