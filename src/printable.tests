@@ -98,3 +98,8 @@ test "the rest of a stanza's long line is indented, in the HTML and the preview"
   expect Booklet { title: "", format, pages, note: "" }.preview()
     .contains("\n    four five\n  six\n")
 }
+
+test "a row that happens to start with a Hebrew word is still read from left to right" {
+  page = printed("When the leader has finished the blessing, we all say שלום to our neighbors.")
+  expect page.contains(`dir="ltr"><span>שלום to our neighbors.</span>`)
+}
