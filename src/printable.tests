@@ -103,3 +103,39 @@ test "a row that happens to start with a Hebrew word is still read from left to 
   page = printed("When the leader has finished the blessing, we all say שלום to our neighbors.")
   expect page.contains(`dir="ltr"><span>שלום to our neighbors.</span>`)
 }
+
+// `is_leftward` is none for a word that has no direction of its own.
+table Word      | text: Str   | is_leftward: Bool? {
+  english       | "(peace)"   | false
+  greek         | "εἰρήνη"    | false
+  chinese       | "平安"      | false
+  hebrew        | "“שָׁלוֹם”"    | true
+  arabic        | "سلام"      | true
+  syriac        | "ܫܠܡܐ"      | true
+  ligature      | "ﷲ"         | true
+  number        | "12."       | none
+  arabic_number | "١٢"        | none
+  marked_right  | "\u{200e}*" | false
+  marked_left   | "\u{200f}*" | true
+}
+
+test "every row runs the way that its line does, wherever the line wraps" (
+  lines: List<List<Word>>,
+  role: Role,
+  format: Format,
+) {
+  order = lines.map(words => "{role.mark else ""} {words.map(word => word.text).join(" ")}")
+  rows = printed(order.join("\n"), format)
+    .lines()
+    .filter(row => row.starts_with("<p "))
+    .map(row => (row.split('"').list()[3], row.split_text("<span>")[1].trim_suffix("</span></p>")))
+
+  // The direction of each byte that's printed, and the direction that it should have.
+  expect rows.flat_map(
+    ((direction, text)) => List.filled(text.replace(" ", "").size, "{direction}")
+  )
+    == lines.flat_map(words => {
+      is_leftward = words.filter_map(word => word.is_leftward).first() else false
+      List.filled(words.sum(word => word.text.size), "{if is_leftward { "rtl" } else { "ltr" }}")
+    })
+}
