@@ -40,6 +40,8 @@
 - Two texts can't share a name, a text can't be blank, and a booklet can't be empty.
 - Line breaks are kept, but indentation and runs of spaces aren't. Control characters are refused.
 - A word that's wider than the page is split without a hyphen, and so is a stack of letters that is.
+- A line is read in the direction of its first letter, however it wraps. A direction mark (U+200E or
+  U+200F) before that letter decides it instead.
 - A text starts and ends a paragraph. A condition doesn't.
 - A verse is a spoken paragraph with its responses, or a response that has no prompt. A refrain comes
   only after verses, so `@use` it to have it first too. It's all a response unless part is marked `>`.

@@ -174,7 +174,7 @@ fn check_against_model(order: [Item], texts: Map<Text, List<Item>>, day: Day) {
       .filter(line => line.starts_with("<p "))
       .map(line => "{line}")
     == lines.map(((role, number)) => {
-      "<p class=\"{style_for(role)}\" dir=\"auto\"><span>&lt;i&gt;{number} &amp; Señor</span></p>"
+      "<p class=\"{style_for(role)}\" dir=\"ltr\"><span>&lt;i&gt;{number} &amp; Señor</span></p>"
     })
 
   expect made.preview().lines().filter(line => line.contains("<i>")).map(line => "{line}")

@@ -1,4 +1,5 @@
 // Turns paragraphs into rows, and rows into pages.
+import ./direction { Direction }
 import ./expand { Paragraph }
 import ./exchanges { Position, answers }
 import ./metrics
@@ -78,6 +79,7 @@ fn wrap_line(line: Str, role: Role, is_in_stanza: Bool, format: Format) -> List<
   var runs = wrap.wrap(line, style.weight, room)
   hangs = runs.size > 1 and is_in_stanza
   if hangs { runs = wrap.wrap(line, style.weight, room - paper.indent) }
+  direction = Direction.of(line)
   var rows = List<Words>()
   for at, run in runs {
     invariant rows.flat_map(words => pages.spelling(words))
@@ -86,6 +88,7 @@ fn wrap_line(line: Str, role: Role, is_in_stanza: Bool, format: Format) -> List<
     rows.push(Words {
       role,
       text: run.text,
+      direction,
       is_run_over: hangs and at > 0,
       continues_word: run.continues_word,
     })

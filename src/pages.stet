@@ -1,10 +1,17 @@
 // Chooses where the pages break.
+import ./direction { Direction }
 import ./script { Role }
 
 // How firmly a row holds to the one above it, from weakest to strongest.
 pub type Bond = loose | paragraph | lead_in | exchange
 
-pub data Words { role: Role, text: Text, is_run_over: Bool = false, continues_word: Bool = false }
+pub data Words {
+  role: Role,
+  text: Text,
+  direction: Direction,
+  is_run_over: Bool = false,
+  continues_word: Bool = false,
+}
 
 // A row that has no words is the space between two paragraphs.
 pub data Row { words: Words?, bond: Bond }

@@ -1,7 +1,10 @@
 // Each character is a row, and gives its bond as a digit. A space is a loose row with no words.
 fn page_sizes(picture: Str, height: Size) -> List<Int> {
   rows = picture.bytes.map(symbol => match symbol.to_digit(10) {
-    some(bond) => Row { words: Words { role: :spoken, text: "x" }, bond: Bond.all[bond] }
+    some(bond) => Row {
+      words: Words { role: :spoken, text: "x", direction: :ltr },
+      bond: Bond.all[bond],
+    }
     none => Row { words: none, bond: :loose }
   })
 

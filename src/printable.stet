@@ -32,7 +32,7 @@ fn row_html(row: Words?) -> Html {
   words = row else return "<p></p>\n"
   style = paper.style_of(words.role).name
   classes = if words.is_run_over { "{style} run-over" } else { "{style}" }
-  "<p class=\"{classes}\" dir=\"auto\"><span>{words.text}</span></p>\n"
+  "<p class=\"{classes}\" dir=\"{words.direction.name}\"><span>{words.text}</span></p>\n"
 }
 
 fn points(format: Format, thousandths: Int) -> Text {

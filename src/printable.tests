@@ -11,11 +11,11 @@ fn printed(order: Str, format: Format = Format { paper: :letter, size: 20 }) -> 
 
 test "each role has its own look" {
   expect printed("# a\n! b\nc\n> d").contains("""
-    <p class="large" dir="auto"><span>a</span></p>
-    <p class="aside" dir="auto"><span>b</span></p>
+    <p class="large" dir="ltr"><span>a</span></p>
+    <p class="aside" dir="ltr"><span>b</span></p>
     <p></p>
-    <p class="plain" dir="auto"><span>c</span></p>
-    <p class="strong" dir="auto"><span>d</span></p>
+    <p class="plain" dir="ltr"><span>c</span></p>
+    <p class="strong" dir="ltr"><span>d</span></p>
     """)
 }
 
@@ -93,7 +93,7 @@ test "the rest of a stanza's long line is indented, in the HTML and the preview"
   format = Format { paper: :letter, size: 60 }
   order = "one two three four five\nsix"
   expect printed(order, format)
-    .contains(`<p class="plain run-over" dir="auto"><span>four five</span>`)
+    .contains(`<p class="plain run-over" dir="ltr"><span>four five</span>`)
   pages = layout.lay_out(service(order).paragraphs, format)
   expect Booklet { title: "", format, pages, note: "" }.preview()
     .contains("\n    four five\n  six\n")

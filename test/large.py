@@ -42,7 +42,7 @@ for size, paper, paper_height in [(16, "a4", 841), (20, "letter", 792), (40, "le
     paragraphs = []
     for page_number, page in enumerate(booklet.split("<section>")[1:]):
         assert page.count("<p") <= height
-        for style, text in re.findall(r'<p class="(\w+)" dir="auto"><span>(.*)</span>', page):
+        for style, text in re.findall(r'<p class="(\w+)" dir="(?:ltr|rtl)"><span>(.*)</span>', page):
             if not paragraphs or paragraphs[-1]["style"] != style:
                 paragraphs.append({"style": style, "words": [], "pages": []})
             paragraphs[-1]["words"] += html.unescape(text).split(" ")
