@@ -61,6 +61,19 @@ test "the rest of a stanza's long line is indented, but prose isn't" {
   expect rows.filter_map(row => row?.is_run_over) == [false, false, false, true, false]
 }
 
+fn rows_at(size: TypeSize, order: Str) -> List<Text> {
+  lay_out(service(order).paragraphs, Format { paper: :letter, size })
+    .flat_map(page => page.rows.filter_map(row => row?.text))
+}
+
+test "a word that fits the page isn't split for an indent, a dash or an odd space" {
+  expect rows_at(72, "everlastingness of\nGod") == ["everlastingness", "of", "God"]
+  expect rows_at(48, "O give thanks—everlasting—loving-kindness")
+    == ["O give thanks—", "everlasting—loving-", "kindness"]
+  expect rows_at(60, "The\u{a0}Lord\u{a0}is\u{a0}my\u{a0}shepherd")
+    == ["The\u{a0}Lord\u{a0}is\u{a0}my\u{a0}", "shepherd"]
+}
+
 type Length = Int where 1 <= it <= 12
 
 // Every word is its paragraph's number, so that the pages show where each paragraph went.
