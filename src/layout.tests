@@ -200,3 +200,42 @@ test "no page is turned between any prompt and its response or refrain, if they 
     if above is :spoken { expect bottoms[at - 1] == tops[at] }
   }
 }
+
+table Between | text: Str {
+  space       | " "
+  no_break    | "\u{a0}"
+  en_space    | "\u{2002}"
+  ideographic | "\u{3000}"
+  zero_width  | "\u{200b}"
+  hyphen      | "-"
+  dash        | "—"
+}
+
+type Letters = Int where 1 <= it <= 30
+
+// A word is written as "aoooz", so one that's whole on a row can be told from a part.
+test "only a word that's wider than the page is ever split" (
+  words: List<(Letters, Between)>,
+  role: Role,
+  is_stanza: Bool,
+  size: LargeSize,
+) {
+  format = Format { paper: :a4, size }
+  style = paper.style_of(role)
+  var line = "{role.mark else ""} ", fitting = List<Text>()
+  for (letters, between) in words {
+    word = "a{"o".repeat(letters)}z"
+    line.add("{word}{between.text}")
+
+    // A dash has to stay with the word before it.
+    whole = if between is :hyphen | :dash { "{word}{between.text}" } else { word }
+    if metrics.width(whole, style.weight) <= format.room(style) { fitting.push(whole) }
+  }
+
+  order = if is_stanza { "{line}\n{role.mark else ""} end" } else { line }
+  rows = lay_out(service(order).paragraphs, format)
+    .flat_map(page => page.rows.filter_map(row => row?.text))
+  for word in fitting {
+    expect rows.join("\n").count(word) >= fitting.count(other => other == word)
+  }
+}
