@@ -40,6 +40,8 @@
 - Two texts can't share a name, a text can't be blank, and a booklet can't be empty.
 - Line breaks are kept, but indentation and runs of spaces aren't. Control characters are refused.
 - A word that's wider than the page is split without a hyphen, and so is a stack of letters that is.
+  Words that are joined by dashes or no-break spaces are parted there first.
+- The rest of a stanza's long line is indented, unless that would split a word.
 - A line is read in the direction of its first letter, however it wraps. A direction mark (U+200E or
   U+200F) before that letter decides it instead.
 - A text starts and ends a paragraph. A condition doesn't.

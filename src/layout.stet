@@ -69,7 +69,7 @@ pub fn lay_out(paragraphs: [Paragraph], format: Format) -> List<Page> {
 }
 
 // In a paragraph of several lines, such as a stanza, the rest of a long line is indented so that it
-// isn't taken for a new one.
+// isn't taken for a new one. That's given up if it would split a word.
 fn wrap_line(line: Str, role: Role, is_in_stanza: Bool, format: Format) -> List<Words> {
   claim result.flat_map(words => pages.spelling(words)) == wrap.spelling(line)
   claim every words in result { fits(words, format) }
@@ -77,8 +77,9 @@ fn wrap_line(line: Str, role: Role, is_in_stanza: Bool, format: Format) -> List<
   style = paper.style_of(role)
   room = format.room(style)
   var runs = wrap.wrap(line, style.weight, room)
-  hangs = runs.size > 1 and is_in_stanza
-  if hangs { runs = wrap.wrap(line, style.weight, room - paper.indent) }
+  less = room - paper.indent
+  hangs = runs.size > 1 and is_in_stanza and not wrap.needs_room(line, style.weight, room, less)
+  if hangs { runs = wrap.wrap(line, style.weight, less) }
   direction = Direction.of(line)
   var rows = List<Words>()
   for at, run in runs {

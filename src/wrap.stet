@@ -48,11 +48,58 @@ fn characters(word: Str, weight: Weight, room: Int) -> List<Str> {
   parts
 }
 
+fn is_dash(character: Char) -> Bool { unicode.category(character) is :dash_punctuation }
+
+fn is_gap(character: Char) -> Bool { character.is_space() or character is '\u{200b}' }
+
+// What's between two plain spaces may be several words to a reader. Each keeps the dash that ends
+// it, and any other kind of space stands alone.
+fn joined_words(word: Str) -> List<Str> {
+  claim result.flat_map(part => part.bytes) == word.bytes
+
+  var parts = List<Str>(), start = 0
+  while start < word.size {
+    (letters, rest) =
+      unicode.split_prefix_where(word[start..], next => not is_gap(next) and not is_dash(next))
+    takes_next = letters.is_empty() or rest.chars.first() is some(next) and is_dash(next)
+    end = start + letters.size + if takes_next { metrics.first_char(rest).size } else { 0 }
+    parts.push(word[start..end])
+    start = end
+  }
+
+  parts
+}
+
+// Splits between characters only where that's all that will do.
+fn split_to_fit(word: Str, weight: Weight, room: Int) -> List<Str> {
+  claim result.flat_map(part => part.bytes) == word.bytes
+  claim if room >= metrics.widest {
+    every part in result { exact_width(part, weight) <= room }
+  }
+
+  var parts = List<Str>()
+  for part in joined_words(word) {
+    if metrics.width(part, weight) <= room {
+      parts.push(part)
+    } else {
+      parts.append(characters(part, weight, room))
+    }
+  }
+
+  parts
+}
+
+// Returns true if a word that's whole in `room` would have to be split in `less`.
+pub fn needs_room(line: Str, weight: Weight, room: Int, less: Int) -> Bool {
+  line.words()
+    .any(word => joined_words(word).any(part => less < metrics.width(part, weight) <= room))
+}
+
 spec fn Piece.is_measured(self, weight: Weight) -> Bool {
   @width == exact_width(@text, weight) and (@gap == 0 or @gap == exact_width(" ", weight))
 }
 
-// A word that's too wide for any row may be split between characters. No hyphen is added.
+// A word that's too wide for any row may be split. No hyphen is added.
 fn pieces(line: Str, weight: Weight, room: Int) -> List<Piece> {
   claim result.flat_map(piece => piece.spelling()) == spelling(line)
   claim if every word in line.words().list() { metrics.width(word, weight) <= room } {
@@ -74,7 +121,7 @@ fn pieces(line: Str, weight: Weight, room: Int) -> List<Piece> {
     parts: List<Str> = if metrics.width(word, weight) <= room {
       [word]
     } else {
-      characters(word, weight, room)
+      split_to_fit(word, weight, room)
     }
 
     spec before = found.flat_map(piece => piece.spelling())
