@@ -84,6 +84,20 @@ test "no booklet has a heading whose required text came out empty" with scenario
   })
 }
 
+test "a required text that's down to its title gets a warning" with scenarios {
+  with_church(() => {
+    write_file("church/orders/noon.txt", each("@use A", "@refrain A\nverse\n@end"))
+    title = each("# Antiphon", "! All kneel.")
+    write_file("church/texts/a.txt", "@text A\n{title}\n@if weekday is Sunday\nwords\n@end")
+    warning =
+      "orders/noon.txt:1: this has no words to say on this date, only headings or instructions\n"
+    made = run_command("church noon 2027-03-25")
+    expect made.exit_code == 0 and made.stderr == "booklet: warning: {warning}"
+    expect made.stdout.contains("Warning: {warning}")
+    expect run_command("church noon 2027-03-28").stderr == ""
+  })
+}
+
 test "a command that can't be carried out exits with 2" with scenarios {
   with_church(() => {
     write_file("church/orders/latin1.txt", [0xe9, '\n'])
