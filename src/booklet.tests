@@ -57,7 +57,22 @@ fn typed_items(items: [Item]) -> Text {
 type Refused {}
 
 // Each text is in a file of its own name.
-type Model { day: Day, texts: Map<Text, List<Item>>, open: List<Text> = [], note: List<Text> = [] }
+type Model {
+  day: Day,
+  texts: Map<Text, List<Item>>,
+  open: List<Text> = [],
+  note: List<Text> = [],
+  lacks_words: Bool = false,
+}
+
+fn says_something(lines: [(Role, Int)]) -> Bool { lines.any(line => line.0 is :spoken | :response) }
+
+// Nothing in the file could be said on any date.
+fn is_only_labels(items: [Item]) -> Bool {
+  typed_items(items).lines().all(line => {
+    line.words().first() is none | some("#" | "!" | "@if" | "@else" | "@end")
+  })
+}
 
 fn Model.lines(edit self, items: [Item]) -> List<(Role, Int)> {
   var lines = List<(Role, Int)>()
@@ -73,6 +88,10 @@ fn Model.lines(edit self, items: [Item]) -> List<(Role, Int)> {
       }
       :psalm(slot, verses) => {
         var refrain = @slot(slot, is_required: true)
+        if not says_something(refrain) and refrain.any(line => line.0 is :heading) {
+          @lacks_words = true
+        }
+
         if refrain.all(line => line.0 is not :response) {
           refrain =
             refrain.map(line => if line.0 is :spoken { (Role.response, line.1) } else { line })
@@ -116,6 +135,10 @@ fn Model.slot(edit self, fallbacks: [Fallback], is_required: Bool) -> List<(Role
       lines = @lines(items)
       _ = @open.pop()
       if is_required and lines.is_empty() { fail Refused {} }
+      if is_required and not says_something(lines) and not is_only_labels(items) {
+        @lacks_words = true
+      }
+
       return lines
     }
   }
@@ -180,6 +203,7 @@ fn check_against_model(order: [Item], texts: Map<Text, List<Item>>, day: Day) {
   expect made.preview().lines().filter(line => line.contains("<i>")).map(line => "{line}")
     == lines.map(((role, number)) => "{role.mark else " "} <i>{number} & Señor")
   expect explanations(made.note) == model.note
+  expect made.warnings.is_empty() == not model.lacks_words
 }
 
 test "any order gives the model's booklet and note, or neither" (
