@@ -36,7 +36,8 @@
 - A condition that names something unknown is a mistake on any date. An unfilled slot, or a text that
   uses itself, is only a mistake on a date that reaches it.
 - A text that prints nothing on the date doesn't fill an `@use` or a `@refrain`. With `@optional` it
-  may print nothing. A heading or an instruction counts as printing.
+  may print nothing. A heading or an instruction counts as printing, but there's a warning if the
+  text's words are all left out, or if a refrain has a heading and no words.
 - Two texts can't share a name, a text can't be blank, and a booklet can't be empty.
 - Line breaks are kept, but indentation and runs of spaces aren't. Control characters are refused.
 - A word that's wider than the page is split without a hyphen, and so is a stack of letters that is.

@@ -46,6 +46,7 @@ pub fn make(sources: Sources, request: Request) -> Booklet {
 
   title = "{request.order_name}, {facts.in_words(request.date)}"
   warnings = sources.unread.map(name => "{name} wasn't read, as it isn't a .txt file")
+    + service.warnings
     + leftovers.warnings(service.paragraphs)
   Booklet {
     title,

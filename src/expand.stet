@@ -25,7 +25,11 @@ pub type Outcome =
 // What came of one directive. `depth` is the number of texts that it's inside.
 pub data Reason { line: Line, depth: Size, outcome: Outcome }
 
-pub data Service { paragraphs: List<Paragraph> = [], reasons: List<Reason> = [] }
+pub data Service {
+  paragraphs: List<Paragraph> = [],
+  reasons: List<Reason> = [],
+  warnings: List<Text> = [],
+}
 
 type Writer {
   library: read Library,
@@ -119,6 +123,23 @@ fn Writer.fill(edit self, slot: Slot, is_required: Bool) {
       "nothing fills this slot: \"{text.name}\", at {text.place}, prints nothing on this date"
     )
   }
+
+  if is_required
+      and is_wordless(@service.paragraphs[start..])
+      and script.may_say_something(text.steps) {
+    @warn_of_no_words(slot)
+  }
+}
+
+fn is_wordless(paragraphs: [Paragraph]) -> Bool {
+  paragraphs.all(paragraph => paragraph.role is :heading | :instruction)
+}
+
+// This isn't refused, since an instruction may be meant to take the place of the words.
+fn Writer.warn_of_no_words(edit self, slot: Slot) {
+  @service.warnings.push_unique(
+    "{slot.line.place}: this has no words to say on this date, only headings or instructions"
+  )
 }
 
 fn Writer.write_text(edit self, text: SuppliedText) {
@@ -133,6 +154,11 @@ fn Writer.write_with_refrain(edit self, slot: Slot, steps: [Step]) {
   start = @service.paragraphs.size
   @fill(slot, is_required: true)
   refrain = @service.paragraphs.split_off(start)
+
+  // A refrain may be just an instruction, such as a silence, but a heading promises words.
+  if is_wordless(refrain) and refrain.any(paragraph => paragraph.role is :heading) {
+    @warn_of_no_words(slot)
+  }
 
   @follow(steps)
   @is_in_paragraph = false

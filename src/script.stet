@@ -28,6 +28,16 @@ pub type Step =
 // The first branch whose condition holds is followed. An @else has no condition.
 pub data Branch { line: Line, condition: Condition?, steps: List<Step> }
 
+// Returns false if the steps give only headings and instructions, whatever the date.
+pub fn may_say_something(steps: [Step]) -> Bool {
+  steps.any(step => match step {
+    :print(role, _) => role is :spoken | :response
+    :use(_) | :use_if_supplied(_) | :refrain(_, _) => true
+    :choose(branches) => branches.any(branch => may_say_something(branch.steps))
+    :end_paragraph | :show(_) => false
+  })
+}
+
 // A line such as "@use Psalm 95" has the word "use" and the argument "Psalm 95".
 data Directive { word: Text, argument: Text }
 
