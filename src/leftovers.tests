@@ -30,6 +30,16 @@ test "a hymn, a verse or a book that the reader is sent to is spotted, in any ro
   expect warned("{each("", "> ", "! ", "# ")}{line}").size == 1
 }
 
+test "a number is spotted as hymn boards and prayer books write it" {
+  expect warned(each("! Hymn No. 345", "! Hymns 12 and 14", "! The Creed, p12", "! Page xii")).size
+    == 1
+}
+
+test "a blank that's printed and not filled is spotted" {
+  expect warned(each(`# {day}`, `We give thanks on this { Long Date }.`)).size == 1
+  expect warned(`We pray for {names}.`).is_empty()
+}
+
 test "a cue is spotted at the end of a line, or in brackets" {
   cue = each("(Refrain)", "[chorus].", "REFRAIN", "— Antiphon", "R.", "℟", "(x2)", "(Refrain) Amen")
   expect warned("{each("", "> ")}His mercy endureth for ever. {cue}").size == 1
