@@ -1,3 +1,4 @@
+import ./facts { Fact }
 import ./fixtures { service }
 
 fn warned(order: Str, texts: Str = "") -> List<Text> { warnings(service(order, texts).paragraphs) }
@@ -35,8 +36,16 @@ test "a number is spotted as hymn boards and prayer books write it" {
     == 1
 }
 
+test "a page or a hymn is spotted however its noun and number are put together" {
+  noun = each("page", "Pages", "p", "pp", "pg", "Hymn", "HYMNS")
+  between = each(" ", ". ", ".", " #", ": ", " No. ", " nos ", " number ", " Numbers ")
+  number = each("7", "345a", "12–14", "xii", "IV")
+  expect warned("{each("! ", "# ")}The Creed ({noun}{each("{between}{number}", "12")})").size == 1
+}
+
 test "a blank that's printed and not filled is spotted" {
   expect warned(each(`# {day}`, `We give thanks on this { Long Date }.`)).size == 1
+  expect warned("{each(Role.all).mark else ""} On \{{each(Fact.all).word}}, we pray.").size == 1
   expect warned(`We pray for {names}.`).is_empty()
 }
 
@@ -68,6 +77,7 @@ test "hymns and prayers that only sound like references aren't" {
     "Turn to the Lord your God.",
     "O sing unto the Lord a new song. (Psalm 98)",
     "And the angel chorus",
+    "This hymn I raise, and hymns no tongue can tell",
     "Refrain: Alleluia!",
     "(Refrain) Alleluia!",
     "V. Let us pray. R. Amen.",
