@@ -60,6 +60,7 @@
 - Warnings go in the note and to standard error. They cover files in texts/ that don't end in .txt
   (hidden ones are ignored), and printed lines that look like references in English: a page or hymn
   number, "see" or "repeat" with a place, a cue such as "(Refrain)", "etc.", a response that ends in
-  "…", a directive in the middle of a line, and a heading such as "Psalm 23" with no words under it.
+  "…", a directive in the middle of a line, a blank such as `{day}` outside a name, and a heading such
+  as "Psalm 23" with no words under it.
 - Saving replaces the booklet and note for that date and order. If it fails partway there may be no
   booklet, but never one beside the wrong note. `--out` can't be inside texts/.

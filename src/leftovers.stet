@@ -3,6 +3,7 @@
 // English.
 import unicode
 import ./expand { Paragraph }
+import ./facts { Fact }
 import ./script { Role }
 
 fn is_one_of(word: Str, list: Str) -> Bool { list.words().has(word) }
@@ -19,9 +20,20 @@ fn words_of(text: Str) -> List<Str> {
 
 fn is_number(word: Str?) -> Bool { word is some(found) and found[0].is_digit() }
 
+// One letter doesn't count, or "this hymn I raise" would.
+fn is_roman_number(word: Str) -> Bool {
+  word.size > 1 and word.chars.all(letter => letter is 'i' | 'v' | 'x')
+}
+
+const digits = ascii_set("0123456789")
+
+// As in "page 12", "p12", "page xii" and "Hymn No. 345".
 fn has_numbered(words: [Str], nouns: Str) -> Bool {
   for at, word in words {
-    if is_number(words.get(at + 1)) and is_one_of(word, nouns) { return true }
+    if word.find_in(digits) is some(end) and is_one_of(word[..end], nouns) { return true }
+    is_labeled = words.get(at + 1) is some("no" | "nos" | "number" | "numbers")
+    number = words.get(at + if is_labeled { 2 } else { 1 }) else continue
+    if (is_number(number) or is_roman_number(number)) and is_one_of(word, nouns) { return true }
   }
 
   false
@@ -81,6 +93,11 @@ fn has_directive(text: Str) -> Bool {
     .any(rest => is_one_of(rest.cut(' ').0, "use optional refrain show text if else end"))
 }
 
+// A blank is only filled in a name, so "# {day}" is printed as it stands too.
+fn has_blank(text: Str) -> Bool {
+  text.split('{').list()[1..].any(rest => Fact.named(rest.cut('}').0) is not none)
+}
+
 // `has_words_below` is true if the line is in a heading that has something to say under it.
 fn seems_a_reference(line: Str, role: Role, has_words_below: Bool) -> Bool {
   text = line.lower_ascii()
@@ -89,12 +106,13 @@ fn seems_a_reference(line: Str, role: Role, has_words_below: Bool) -> Bool {
     return true
   }
 
-  if points_elsewhere(words) or has_directive(text) { return true }
+  if points_elsewhere(words) or has_directive(text) or has_blank(text) { return true }
   match role {
     // A heading may well be "Refrain" or "Hymn 345", so long as its words are there.
-    :heading => not has_words_below and has_numbered(words, "hymn song psalm canticle")
+    :heading => not has_words_below
+      and has_numbered(words, "hymn hymns song songs psalm psalms canticle canticles")
     :response if text.ends_with("...") or text.ends_with("…") => true
-    else => (words.any(is_cue_word) and has_cue(text)) or has_numbered(words, "hymn")
+    else => (words.any(is_cue_word) and has_cue(text)) or has_numbered(words, "hymn hymns")
   }
 }
 
