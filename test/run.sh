@@ -23,3 +23,12 @@ test "$(grep -L 'Praise ye the Lord' 2027-* | wc -l)" -eq 47  # the 46 days of L
 "$PROGRAM" "$example" morning 2027-10-28 --prefer 'Dedication Festival' --out booklets
 grep -q '<span>Dedication Festival</span>' booklets/2027-10-28-morning.html
 grep -q 'It ties with Saint Simon and Saint Jude' booklets/2027-10-28-morning-note.txt
+
+# Output that's lost is exit code 3, whether it's the preview or the names of the saved files.
+if [ -w /dev/full ]; then
+  for options in '' '--out booklets'; do
+    code=0
+    "$PROGRAM" "$example" morning 2027-03-25 $options > /dev/full 2> lost || code=$?
+    test $code -eq 3
+  done
+fi
