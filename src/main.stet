@@ -76,8 +76,10 @@ fn deliver(made: Booklet, options: Options) {
   out = options.out else return io.with_stdout(add => add("{made.preview()}\n{made.note}"))
   name = "{options.date}-{options.order}"
   save(made, out.path(), name)
-  Console.print("Booklet: {out.text()}/{name}.html, {made.pages.size.with_noun("page", "pages")}")
-  Console.print("Note: {out.text()}/{name}-note.txt")
+  length = made.pages.size.with_noun("page", "pages")
+  io.write_stdout(
+    "Booklet: {out.text()}/{name}.html, {length}\nNote: {out.text()}/{name}-note.txt\n"
+  )
 }
 
 // A note that was saved there would be read as one of the texts.
