@@ -9,6 +9,20 @@
   line is printed as supplied, and the volunteer is warned.
 - **What if the text that a slot chooses prints nothing on the date?** Rules 2 and 3 both hold only if
   there's no booklet, so that's what happens. Trying the next fallback would be the other choice.
+- **Should a text that's down to its title stop the booklet?** It gets a warning, since an instruction
+  may be meant in place of the words. A text that's only ever a heading gets none, except as a refrain,
+  since it may be a title. Refusing both would be safer, but would rule out those uses.
+- **Which gives way when a heading, a first verse in bold and its refrain don't fit on one page?** The
+  refrain goes to the next page, though it would fit with its verse. The other choice is to part the
+  heading from the verse. The same goes for a prompt or an instruction in the heading's place.
+- **Should a text that no slot can name be reported?** `@text Collect for St Andrew`, when the calendar
+  says Saint Andrew, or `@text A | B`, is passed over, and only the note shows it. A warning would also
+  be given for texts that are kept for later.
+- **Are other alphabets needed at large sizes?** Their widths are estimates, mostly high. So rows end
+  early, a prompt and its response can be parted when they'd really fit, and at 48 points a Russian
+  word of 13 letters is split. Putting that right needs the real font's widths.
+- **Which books does the congregation cite?** "The Creed, BCP 358" and "! Psalm 23" get no warning,
+  since they look like credits. A list of the congregation's books would catch the first.
 
 ## Rules that must always hold
 1. Our texts are printed word for word: nothing is dropped, added, changed or put out of order.
