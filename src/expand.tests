@@ -32,6 +32,10 @@ test "a mark still counts after a character that can't be seen" {
   expect written("a\n{unseen}> Amen\n{unseen}// private") == "a / > Amen"
 }
 
+test "indentation isn't kept, even behind a character that can't be seen" {
+  expect written("{"\u{200e} \u{200e}".repeat(31)}a") == "{"\u{200e}".repeat(62)}a"
+}
+
 test "a name is the same with any hyphen, dash or quotation marks" {
   expect written("@use Mid-Lent | C", "@text Mid\u{2011}Lent\nb\n@text C\nc") == "b"
   expect written("@use Psalm 9:1-8 | C", "@text Psalm 9:1–8\nb\n@text C\nc") == "b"
