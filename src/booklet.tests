@@ -296,8 +296,7 @@ test "what can't be seen at the start of a line never changes the booklet" (
     lines[Int(line) % lines.size].insert(0, unseen.text)
   }
 
-  expect made_from(files.map(lines => lines.join("\n"))).words().list()
-    == made_from(plain).words().list()
+  expect made_from(files.map(lines => lines.join("\n"))) == made_from(plain)
 }
 
 test "a word processor's punctuation never changes which text is chosen" {
