@@ -36,9 +36,9 @@ const marks = ascii_set(`/[@#!>\`)
 
 // Returns `text` without the spaces around it, or nothing if none of it can be seen. Characters
 // that can't be seen would hide a mark, but before words they're kept, as they can set a direction.
-pub fn trim(text: Str) -> Str {
-  (_, seen) = unicode.split_prefix_where(text, is_unseen)
-  if seen.is_empty() or marks.has(seen[0]) { unicode.trim(seen) } else { unicode.trim(text) }
+pub fn trim(text: Str) -> Text {
+  (unseen, seen) = unicode.split_prefix_where(unicode.trim(text), is_unseen)
+  if seen.is_empty() or marks.has(seen[0]) { seen } else { unicode.words(unseen).join("") + seen }
 }
 
 // Returns the lines that aren't comments, without the spaces around them. Blank ones are kept.
