@@ -1,28 +1,12 @@
 # Notes
 
 ## Open questions about the spec
-- **What should follow a tie?** The spec says only that it's reported. Here no booklet is made until
-  the volunteer names one of the tied days with `--prefer`, since a guess would get printed and posted.
-- **Is an outranked day moved to another date?** Traditions differ, so it isn't. The note lists it as
-  outranked, and the congregation can add the new date to its calendar.
-- **What if a supplied text itself says "see page 12"?** Two rules collide. Word for word wins: the
-  line is printed as supplied, and the volunteer is warned.
-- **What if the text that a slot chooses prints nothing on the date?** Rules 2 and 3 both hold only if
-  there's no booklet, so that's what happens. Trying the next fallback would be the other choice.
-- **Should a text that's down to its title stop the booklet?** It gets a warning, since an instruction
-  may be meant in place of the words. A text that's only ever a heading gets none, except as a refrain,
-  since it may be a title. Refusing both would be safer, but would rule out those uses.
 - **Which gives way when a heading, a first verse in bold and its refrain don't fit on one page?** The
   refrain goes to the next page, though it would fit with its verse. The other choice is to part the
   heading from the verse. The same goes for a prompt or an instruction in the heading's place.
-- **Should a text that no slot can name be reported?** `@text Collect for St Andrew`, when the calendar
-  says Saint Andrew, or `@text A | B`, is passed over, and only the note shows it. A warning would also
-  be given for texts that are kept for later.
-- **Are other alphabets needed at large sizes?** Their widths are estimates, mostly high. So rows end
-  early, a prompt and its response can be parted when they'd really fit, and at 48 points a Russian
-  word of 13 letters is split. Putting that right needs the real font's widths.
-- **Which books does the congregation cite?** "The Creed, BCP 358" and "! Psalm 23" get no warning,
-  since they look like credits. A list of the congregation's books would catch the first.
+- **Does a slot pass over `Collect for {day}` on a date that has no special day?** Here it doesn't, as
+  no name is made and no spelling could have changed the booklet. So a misnamed collect is only
+  reported on a special day. The other choice is to report it in every booklet.
 
 ## Rules that must always hold
 1. Our texts are printed word for word: nothing is dropped, added, changed or put out of order.
@@ -34,6 +18,7 @@
 5. I never turn the page between a prompt and its response, if both fit on one page.
 6. The print is always large, and never runs off the page.
 7. The note tells the truth about why each text was chosen.
+8. A warning never changes a page, or which text is chosen.
 
 ## Other rules
 - Names match whatever their capitals, spacing, or style of apostrophe, quotation mark or dash.
@@ -43,6 +28,7 @@
   calendar's order. So a lectionary's years can be seasons too.
 - `day` and `kind` mean only the day that's kept. A tie below the highest rank doesn't matter.
 - The ranking can't list days under the same heading in two places, since they'd be both equal and not.
+- An outranked day isn't moved to another date. The note lists it as outranked.
 - `--prefer` can't choose a day that's outranked, or that doesn't fall on the date.
 - Dates are Gregorian, and a day runs from midnight. Eves and lunar feasts are listed by their dates.
 - A span runs from its start to its next end, even over the new year. If its ends cross only in some
@@ -50,8 +36,8 @@
 - A condition that names something unknown is a mistake on any date. An unfilled slot, or a text that
   uses itself, is only a mistake on a date that reaches it.
 - A text that prints nothing on the date doesn't fill an `@use` or a `@refrain`. With `@optional` it
-  may print nothing. A heading or an instruction counts as printing, but there's a warning if the
-  text's words are all left out, or if a refrain has a heading and no words.
+  may print nothing. The next fallback isn't tried. A heading or an instruction counts as printing,
+  but there's a warning if the text's words are all left out, or if a refrain has a heading and no words.
 - Two texts can't share a name, a text can't be blank, and a booklet can't be empty.
 - Line breaks are kept, but indentation and runs of spaces aren't. Control characters are refused.
 - A word that's wider than the page is split without a hyphen, and so is a stack of letters that is.
@@ -75,6 +61,18 @@
   (hidden ones are ignored), and printed lines that look like references in English: a page or hymn
   number, "see" or "repeat" with a place, a cue such as "(Refrain)", "etc.", a response that ends in
   "…", a directive in the middle of a line, a blank such as `{day}` outside a name, and a heading such
-  as "Psalm 23" with no words under it.
+  as "Psalm 23" with no words under it. Such a line is still printed as it was supplied.
+- A line gets that warning too if it has a name from books.txt, as whole words, and then a digit, with
+  only spaces, punctuation or symbols between. So "BCP, #358" does, but "BCP358" is one word. A
+  heading with words under it is a credit, and gets no warning for a book.
+- So does an instruction that names a psalm, canticle or song by number, if there are no words to say
+  between the heading above it and the next. The booklet's start and end count as headings.
+- If a slot passes over a name that was made from words and a single `{day}`, `{kind}` or `{season}`,
+  each text whose name has those words around something else gets one warning, unless some slot could
+  name it. Other texts that are kept for later get none.
+- For that, every `@use`, `@optional` and `@refrain` counts, in every order and text, whatever its
+  conditions. Each blank may be any of the calendar's days, kinds or seasons, or any weekday or date.
+  The other orders are the .txt files in orders/ that aren't hidden. One that has a mistake, or can't
+  be read, isn't counted and never stops the booklet.
 - Saving replaces the booklet and note for that date and order. If it fails partway there may be no
   booklet, but never one beside the wrong note. `--out` can't be inside texts/.
