@@ -32,6 +32,46 @@ test "a refrain that has a prompt of its own stays with its verse where it can" 
   expect paged("1,2,3,,@refrain R,a,> b,@end", "R\n> S") == ["1,2,3", "a,b,,R,S"]
 }
 
+const hymn = "@refrain R,> 1,> 2,> 3,@end"
+
+test "a heading or an instruction gives way, so that a verse in bold stays with its refrain" {
+  expect paged("p,> r,{each("# h", "! h")},{hymn}", "R\nS") == ["p,r,,h", "1,2,3,,R,S"]
+  expect paged("p,> r,# h,{hymn}") == ["p,r", "h,1,2,3,,R"]
+  expect paged("@refrain R,> a,# h,> 1,> 2,> 3,@end", "R\nS") == ["a,,R,S,,h", "1,2,3,,R,S"]
+}
+
+test "the nearest headings and instructions go with a verse, and the rest end the page before" {
+  expect paged("p,> r,# h,! i,@refrain R,> 1,> 2,@end") == ["p,r,,h", "i,,1,2,,R"]
+  expect paged("p,> r,! i,# h,@refrain R,> 1,@end") == ["p,r", "i,,h,1,,R"]
+  expect paged("! i,! j,! k,! l,@refrain R,> 1,@end") == ["i,j,k,l", "1,,R"]
+  expect paged("# g,# h,# i,! j,! k,! l,! m,! n,@refrain R,> 1,@end")
+    == ["g,h,i,j,k,l", "m,n", "1,,R"]
+}
+
+test "a heading gives way to a refrain of any shape" {
+  expect paged("# h,@refrain R,> 1,> 2,> 3,@end", "R\n> S") == ["h", "1,2,3,,R,S"]
+  expect paged("# h,@refrain R,1,2,3,@end", "R\n> S") == ["h", "1,2,3,,R,S"]
+  expect paged("# h,@refrain R,1,2,3,@end", "> R\nS") == ["h", "1,2,3,R,,S"]
+  expect paged("# h,@refrain R,> 1,> 2,@end", "R\n\nS") == ["h", "1,2,,R,,S"]
+  expect paged("# h,@refrain R,> 1,> 2,> 3,@end", "# R\nS\n! i") == ["h", "1,2,3,,R,S", "i"]
+  expect paged("# h,p,@refrain R,> 1,> 2,@end", "R\n> S") == ["h", "p,1,2,,R,S"]
+  expect paged("# h,@refrain R,{hymn},@end", "R\nS") == ["h", "1,2,3,,R,S", "R,S"]
+}
+
+test "a heading stays with a verse that can't share a page with its refrain anyway" {
+  expect paged("p,> r,# h,{hymn}", "R\nS\n\nT") == ["p,r", "h,1,2,3", "R,S,,T"]
+}
+
+test "a verse only leaves its refrain to stay with a spoken prompt" {
+  expect paged("p,{hymn}", "R\nS") == ["p,1,2,3,,R", "S"]
+  expect paged("p,! i,@refrain R,> 1,> 2,@end") == ["p,,i,,1,2", "R"]
+  expect paged("p,! i,{hymn}") == ["p,,i", "1,2,3,,R"]
+}
+
+test "a prompt at the end of a refrain stays with its response" {
+  expect paged("@refrain R,> 1,> 2,@end,> a", "> R\nS") == ["1,2,,R", "S,a"]
+}
+
 test "a paragraph that has to be split anyway starts where it falls" {
   expect paged("1,,a,b,c,d,e,f,g") == ["1,,a,b,c,d", "e,f,g"]
   expect paged("1,,a,b,c,d,e,f,> r") == ["1,,a,b,c,d", "e,f,r"]

@@ -189,3 +189,178 @@ test "a file of texts that can't be read as one gets a warning" with scenarios {
     expect made.stderr == "booklet: warning: texts/lent.docx wasn't read, as it isn't a .txt file\n"
   })
 }
+
+fn with_saint_andrew(scene: fn()) {
+  scenarios.run(
+    main,
+    autostart: false,
+    files: [
+      ("c/calendar.txt", "[Apostles]\nSaint Andrew: November 30\n"),
+      ("c/ranking.txt", "[Holy days]\nSaint Andrew\n"),
+    ],
+    scene,
+  )
+}
+
+test "a hymn's title ends the page before, if it doesn't fit with the verse and refrain"
+    with scenarios {
+  with_saint_andrew(() => {
+    write_file(
+      "c/orders/morning.txt",
+      """
+        The Lord be with you.
+        > And with thy spirit.
+        # We Plough the Fields
+        @refrain All good gifts
+        > We plough the fields, and scatter
+        > The good seed on the land,
+        > But it is fed and watered
+        > By God's almighty hand;
+        > He sends the snow in winter,
+        > The warmth to swell the grain,
+        > The breezes and the sunshine,
+        > And soft refreshing rain.
+        @end
+        """,
+    )
+    write_file(
+      "c/texts/a.txt",
+      """
+        @text All good gifts
+        All good gifts around us
+        Are sent from heaven above;
+        Then thank the Lord, O thank the Lord,
+        For all his love.
+        """,
+    )
+    expect run_command("c morning 2027-01-10 --size 30") == CommandResult {
+      stdout: """
+        ---------- page 1 of 2 ----------
+          The Lord be with you.
+        > And with thy spirit.
+
+        # We Plough the Fields
+        ---------- page 2 of 2 ----------
+        > We plough the fields, and scatter
+        > The good seed on the land,
+        > But it is fed and watered
+        > By God's almighty hand;
+        > He sends the snow in winter,
+        > The warmth to swell the grain,
+        > The breezes and the sunshine,
+        > And soft refreshing rain.
+
+        > All good gifts around us
+        > Are sent from heaven above;
+        > Then thank the Lord, O thank the
+        >   Lord,
+        > For all his love.
+
+        Why each text was chosen
+        morning, Sunday, January 10, 2027
+
+        Season: none
+        Special day: none
+
+        orders/morning.txt:4: @refrain All good gifts
+          Used "All good gifts", from texts/a.txt:1.
+
+        orders/morning.txt:4: @refrain All good gifts
+          The refrain is written out after 1 verse.
+
+        """,
+    }
+  })
+}
+
+test "an instruction that fits goes with the verse and refrain" with scenarios {
+  with_saint_andrew(() => {
+    write_file(
+      "c/orders/morning.txt",
+      """
+        # The Hymn
+        ! All sing.
+        @refrain Alleluia
+        > The strife is o'er,
+        > The battle done,
+        > The victory won.
+        @end
+        """,
+    )
+    write_file("c/texts/a.txt", "@text Alleluia\nAlleluia,\nAlleluia!\n")
+    expect run_command("c morning 2027-01-10 --size 48") == CommandResult {
+      stdout: """
+        ---------- page 1 of 2 ----------
+        # The Hymn
+        ---------- page 2 of 2 ----------
+        ! All sing.
+
+        > The strife is o'er,
+        > The battle done,
+        > The victory won.
+
+        > Alleluia,
+        > Alleluia!
+
+        Why each text was chosen
+        morning, Sunday, January 10, 2027
+
+        Season: none
+        Special day: none
+
+        orders/morning.txt:3: @refrain Alleluia
+          Used "Alleluia", from texts/a.txt:1.
+
+        orders/morning.txt:3: @refrain Alleluia
+          The refrain is written out after 1 verse.
+
+        """,
+    }
+  })
+}
+
+test "a verse stays with its spoken prompt, if the refrain doesn't fit too" with scenarios {
+  with_saint_andrew(() => {
+    write_file(
+      "c/orders/morning.txt",
+      """
+        Christ is risen.
+        Let us sing.
+        @refrain Alleluia
+        > The strife is o'er,
+        > The battle done,
+        > The victory won.
+        @end
+        """,
+    )
+    write_file("c/texts/a.txt", "@text Alleluia\nAlleluia,\nAlleluia,\nAlleluia!\n")
+    expect run_command("c morning 2027-01-10 --size 48") == CommandResult {
+      stdout: """
+        ---------- page 1 of 2 ----------
+          Christ is risen.
+          Let us sing.
+        > The strife is o'er,
+        > The battle done,
+        > The victory won.
+
+        > Alleluia,
+        > Alleluia,
+        ---------- page 2 of 2 ----------
+        > Alleluia!
+
+        Why each text was chosen
+        morning, Sunday, January 10, 2027
+
+        Season: none
+        Special day: none
+
+        orders/morning.txt:3: @refrain Alleluia
+          Used "Alleluia", from texts/a.txt:1.
+
+        orders/morning.txt:3: @refrain Alleluia
+          The refrain is written out after 1 verse.
+
+        """,
+    }
+  })
+}
