@@ -32,11 +32,11 @@ test "a refrain that has a prompt of its own stays with its verse where it can" 
   expect paged("1,2,3,,@refrain R,a,> b,@end", "R\n> S") == ["1,2,3", "a,b,,R,S"]
 }
 
-const hymn = "@refrain R,> 1,> 2,> 3,@end"
+const one_verse = "@refrain R,> 1,> 2,> 3,@end"
 
 test "a heading or an instruction gives way, so that a verse in bold stays with its refrain" {
-  expect paged("p,> r,{each("# h", "! h")},{hymn}", "R\nS") == ["p,r,,h", "1,2,3,,R,S"]
-  expect paged("p,> r,# h,{hymn}") == ["p,r", "h,1,2,3,,R"]
+  expect paged("p,> r,{each("# h", "! h")},{one_verse}", "R\nS") == ["p,r,,h", "1,2,3,,R,S"]
+  expect paged("p,> r,# h,{one_verse}") == ["p,r", "h,1,2,3,,R"]
   expect paged("@refrain R,> a,# h,> 1,> 2,> 3,@end", "R\nS") == ["a,,R,S,,h", "1,2,3,,R,S"]
 }
 
@@ -55,17 +55,17 @@ test "a heading gives way to a refrain of any shape" {
   expect paged("# h,@refrain R,> 1,> 2,@end", "R\n\nS") == ["h", "1,2,,R,,S"]
   expect paged("# h,@refrain R,> 1,> 2,> 3,@end", "# R\nS\n! i") == ["h", "1,2,3,,R,S", "i"]
   expect paged("# h,p,@refrain R,> 1,> 2,@end", "R\n> S") == ["h", "p,1,2,,R,S"]
-  expect paged("# h,@refrain R,{hymn},@end", "R\nS") == ["h", "1,2,3,,R,S", "R,S"]
+  expect paged("# h,@refrain R,{one_verse},@end", "R\nS") == ["h", "1,2,3,,R,S", "R,S"]
 }
 
 test "a heading stays with a verse that can't share a page with its refrain anyway" {
-  expect paged("p,> r,# h,{hymn}", "R\nS\n\nT") == ["p,r", "h,1,2,3", "R,S,,T"]
+  expect paged("p,> r,# h,{one_verse}", "R\nS\n\nT") == ["p,r", "h,1,2,3", "R,S,,T"]
 }
 
 test "a verse only leaves its refrain to stay with a spoken prompt" {
-  expect paged("p,{hymn}", "R\nS") == ["p,1,2,3,,R", "S"]
+  expect paged("p,{one_verse}", "R\nS") == ["p,1,2,3,,R", "S"]
   expect paged("p,! i,@refrain R,> 1,> 2,@end") == ["p,,i,,1,2", "R"]
-  expect paged("p,! i,{hymn}") == ["p,,i", "1,2,3,,R"]
+  expect paged("p,! i,{one_verse}") == ["p,,i", "1,2,3,,R"]
 }
 
 test "a prompt at the end of a refrain stays with its response" {
@@ -155,11 +155,20 @@ type Part =
   | psalm(verses: List<Short>, is_in_bold: Bool, refrain: Short)
 
 // The paragraphs that some parts should give, and the pairs that are a prompt and its response.
-type Plan { order: Text = "", paragraphs: List<(Role, Int)> = [], pairs: List<(Int, Int)> = [] }
+// `verses` has each verse, with the last paragraph of its refrain that's said.
+type Plan {
+  order: Text = "",
+  texts: Text = "",
+  paragraphs: List<(Role, Int)> = [],
+  pairs: List<(Int, Int)> = [],
+  verses: List<(Int, Int)> = [],
+}
+
+fn typed(role: Role, length: Int) -> Text { "{role.mark else ""} w\n".repeat(length) + "\n" }
 
 // Returns the new paragraph's position.
 fn Plan.write(edit self, role: Role, length: Int) -> Int {
-  @order.add("{role.mark else ""} w\n".repeat(length) + "\n")
+  @order.add(typed(role, length))
   @paragraphs.push((role, length))
   @paragraphs.size - 1
 }
@@ -184,6 +193,7 @@ fn Plan.add(edit self, part: Part) {
           is_in_bold and @paragraphs.last() is some((above, _)) and above is not :response
         verse = @write(if is_in_bold { :response } else { :spoken }, length)
         @paragraphs.push((:response, refrain))
+        @verses.push((verse, verse + 1))
         if not is_an_answer { @pairs.push((verse, verse + 1)) }
       }
 
@@ -202,6 +212,27 @@ fn Plan.rows_between(self, first: Int, last: Int) -> Int {
   rows
 }
 
+// Returns the pages that each paragraph begins and ends on.
+fn Plan.pages(self, format: Format) -> (List<Int>, List<Int>) {
+  var printed = List<(Role, Int)>()
+  for number, page in lay_out(service(@order, @texts).paragraphs, format) {
+    printed.append(page.rows.filter_map(row => row.map(words => (words.role, number))))
+  }
+
+  expect printed.map(row => row.0)
+    == @paragraphs.flat_map(((role, length)) => List.filled(length, role))
+  var tops = List<Int>(), bottoms = List<Int>(), row = 0
+  for (_, length) in @paragraphs {
+    tops.push(printed[row].1)
+    row += length
+    bottoms.push(printed[row - 1].1)
+  }
+
+  (tops, bottoms)
+}
+
+const plain_refrains = [1, 2, 3, 4, 5].map(rows => "@text {rows}\n{"w\n".repeat(rows)}").join("")
+
 // These give from 4 to 15 rows, so that most services have exchanges that only just fit.
 type LargeSize = Int where 28 <= it <= 72
 
@@ -209,26 +240,11 @@ test "no page is turned between any prompt and its response or refrain, if they 
   parts: List<Part>,
   size: LargeSize,
 ) {
-  var plan = Plan {}
+  var plan = Plan { texts: plain_refrains }
   for part in parts { plan.add(part) }
-  refrains = [1, 2, 3, 4, 5].map(rows => "@text {rows}\n{"w\n".repeat(rows)}").join("")
   format = Format { paper: :letter, size }
   height = format.rows_per_page()
-
-  var printed = List<(Role, Int)>()
-  for number, page in lay_out(service(plan.order, refrains).paragraphs, format) {
-    printed.append(page.rows.filter_map(row => row.map(words => (words.role, number))))
-  }
-
-  expect printed.map(row => row.0)
-    == plan.paragraphs.flat_map(((role, length)) => List.filled(length, role))
-  var tops = List<Int>(), bottoms = List<Int>(), row = 0
-  for (_, length) in plan.paragraphs {
-    tops.push(printed[row].1)
-    row += length
-    bottoms.push(printed[row - 1].1)
-  }
-
+  (tops, bottoms) = plan.pages(format)
   for (prompt, response) in plan.pairs {
     if plan.rows_between(prompt, response) <= height { expect tops[prompt] == bottoms[response] }
   }
@@ -236,8 +252,94 @@ test "no page is turned between any prompt and its response or refrain, if they 
   for at in 1..plan.paragraphs.size {
     (above, role) = (plan.paragraphs[at - 1].0, plan.paragraphs[at].0)
     if role is not :response or above is :response { continue }
-    if plan.rows_between(at - 1, at) <= height { expect tops[at - 1] == bottoms[at] }
+    gives_way = above is not :spoken and plan.verses.any(((verse, last)) => {
+      verse == at and plan.rows_between(at, last) <= height < plan.rows_between(at - 1, last)
+    })
+
+    if plan.rows_between(at - 1, at) <= height and not gives_way {
+      expect tops[at - 1] == bottoms[at]
+    }
+
     if above is :spoken { expect bottoms[at - 1] == tops[at] }
+  }
+}
+
+type Few = Int where 1 <= it <= 3
+type Paragraphs = List<(Role, Few)> where it.size <= 3
+type Labels = List<(Bool, Short)> where it.size <= 3  // True for a heading, or else an instruction.
+type Verses = List<(Labels, Short)> where 1 <= it.size <= 3
+
+// The refrain has a response in its middle, and anything at all around that.
+data Hymn {
+  before: Paragraphs,
+  verses: Verses,
+  is_in_bold: Bool,
+  refrain: (Paragraphs, Few, Paragraphs),
+}
+
+fn is_said(role: Role) -> Bool { role is :spoken | :response }
+
+fn Plan.add_hymn(edit self, hymn: Hymn) {
+  for (role, length) in hymn.before { _ = @write(role, length) }
+  refrain = hymn.refrain.0 + [(Role.response, hymn.refrain.1)] + hymn.refrain.2
+  name = "Refrain {@paragraphs.size}"
+  @texts.add("@text {name}\n{refrain.map(((role, length)) => typed(role, length)).join("")}")
+  @order.add("@refrain {name}\n")
+  for (labels, length) in hymn.verses {
+    for (is_heading, rows) in labels {
+      _ = @write(if is_heading { :heading } else { :instruction }, rows)
+    }
+
+    verse = @write(if hymn.is_in_bold { :response } else { :spoken }, length)
+    for (role, rows) in refrain { @paragraphs.push((role, rows)) }
+    last = @paragraphs.find_last_where(((role, _)) => is_said(role)) else panic("there's a verse")
+    @verses.push((verse, last))
+  }
+
+  @order.add("@end\n")
+}
+
+// Returns the spoken paragraph that this one answers, across any instructions.
+fn Plan.prompt_of(self, at: Int) -> Int? {
+  above = try @paragraphs[..at].find_last_where(((role, _)) => role is not :instruction)
+  if @paragraphs[at].0 is :response and @paragraphs[above].0 is :spoken { above } else { none }
+}
+
+test "a verse shares a page with its refrain if they fit, and so do the nearest labels that fit" (
+  hymns: List<Hymn>,
+  size: LargeSize,
+) {
+  var plan = Plan {}
+  for hymn in hymns { plan.add_hymn(hymn) }
+  format = Format { paper: :letter, size }
+  height = format.rows_per_page()
+  (tops, bottoms) = plan.pages(format)
+
+  for (verse, last) in plan.verses {
+    if plan.rows_between(verse, last) > height { continue }
+
+    // A refrain that ends with the leader's words may be the prompt of what comes next.
+    if any next in last..tops.size { plan.prompt_of(next) == last } { continue }
+    if plan.prompt_of(verse) is some(prompt) and bottoms[prompt] == tops[verse] {
+      is_in_a_refrain = plan.verses.any(other => other.1 == prompt)
+      if plan.rows_between(prompt, last) <= height and not is_in_a_refrain {
+        expect tops[prompt] == bottoms[last]
+      }
+
+      continue
+    }
+
+    expect tops[verse] == bottoms[last]
+    if plan.paragraphs[verse].0 is :spoken { continue }
+    for label in reverse 0..verse {
+      if is_said(plan.paragraphs[label].0) { break }
+      if plan.rows_between(label, last) <= height {
+        expect tops[label] == tops[verse]
+      } else {
+        expect bottoms[label] == tops[verse] - 1
+        break
+      }
+    }
   }
 }
 
