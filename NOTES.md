@@ -1,9 +1,6 @@
 # Notes
 
 ## Open questions about the spec
-- **Which gives way when a heading, a first verse in bold and its refrain don't fit on one page?** The
-  refrain goes to the next page, though it would fit with its verse. The other choice is to part the
-  heading from the verse. The same goes for a prompt or an instruction in the heading's place.
 - **Does a slot pass over `Collect for {day}` on a date that has no special day?** Here it doesn't, as
   no name is made and no spelling could have changed the booklet. So a misnamed collect is only
   reported on a special day. The other choice is to report it in every booklet.
@@ -19,6 +16,8 @@
 6. The print is always large, and never runs off the page.
 7. The note tells the truth about why each text was chosen.
 8. A warning never changes a page, or which text is chosen.
+9. I never turn the page between a verse and its refrain when both fit on one, unless the verse has to
+   stay with a spoken prompt.
 
 ## Other rules
 - Names match whatever their capitals, spacing, or style of apostrophe, quotation mark or dash.
@@ -53,8 +52,11 @@
 - An instruction between a prompt and its response stays with them, and counts toward whether they fit.
 - A response of several paragraphs keeps as many with its prompt as fit. If not even the first does,
   a spoken prompt's last rows go with it. Across an instruction, that's only if they fit.
-- A verse in bold is the prompt of its refrain. It's also the response to what's above it, unless
-  that's a response too. If the three don't fit on a page, it stays with what's above it.
+- If a verse in bold and its refrain fit on a page, as many of the headings and instructions just
+  above them as fit go with them, nearest first, and the rest end the page before. If the two don't
+  fit, the verse is the response to what's above it, unless that's a response too.
+- A refrain ends with its last words to say, so an instruction after those may go overleaf. If they're
+  the leader's, and a response comes next, they're its prompt: rule 5 then comes before rule 9.
 - Where they can, headings and instructions stay with what follows, and paragraphs stay whole.
 - The only words added to a booklet are page numbers, as "2 / 5", and what `@show` asks for.
 - Warnings go in the note and to standard error. They cover files in texts/ that don't end in .txt

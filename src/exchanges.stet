@@ -63,8 +63,16 @@ spec fn are_placed(paragraphs: [Paragraph], positions: [Position]) -> Bool {
     and every at in 1..positions.size { positions[at].start <= positions[at - 1].end + 1 }
 }
 
-// Rows that are to share a page. `last` is the paragraph that they end in.
-pub data Exchange { start: Int, end: Int, last: Int }
+// Rows that are to share a page. They begin in the paragraph `prompt`, and end in `last`.
+pub data Exchange { start: Int, end: Int, prompt: Int, last: Int }
+
+pub spec fn Exchange.is_in(self, paragraphs: [Paragraph], positions: [Position]) -> Bool {
+  0 <= @prompt < @last < positions.size
+    and positions[@prompt].start <= @start < positions[@prompt].end
+    and positions[@last].start < @end <= positions[@last].end
+    and is_unbroken(paragraphs, @prompt, @last)
+    and paragraphs[@last].role is :response
+}
 
 spec fn are_apart(exchanges: [Exchange]) -> Bool {
   every at, exchange in exchanges {
@@ -83,44 +91,54 @@ spec fn keep_together(
   paragraphs: [Paragraph],
   positions: [Position],
   height: Int,
+  giving_way: Set<Int>,
 ) -> Bool {
   positions.size == paragraphs.size and count <= paragraphs.size and every prompt in 0..count {
     (every response in prompt + 1..paragraphs.size {
       if answers(paragraphs, prompt, response)
+          and not giving_way.has(prompt)
           and positions[response].end - positions[prompt].start <= height {
         covers(exchanges, positions[prompt].start, positions[response].end)
       }
     })
-      and if is_answered_at_once(paragraphs, prompt) {
+      and if is_answered_at_once(paragraphs, prompt) and not giving_way.has(prompt) {
         covers(exchanges, positions[prompt].end - 1, positions[prompt + 1].start + 1)
       }
   }
 }
 
-// A heading or an instruction counts as a prompt if a response follows it.
-pub fn find(paragraphs: [Paragraph], positions: [Position], height: Size) -> List<Exchange> {
+// A heading or an instruction counts as a prompt if a response follows it, unless it's one of
+// those that are `giving_way`.
+pub fn find(
+  paragraphs: [Paragraph],
+  positions: [Position],
+  height: Size,
+  giving_way: Set<Int>,
+) -> List<Exchange> {
   proved require are_placed(paragraphs, positions) and height >= 3
   claim are_apart(result)
   claim every exchange in result {
-    0 <= exchange.last < positions.size
-      and 0 <= exchange.start < exchange.end <= positions[exchange.last].end
+    exchange.is_in(paragraphs, positions)
+      and not giving_way.has(exchange.prompt)
       and exchange.end - exchange.start <= height
   }
 
-  claim keep_together(result, paragraphs.size, paragraphs, positions, height)
+  claim keep_together(result, paragraphs.size, paragraphs, positions, height, giving_way)
 
   var found = List<Exchange>(), prompt = 0
   while prompt < paragraphs.size {
     invariant every exchange in found {
-      0 <= exchange.last < prompt
-        and 0 <= exchange.start < exchange.end <= positions[exchange.last].end
+      exchange.last < prompt
+        and exchange.is_in(paragraphs, positions)
+        and not giving_way.has(exchange.prompt)
         and exchange.end - exchange.start <= height
     }
 
     // A paragraph that an exchange takes in is either no prompt, or has its response in there too.
-    invariant keep_together(found, prompt, paragraphs, positions, height)
+    invariant keep_together(found, prompt, paragraphs, positions, height, giving_way)
 
-    if exchange_at(prompt, paragraphs, positions, height) is some(exchange) {
+    if not giving_way.has(prompt)
+        and exchange_at(prompt, paragraphs, positions, height) is some(exchange) {
       found.push(exchange)
       prompt = exchange.last
     }
@@ -141,12 +159,10 @@ fn exchange_at(
 ) -> Exchange? {
   proved require are_placed(paragraphs, positions) and height >= 3 and 0 <= prompt < paragraphs.size
   claim if result is some(exchange) {
-    prompt < exchange.last < paragraphs.size
-      and positions[prompt].start <= exchange.start < positions[prompt].end
-      and positions[exchange.last].start < exchange.end <= positions[exchange.last].end
+    exchange.prompt == prompt
+      and exchange.is_in(paragraphs, positions)
       and exchange.end - exchange.start <= height
       and (exchange.end == positions[exchange.last].end or exchange.last == prompt + 1)
-      and paragraphs[exchange.last].role is :response
       and every at in prompt + 1..exchange.last + 1 { not is_prompt(paragraphs, at) }
   }
 
@@ -168,7 +184,7 @@ fn exchange_at(
   if fit_response(prompt, last_rows, paragraphs, positions, height) is some(part) { return part }
   if paragraphs.get(prompt + 1)?.role is not some(:response) { return none }
 
-  Exchange { start: end - 1, end: positions[prompt + 1].start + 1, last: prompt + 1 }
+  Exchange { start: end - 1, end: positions[prompt + 1].start + 1, prompt, last: prompt + 1 }
 }
 
 // `start` is the row of the prompt that the page would begin with.
@@ -182,6 +198,8 @@ fn fit_response(
   proved require are_placed(paragraphs, positions) and 0 <= prompt < paragraphs.size
   claim if result is some(exchange) {
     prompt < exchange.last < paragraphs.size
+      and exchange.prompt == prompt
+      and is_unbroken(paragraphs, prompt, exchange.last)
       and exchange.start == start
       and exchange.end == positions[exchange.last].end
       and exchange.end - start <= height
@@ -201,13 +219,14 @@ fn fit_response(
       and (last == prompt
         or (paragraphs[last].role is :response and positions[last].end - start <= height))
     invariant every at in last + 1..next { paragraphs[at].role is not :response }
+    invariant is_unbroken(paragraphs, prompt, next - 1)
 
     if positions[next].end - start > height { break }
     if not continues_exchange(paragraphs[last], paragraphs[next]) { break }
     if paragraphs[next].role is :response { last = next }
   }
 
-  if last > prompt { Exchange { start, end: positions[last].end, last } } else { none }
+  if last > prompt { Exchange { start, end: positions[last].end, prompt, last } } else { none }
 }
 
 fn continues_exchange(latest: Paragraph, next: Paragraph) -> Bool {
@@ -226,7 +245,16 @@ pub fn mark(take rows: List<Row>, exchanges: [Exchange]) -> List<Row> {
   proved require are_apart(exchanges)
   proved require every exchange in exchanges { 0 <= exchange.start < exchange.end <= rows.size }
   proved require every row in rows { row.bond != :exchange }
-  claim every exchange in exchanges { pages.is_exchange(result, exchange.start, exchange.end) }
+  claim every exchange in exchanges {
+    pages.is_bound(result, exchange.start, exchange.end)
+      and pages.is_free(result, exchange.start)
+      and pages.is_free(result, exchange.end)
+  }
+
+  claim every at in 0..result.size {
+    pages.is_free(result, at) or any exchange in exchanges { exchange.start < at < exchange.end }
+  }
+
   claim result.size == (old rows).size
     and every at, row in result { row.words == (old rows)[at].words }
   claim pages.spelled(result) == pages.spelled(old rows)

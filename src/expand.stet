@@ -7,12 +7,14 @@ import ./slots { Candidate, Choice }
 import ./source { Line, Place }
 
 // There's no way to put a reference in one of these: it holds only words to print.
-// `is_first_verse` marks the first thing that's said under a @refrain.
+// `is_first_verse` marks the first thing that's said under a @refrain, and `ends_refrain` the last
+// that's said in each copy of a refrain.
 pub data Paragraph {
   role: Role,
   lines: List<Line>,
   is_refrain: Bool = false,
   is_first_verse: Bool = false,
+  ends_refrain: Bool = false,
 }
 
 pub type Outcome =

@@ -6,6 +6,7 @@ import ./metrics
 import ./pages { Bond, Page, Row, Words }
 import ./paper { Format }
 import ./script { Role }
+import ./verses
 import ./wrap
 
 spec fn spelled(paragraph: Paragraph) -> [u8] {
@@ -34,13 +35,33 @@ pub fn lay_out(paragraphs: [Paragraph], format: Format) -> List<Page> {
     every row in page.rows { fits(row, format) }
   }
 
-  // A prompt and its response are on one page if they fit on one.
+  // A prompt and its response are on one page if they fit on one, unless the prompt is a heading or
+  // an instruction that has to make room for a refrain.
   claim if stack(paragraphs, format) returns column {
     every prompt, first in column.positions {
       every response, last in column.positions {
         if answers(paragraphs, prompt, response)
-            and last.end - first.start <= format.rows_per_page() {
+            and last.end - first.start <= format.rows_per_page()
+            and not verses.gives_way(paragraphs, column.positions, format.rows_per_page(), prompt) {
           share_a_page(result, first.start, last.end)
+        }
+      }
+    }
+  }
+
+  // A verse and its refrain are on one page if they fit on one, and so is each heading or
+  // instruction just above a verse in bold that fits with them.
+  claim if stack(paragraphs, format) returns column {
+    every first in 0..paragraphs.size {
+      every last in 0..paragraphs.size {
+        every top in 0..paragraphs.size {
+          if verses.has_refrain(paragraphs, first, last)
+              and verses.goes_with(paragraphs, top, first)
+              and verses.fit(column.positions, top, last, format.rows_per_page())
+              and not verses.has_spoken_prompt(paragraphs, first)
+              and not verses.runs_on(paragraphs, last) {
+            share_a_page(result, column.positions[top].start, column.positions[last].end)
+          }
         }
       }
     }
@@ -55,16 +76,41 @@ pub fn lay_out(paragraphs: [Paragraph], format: Format) -> List<Page> {
     }
   }
 
-  // The ends that those two claims speak of are where the pages really end.
+  // The ends that those claims speak of are where the pages really end.
   claim if stack(paragraphs, format) returns column {
     every page in result { page.is_cut_from(column.rows) }
   }
 
   height = format.rows_per_page()
   Column { rows, positions } = take stack(paragraphs, format)
-  found = exchanges.find(paragraphs, positions, height)
-  laid_out = pages.paginate(exchanges.mark(rows, found), height)
+  sung = verses.find(paragraphs, positions, height)
+  found = exchanges.find(paragraphs, positions, height, verses.giving_way(sung))
+  marked = exchanges.mark(rows, found)
+  prove pages.all_fit(marked, height)
+  prove every verse in sung {
+    every at in verse.labels..verse.top {
+      paragraphs[at].role is not :spoken and verses.gives_way(paragraphs, positions, height, at)
+    }
+  }
+
+  prove every verse in sung {
+    every exchange in found { verse.is_clear_of(exchange, paragraphs, positions) }
+  } by {
+    verses.stays_clear(verse, exchange, paragraphs, positions, height)
+  }
+
+  laid_out = pages.paginate(verses.mark(marked, sung, positions, height), height)
   prove every exchange in found { share_a_page(laid_out, exchange.start, exchange.end) }
+  prove every verse in sung {
+    verses.has_spoken_prompt(paragraphs, verse.first)
+      or verses.runs_on(paragraphs, verse.last)
+      or share_a_page(laid_out, positions[verse.top].start, positions[verse.last].end)
+  }
+
+  prove every verse in sung { verse.is_whole(paragraphs, positions, height) } by {
+    verses.takes_all(verse, paragraphs, positions, height)
+  }
+
   laid_out
 }
 

@@ -48,6 +48,12 @@ test "the nearest headings and instructions go with a verse, and the rest end th
     == ["g,h,i,j,k,l", "m,n", "1,,R"]
 }
 
+test "a page that ends with an instruction keeps the space below it, if there's room" {
+  order = "{"! i\n".repeat(each(5, 6))}@refrain R\n> 1\n@end"
+  laid_out = lay_out(service(order, "@text R\nR").paragraphs, six_rows)
+  expect laid_out.map(page => page.rows.size) == [6, 3]
+}
+
 test "a heading gives way to a refrain of any shape" {
   expect paged("# h,@refrain R,> 1,> 2,> 3,@end", "R\n> S") == ["h", "1,2,3,,R,S"]
   expect paged("# h,@refrain R,1,2,3,@end", "R\n> S") == ["h", "1,2,3,,R,S"]
@@ -70,6 +76,7 @@ test "a verse only leaves its refrain to stay with a spoken prompt" {
 
 test "a prompt at the end of a refrain stays with its response" {
   expect paged("@refrain R,> 1,> 2,@end,> a", "> R\nS") == ["1,2,,R", "S,a"]
+  expect paged("@refrain R,> 1,@end,> a", "> R\nS\n# h") == ["1,,R", "S,,h,a"]
 }
 
 test "a paragraph that has to be split anyway starts where it falls" {
@@ -162,6 +169,7 @@ type Plan {
   paragraphs: List<(Role, Int)> = [],
   pairs: List<(Int, Int)> = [],
   verses: List<(Int, Int)> = [],
+  in_refrains: Set<Int> = Set(),
 }
 
 fn typed(role: Role, length: Int) -> Text { "{role.mark else ""} w\n".repeat(length) + "\n" }
@@ -291,7 +299,11 @@ fn Plan.add_hymn(edit self, hymn: Hymn) {
     }
 
     verse = @write(if hymn.is_in_bold { :response } else { :spoken }, length)
-    for (role, rows) in refrain { @paragraphs.push((role, rows)) }
+    for (role, rows) in refrain {
+      @in_refrains.add(@paragraphs.size)
+      @paragraphs.push((role, rows))
+    }
+
     last = @paragraphs.find_last_where(((role, _)) => is_said(role)) else panic("there's a verse")
     @verses.push((verse, last))
   }
@@ -299,10 +311,16 @@ fn Plan.add_hymn(edit self, hymn: Hymn) {
   @order.add("@end\n")
 }
 
-// Returns the spoken paragraph that this one answers, across any instructions.
+// Returns the spoken paragraph that this one answers, across instructions and a refrain's headings.
 fn Plan.prompt_of(self, at: Int) -> Int? {
-  above = try @paragraphs[..at].find_last_where(((role, _)) => role is not :instruction)
-  if @paragraphs[at].0 is :response and @paragraphs[above].0 is :spoken { above } else { none }
+  if @paragraphs[at].0 is not :response { return none }
+  for above in reverse 0..at {
+    role = @paragraphs[above].0
+    if role is :spoken { return above }
+    if role is :response or (role is :heading and not @in_refrains.has(above)) { break }
+  }
+
+  none
 }
 
 test "a verse shares a page with its refrain if they fit, and so do the nearest labels that fit" (
@@ -321,8 +339,7 @@ test "a verse shares a page with its refrain if they fit, and so do the nearest 
     // A refrain that ends with the leader's words may be the prompt of what comes next.
     if any next in last..tops.size { plan.prompt_of(next) == last } { continue }
     if plan.prompt_of(verse) is some(prompt) and bottoms[prompt] == tops[verse] {
-      is_in_a_refrain = plan.verses.any(other => other.1 == prompt)
-      if plan.rows_between(prompt, last) <= height and not is_in_a_refrain {
+      if plan.rows_between(prompt, last) <= height and not plan.in_refrains.has(prompt) {
         expect tops[prompt] == bottoms[last]
       }
 

@@ -2,8 +2,9 @@
 import ./direction { Direction }
 import ./script { Role }
 
-// How firmly a row holds to the one above it, from weakest to strongest.
-pub type Bond = loose | paragraph | lead_in | exchange
+// How firmly a row holds to the one above it, from weakest to strongest. A page always ends at a
+// `page_turn`.
+pub type Bond = page_turn | loose | paragraph | lead_in | exchange
 
 pub data Words {
   role: Role,
@@ -24,19 +25,59 @@ pub spec fn spelling(row: Words?) -> [u8] {
 
 pub spec fn spelled(rows: [Row]) -> [u8] { rows.flat_map(row => spelling(row.words)) }
 
-// Rows from..to are a prompt with its response, bound to each other and to nothing else.
-pub spec fn is_exchange(rows: [Row], from: Int, to: Int) -> Bool {
-  0 <= from < to <= rows.size
-    and rows[from].bond != :exchange
-    and (to == rows.size or rows[to].bond != :exchange)
-    and every at in from + 1..to { rows[at].bond == :exchange }
+// Rows from..to have to share a page, as a prompt and its response do, or a verse and its refrain.
+pub spec fn is_bound(rows: [Row], from: Int, to: Int) -> Bool {
+  0 <= from and to <= rows.size and every at in from + 1..to { rows[at].bond == :exchange }
 }
 
+// A page could end just above this row without parting any that are bound.
+pub spec fn is_free(rows: [Row], at: Int) -> Bool {
+  not (0 <= at < rows.size and rows[at].bond == :exchange)
+}
+
+pub spec fn all_fit(rows: [Row], height: Int) -> Bool {
+  every at in 0..rows.size { not is_bound(rows, at - height, at + 1) }
+}
+
+// Rows that are bound are only parted if there's more than a page of them.
 spec fn splits_no_exchange(rows: [Row], height: Int, cut: Int) -> Bool {
-  every from in 0..cut {
-    every to in cut + 1..=rows.size {
-      if is_exchange(rows, from, to) { to - from > height }
-    }
+  is_free(rows, cut) or is_bound(rows, cut - height, cut + 1)
+}
+
+// The rows have the same words, and those that were bound still are.
+pub spec fn keeps_bonds(before: [Row], after: [Row]) -> Bool {
+  after.size == before.size and every at, row in after {
+    row.words == before[at].words and if before[at].bond == :exchange { row.bond == :exchange }
+  }
+}
+
+// Binds the rows from..to, unless they'd be too long for a page with what they're bound to already.
+pub fn bind_if_it_fits(edit rows: List<Row>, from: Int, to: Int, height: Size) {
+  proved require 0 <= from < to <= rows.size and all_fit(rows, height)
+  claim all_fit(rows, height) and keeps_bonds(old rows, rows)
+  claim spelled(rows) == spelled(old rows)
+  claim every at in to..rows.size { rows[at].bond == (old rows)[at].bond }
+  claim if is_free(old rows, from) and is_free(old rows, to) and to - from <= height {
+    is_bound(rows, from, to)
+  }
+
+  var start = from, end = to
+  while start > 0 and rows[start].bond == :exchange { start -= 1 }
+  while end < rows.size and rows[end].bond == :exchange { end += 1 }
+  if end - start > height { return }
+  for at in from + 1..to { rows[at].bond = :exchange }
+}
+
+// Has a page end just above this row. As between any paragraphs, the space there stays on that page
+// if there's room.
+pub fn turn_unless_bound(edit rows: List<Row>, at: Int) {
+  proved require 0 < at < rows.size
+  claim keeps_bonds(old rows, rows) and keeps_bonds(rows, old rows)
+  claim spelled(rows) == spelled(old rows)
+
+  from = if rows[at - 1].words is none { at - 1 } else { at }
+  for edit row in rows[from..=at] {
+    if row.bond != :exchange { row.bond = :page_turn }
   }
 }
 
@@ -48,11 +89,15 @@ fn top_row(rows: [Row], start: Int) -> Int {
   if rows[start].words is none { start + 1 } else { start }
 }
 
-// Ends the page at the weakest bond within reach, and of those the last.
+// Ends the page at the first turn, or else at the weakest bond within reach, and of those the last.
 fn page_end(rows: [Row], top: Size, height: Size) -> Int {
   require top <= rows.size and height > 0
   claim result <= rows.size and result <= top + height and (result > top or result == rows.size)
   claim splits_no_exchange(rows, height, result)
+
+  for at in top + 1..min(top + height + 1, rows.size) {
+    if rows[at].bond == :page_turn and rows[at].words is not none { return at }
+  }
 
   if top + height >= rows.size { return rows.size }
   var end = top + 1

@@ -3,7 +3,7 @@ fn page_sizes(picture: Str, height: Size) -> List<Int> {
   rows = picture.bytes.map(symbol => match symbol.to_digit(10) {
     some(bond) => Row {
       words: Words { role: :spoken, text: "x", direction: :ltr },
-      bond: Bond.all[bond],
+      bond: Bond.all[Int(Bond.loose) + bond],
     }
     none => Row { words: none, bond: :loose }
   })

@@ -2,7 +2,7 @@
 import ./expand { Paragraph }
 import ./script { Role }
 
-spec fn is_said(paragraph: Paragraph) -> Bool { paragraph.role is :spoken | :response }
+pub spec fn is_said(paragraph: Paragraph) -> Bool { paragraph.role is :spoken | :response }
 
 spec fn is_own(paragraph: Paragraph, role: Role) -> Bool {
   paragraph.role == role and not paragraph.is_refrain
@@ -23,7 +23,7 @@ spec fn starts_verse(paragraphs: [Paragraph], at: Int) -> Bool {
       or (is_own(paragraph, :response) and not is_prompted(paragraphs, at)))
 }
 
-spec fn is_silent(paragraphs: [Paragraph], from: Int, to: Int) -> Bool {
+pub spec fn is_silent(paragraphs: [Paragraph], from: Int, to: Int) -> Bool {
   0 <= from and to <= paragraphs.size and every at in from..to { not is_said(paragraphs[at]) }
 }
 
@@ -76,11 +76,17 @@ fn as_refrain(paragraphs: [Paragraph]) -> List<Paragraph> {
   }
 
   has_response = paragraphs.any(paragraph => paragraph.role is :response)
-  paragraphs.map(paragraph => Paragraph {
+  var refrain = paragraphs.map(paragraph => Paragraph {
     role: if paragraph.role is :spoken and not has_response { :response } else { paragraph.role },
     lines: paragraph.lines,
     is_refrain: true,
   })
+
+  if refrain.find_last_where(each => each.role is :spoken | :response) is some(last) {
+    refrain[last].ends_refrain = true
+  }
+
+  refrain
 }
 
 spec fn interleaved(verses: [Paragraph], refrain: [Paragraph], count: Int) -> [Paragraph] {
