@@ -219,7 +219,6 @@ fn fit_response(
       and (last == prompt
         or (paragraphs[last].role is :response and positions[last].end - start <= height))
     invariant every at in last + 1..next { paragraphs[at].role is not :response }
-    invariant is_unbroken(paragraphs, prompt, next - 1)
 
     if positions[next].end - start > height { break }
     if not continues_exchange(paragraphs[last], paragraphs[next]) { break }

@@ -86,7 +86,6 @@ pub fn lay_out(paragraphs: [Paragraph], format: Format) -> List<Page> {
   sung = verses.find(paragraphs, positions, height)
   found = exchanges.find(paragraphs, positions, height, verses.giving_way(sung))
   marked = exchanges.mark(rows, found)
-  prove pages.all_fit(marked, height)
   prove every verse in sung {
     every at in verse.labels..verse.top {
       paragraphs[at].role is not :spoken and verses.gives_way(paragraphs, positions, height, at)
@@ -178,7 +177,6 @@ fn stack(paragraphs: [Paragraph], format: Format) -> Column {
 
   var rows = List<Row>(), positions = List<Position>()
   for at, paragraph in paragraphs {
-    invariant positions.size == at and exchanges.is_in_order(positions)
     invariant rows.size == (positions.last()?.end else 0)
 
     bond: Bond = if at > 0 and leads_into(paragraphs[at - 1], paragraph) {

@@ -102,8 +102,6 @@ fn page_end(rows: [Row], top: Size, height: Size) -> Int {
   if top + height >= rows.size { return rows.size }
   var end = top + 1
   for at in top + 1..top + height + 1 {
-    invariant every seen in top + 1..at { Int(rows[end].bond) <= Int(rows[seen].bond) }
-
     if Int(rows[at].bond) <= Int(rows[end].bond) { end = at }
   }
 

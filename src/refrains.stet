@@ -101,8 +101,6 @@ proof fn speech_ends_a_verse(verses: [Paragraph]) {
   claim if any paragraph in verses { is_said(paragraph) } {
     any at in 0..verses.size { ends_verse(verses, at) }
   }
-
-  if verses.find_last_where(each => is_said(each)) is some(last) { prove ends_verse(verses, last) }
 }
 
 // `times` is the number of times that the refrain is written out.

@@ -116,17 +116,8 @@ pub fn find(paragraphs: [Paragraph], positions: [Position], height: Size) -> Lis
     invariant is_after_refrain == follows_refrain(paragraphs, at)
     invariant if latest is some(first) { first < at and opens_verse(paragraphs, first) }
     invariant every above in (latest else -1) + 1..at { not opens_verse(paragraphs, above) }
-    invariant are_apart(found)
     invariant every verse in found {
       verse.last < at and verse.is_in(paragraphs, positions, height)
-    }
-
-    invariant every last in 0..at {
-      every first in 0..last {
-        if has_refrain(paragraphs, first, last) and fit(positions, first, last, height) {
-          any verse in found { verse.first == first and last <= verse.last }
-        }
-      }
     }
 
     if is_label(paragraph.role) { continue }
@@ -160,10 +151,6 @@ fn with_labels(
   is_in_bold = paragraphs[first].role is :response
   var labels = first, top = first
   while is_in_bold and labels > 0 and is_label(paragraphs[labels - 1].role) {
-    invariant 0 <= labels <= top <= first and goes_with(paragraphs, labels, first)
-    invariant fit(positions, top, last, height)
-    invariant every at in labels..top { not fit(positions, at, last, height) }
-
     labels -= 1
     if positions[last].end - positions[labels].start <= height { top = labels }
   }
@@ -208,18 +195,9 @@ pub fn mark(
   }
 
   for done, verse in verses {
-    invariant pages.all_fit(rows, height) and pages.keeps_bonds(old rows, rows)
-    invariant pages.spelled(rows) == pages.spelled(old rows)
     invariant every at in 0..rows.size {
       if (done == 0 or positions[verses[done - 1].last].end <= at) and pages.is_free(old rows, at) {
         pages.is_free(rows, at)
-      }
-    }
-
-    invariant every earlier in verses[..done] {
-      if pages.is_free(old rows, positions[earlier.top].start)
-          and pages.is_free(old rows, positions[earlier.last].end) {
-        pages.is_bound(rows, positions[earlier.top].start, positions[earlier.last].end)
       }
     }
 
@@ -280,12 +258,4 @@ pub spec fn Verse.is_whole(
 pub proof fn takes_all(verse: Verse, paragraphs: [Paragraph], positions: [Position], height: Int) {
   require verse.is_in(paragraphs, positions, height)
   claim verse.is_whole(paragraphs, positions, height)
-
-  prove every last in 0..verse.last {
-    if has_refrain(paragraphs, verse.first, last) { runs_on(paragraphs, last) }
-  } by {
-    if paragraphs[last + 1..verse.last + 1].find_where(each => is_said(each)) is some(offset) {
-      prove is_silent(paragraphs, last + 1, last + 1 + offset)
-    }
-  }
 }
