@@ -1,5 +1,6 @@
 // Makes a booklet from the contents of the congregation's files.
 import time { Date }
+import ./books { Books }
 import ./calendar { Calendar }
 import ./expand
 import ./facts
@@ -17,6 +18,7 @@ import ./source { File, Mistake, Place }
 pub data Sources {
   calendar: File,
   ranking: File,
+  books: File = File { name: "books.txt", contents: "" },
   order: File,
   texts: List<File>,
   unread: List<Text>,
@@ -36,6 +38,7 @@ pub fn make(sources: Sources, request: Request) -> Booklet {
   calendar = Calendar.read(sources.calendar, sources.ranking)
   library = Library.read(sources.texts, calendar)
   order = script.read_order(sources.order, calendar)
+  books = Books.read(sources.books)
 
   occasion = observance.decide(calendar, request.date, request.preferred)
   service = expand.write_out(order, library, occasion)
@@ -47,7 +50,7 @@ pub fn make(sources: Sources, request: Request) -> Booklet {
   title = "{request.order_name}, {facts.in_words(request.date)}"
   warnings = sources.unread.map(name => "{name} wasn't read, as it isn't a .txt file")
     + service.warnings
-    + leftovers.warnings(service.paragraphs)
+    + leftovers.warnings(service.paragraphs, books)
   Booklet {
     title,
     format: request.format,

@@ -2,6 +2,7 @@
 // be printed as supplied, so all that can be done is to tell the volunteer. This only knows
 // English.
 import unicode
+import ./books { Books }
 import ./expand { Paragraph }
 import ./facts { Fact }
 import ./script { Role }
@@ -117,14 +118,16 @@ fn seems_a_reference(line: Str, role: Role, has_words_below: Bool) -> Bool {
 }
 
 // Returns one warning for each such line, however often it's printed.
-pub fn warnings(paragraphs: [Paragraph]) -> List<Text> {
+pub fn warnings(paragraphs: [Paragraph], books: Books) -> List<Text> {
   var found = Set<Text>()
   for at, paragraph in paragraphs {
     has_words_below = paragraph.role is :heading
       and paragraphs[at + 1..].first_where(below => below.role is not :instruction)?.role
         is some(:spoken | :response)
     for line in paragraph.lines {
-      if seems_a_reference(line.text, paragraph.role, has_words_below) {
+      // A heading that has its words under it only credits a book.
+      cites_a_book = not has_words_below and books.are_cited_in(line.text)
+      if cites_a_book or seems_a_reference(line.text, paragraph.role, has_words_below) {
         found.add("{line.place}: this may leave the reader to look something up: {line.text}")
       }
     }

@@ -1,7 +1,10 @@
 import ./facts { Fact }
 import ./fixtures { service }
+import ./source { File }
 
-fn warned(order: Str, texts: Str = "") -> List<Text> { warnings(service(order, texts).paragraphs) }
+fn warned(order: Str, texts: Str = "") -> List<Text> {
+  warnings(service(order, texts).paragraphs, Books.read(File { name: "books", contents: "BCP" }))
+}
 
 test "page numbers, cues and texts that trail off are spotted" {
   line = each(
@@ -68,6 +71,13 @@ test "a numbered heading is only a reference if its words aren't under it" {
   heading = each("# Hymn 345", "# Psalm 23")
   expect warned("{heading}\n! All stand.\n# The Sermon\nwords").size == 1
   expect warned("{heading}\n! All stand.\n{each("", "> ")}words").is_empty()
+}
+
+test "a book's page is spotted in any role, except in a heading that has its words under it" {
+  expect warned("{each("", "> ", "! ")}The Creed, BCP 358\n\nwords").size == 1
+  expect warned("# The Creed, BCP 358\n! All stand.{each("", "\n# The Sermon\nwords")}").size == 1
+  expect warned("# The Creed, BCP 358\n! All stand.\n{each("", "> ")}words").is_empty()
+  expect warned("# The Creed, BCP p. 358\nwords").size == 1
 }
 
 test "hymns and prayers that only sound like references aren't" {

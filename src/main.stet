@@ -10,7 +10,7 @@ import ./source { File, Mistake }
 
 // Writes out an order of service for one date, as a large-print booklet.
 data Options {
-  folder: cli.File,  // holds calendar.txt, ranking.txt, orders/ and texts/
+  folder: cli.File,  // holds calendar.txt, ranking.txt, orders/, texts/ and any books.txt
   order: Text,  // which order of service: morning means orders/morning.txt
   date: time.Date,  // as in 2027-03-28
   out: cli.File?,  // the folder to save the booklet and its note in; without it, they're previewed
@@ -46,6 +46,7 @@ fn read_sources(folder: Path, order: Str) -> Sources {
   Sources {
     calendar: File { name: "calendar.txt", contents: io.read_text("{folder}/calendar.txt") },
     ranking: File { name: "ranking.txt", contents: io.read_text("{folder}/ranking.txt") },
+    books: File { name: "books.txt", contents: read_if_there("{folder}/books.txt") },
     order: File {
       name: "orders/{order}.txt",
       contents: io.read_text("{folder}/orders/{order}.txt"),
@@ -55,6 +56,11 @@ fn read_sources(folder: Path, order: Str) -> Sources {
     }),
     unread: names.filter(name => not is_text_file(name)).map(name => "texts/{name}"),
   }
+}
+
+// A link that leads nowhere is there, and can't be read.
+fn read_if_there(path: Path) -> Text {
+  if io.exists(path) { io.read_text(path) } else { "" }
 }
 
 // Editors leave hidden files and lock files beside those that they have open.

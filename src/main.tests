@@ -364,3 +364,61 @@ test "a verse stays with its spoken prompt, if the refrain doesn't fit too" with
     }
   })
 }
+
+test "a reference to one of the congregation's books gets a warning" with scenarios {
+  with_saint_andrew(() => {
+    write_file("c/books.txt", "// Ours\nBCP\n\nHymnal 1982\n")
+    write_file(
+      "c/orders/morning.txt",
+      """
+        # The Grace (BCP 102)
+        The grace of our Lord be with us all.
+
+        The Creed, bcp 358
+
+        ! Hymnal 1982, #390
+
+        Our words are from the BCP and the Hymnal 1982.
+        """,
+    )
+    write_file("c/texts/a.txt", "@text Spare\nAmen.\n")
+    expect run_command("c morning 2027-01-10") == CommandResult {
+      stdout: """
+        ---------- page 1 of 1 ----------
+        # The Grace (BCP 102)
+          The grace of our Lord be with us all.
+
+          The Creed, bcp 358
+
+        ! Hymnal 1982, #390
+
+          Our words are from the BCP and the Hymnal 1982.
+
+        Why each text was chosen
+        morning, Sunday, January 10, 2027
+
+        Season: none
+        Special day: none
+
+        Warning: orders/morning.txt:4: this may leave the reader to look something up: The Creed, bcp 358
+
+        Warning: orders/morning.txt:6: this may leave the reader to look something up: Hymnal 1982, #390
+
+        """,
+      stderr: """
+        booklet: warning: orders/morning.txt:4: this may leave the reader to look something up: The Creed, bcp 358
+        booklet: warning: orders/morning.txt:6: this may leave the reader to look something up: Hymnal 1982, #390
+
+        """,
+    }
+  })
+}
+
+test "a list of books that's there and can't be read exits with 2" with scenarios {
+  with_church(() => {
+    write_file(each("church/books.txt", "church/books.txt/inside"), [0xe9, '\n'])
+    refused = run_command("church noon 2027-03-25")
+    expect refused.exit_code == 2 and refused.stdout.is_empty()
+    expect refused.stderr.contains("books.txt")
+  })
+}
