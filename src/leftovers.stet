@@ -99,8 +99,10 @@ fn has_blank(text: Str) -> Bool {
   text.split('{').list()[1..].any(rest => Fact.named(rest.cut('}').0) is not none)
 }
 
-// `has_words_below` is true if the line is in a heading that has something to say under it.
-fn seems_a_reference(line: Str, role: Role, has_words_below: Bool) -> Bool {
+const psalms = "song songs psalm psalms canticle canticles"
+
+// `has_words` is true if there's something to say under the line's heading, which it may be in.
+fn seems_a_reference(line: Str, role: Role, has_words: Bool) -> Bool {
   text = line.lower_ascii()
   words = words_of(text)
   if words.has("etc") or words.has("&c") or has_numbered(words, "page pages p pp pg") {
@@ -110,24 +112,30 @@ fn seems_a_reference(line: Str, role: Role, has_words_below: Bool) -> Bool {
   if points_elsewhere(words) or has_directive(text) or has_blank(text) { return true }
   match role {
     // A heading may well be "Refrain" or "Hymn 345", so long as its words are there.
-    :heading => not has_words_below
-      and has_numbered(words, "hymn hymns song songs psalm psalms canticle canticles")
+    :heading => not has_words and has_numbered(words, "hymn hymns {psalms}")
+    :instruction if not has_words and has_numbered(words, psalms) => true
     :response if text.ends_with("...") or text.ends_with("…") => true
     else => (words.any(is_cue_word) and has_cue(text)) or has_numbered(words, "hymn hymns")
   }
 }
 
+// Whether anything is said from `start` up to the next heading.
+fn says_something(paragraphs: [Paragraph], start: Int) -> Bool {
+  paragraphs[start..].first_where(below => below.role is not :instruction)?.role
+    is some(:spoken | :response)
+}
+
 // Returns one warning for each such line, however often it's printed.
 pub fn warnings(paragraphs: [Paragraph], books: Books) -> List<Text> {
-  var found = Set<Text>()
+  var found = Set<Text>(), has_words = says_something(paragraphs, 0)
   for at, paragraph in paragraphs {
-    has_words_below = paragraph.role is :heading
-      and paragraphs[at + 1..].first_where(below => below.role is not :instruction)?.role
-        is some(:spoken | :response)
+    if paragraph.role is :heading { has_words = says_something(paragraphs, at + 1) }
+
+    // A heading that has its words under it only credits a book.
+    is_credit = paragraph.role is :heading and has_words
     for line in paragraph.lines {
-      // A heading that has its words under it only credits a book.
-      cites_a_book = not has_words_below and books.are_cited_in(line.text)
-      if cites_a_book or seems_a_reference(line.text, paragraph.role, has_words_below) {
+      if seems_a_reference(line.text, paragraph.role, has_words)
+          or (not is_credit and books.are_cited_in(line.text)) {
         found.add("{line.place}: this may leave the reader to look something up: {line.text}")
       }
     }

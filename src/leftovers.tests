@@ -73,6 +73,31 @@ test "a numbered heading is only a reference if its words aren't under it" {
   expect warned("{heading}\n! All stand.\n{each("", "> ")}words").is_empty()
 }
 
+test "an instruction that names a psalm, canticle or song by number is spotted if it stands alone" {
+  line = each("Psalm 23", "PSALMS 42 and 43", "Canticle No. 4", "Then song #7", "Psalm xxiii")
+  expect warned("{each("", "words\n# Psalm\n")}! {line}{each("", "\n# Creed\nwords")}").size == 1
+  expect warned("! The psalm is read.").is_empty()
+}
+
+test "a numbered instruction is spotted just when nothing is said between its headings" (
+  roles: List<Role>,
+) {
+  order =
+    roles.map(role => "{role.mark else ""} {if role is :instruction { "Psalm 23" } else { "w" }}")
+  var expected = List<Text>(), line = 1
+  for section in roles.split_where(role => role is :heading) {
+    if section.all(role => role is :instruction) {
+      for at in 0..section.size {
+        expected.push("order:{line + at}: this may leave the reader to look something up: Psalm 23")
+      }
+    }
+
+    line += section.size + 1
+  }
+
+  expect warned(order.join("\n")) == expected
+}
+
 test "a book's page is spotted in any role, except in a heading that has its words under it" {
   expect warned("{each("", "> ", "! ")}The Creed, BCP 358\n\nwords").size == 1
   expect warned("# The Creed, BCP 358\n! All stand.{each("", "\n# The Sermon\nwords")}").size == 1
@@ -97,8 +122,8 @@ test "hymns and prayers that only sound like references aren't" {
   expect warned(line).is_empty()
 }
 
-test "no line causes a panic" (line: Text, role: Role, has_words_below: Bool) {
-  _ = seems_a_reference(line, role, has_words_below)
+test "no line causes a panic" (line: Text, role: Role, has_words: Bool) {
+  _ = seems_a_reference(line, role, has_words)
 }
 
 test "ordinary words aren't" {

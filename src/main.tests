@@ -422,3 +422,49 @@ test "a list of books that's there and can't be read exits with 2" with scenario
     expect refused.stderr.contains("books.txt")
   })
 }
+
+test "an instruction that stands in for a psalm gets a warning" with scenarios {
+  with_saint_andrew(() => {
+    write_file(
+      "c/orders/morning.txt",
+      """
+        # The Sentence
+        The Lord is in his holy temple.
+        ! Psalm 11:4
+        # The Psalm
+        ! Psalm 23
+        # The Creed
+        BCP 358
+        """,
+    )
+    write_file("c/texts/a.txt", "@text Spare\nAmen.\n")
+    expect run_command("c morning 2027-01-10") == CommandResult {
+      stdout: """
+        ---------- page 1 of 1 ----------
+        # The Sentence
+          The Lord is in his holy temple.
+
+        ! Psalm 11:4
+
+        # The Psalm
+        ! Psalm 23
+
+        # The Creed
+          BCP 358
+
+        Why each text was chosen
+        morning, Sunday, January 10, 2027
+
+        Season: none
+        Special day: none
+
+        Warning: orders/morning.txt:5: this may leave the reader to look something up: Psalm 23
+
+        """,
+      stderr: """
+        booklet: warning: orders/morning.txt:5: this may leave the reader to look something up: Psalm 23
+
+        """,
+    }
+  })
+}
