@@ -6,6 +6,7 @@ import ./expand
 import ./facts
 import ./layout
 import ./leftovers
+import ./misnamed
 import ./note
 import ./observance
 import ./pages { Page }
@@ -51,6 +52,7 @@ pub fn make(sources: Sources, request: Request) -> Booklet {
   warnings = sources.unread.map(name => "{name} wasn't read, as it isn't a .txt file")
     + service.warnings
     + leftovers.warnings(service.paragraphs, books)
+    + misnamed.warnings(service.reasons, order, library, calendar)
   Booklet {
     title,
     format: request.format,

@@ -63,6 +63,7 @@ type Model {
   open: List<Text> = [],
   note: List<Text> = [],
   lacks_words: Bool = false,
+  has_passed_over_a_blank: Bool = false,
 }
 
 fn says_something(lines: [(Role, Int)]) -> Bool { lines.any(line => line.0 is :spoken | :response) }
@@ -126,6 +127,7 @@ fn Model.slot(edit self, fallbacks: [Fallback], is_required: Bool) -> List<(Role
     for name in names {
       items = copy @texts.get(name) else {
         @note.push("\"{name}\" isn't supplied.")
+        if fallback is :by_day | :by_season { @has_passed_over_a_blank = true }
         continue
       }
 
@@ -146,6 +148,16 @@ fn Model.slot(edit self, fallbacks: [Fallback], is_required: Bool) -> List<(Role
   if is_required { fail Refused {} }
   @note.push("Left out, as it's optional.")
   []
+}
+
+// Both blanks come after "For", so passing over either casts doubt on every such text.
+fn Model.misnamed(self, order: [Item]) -> List<Text> {
+  if not @has_passed_over_a_blank { return [] }
+  all_typed = typed_items(order) + @texts.map((_, items) => typed_items(items)).join("")
+  @texts.keys().filter(name => {
+    fallback: Fallback = if name == "For Maundy Thursday" { :by_day } else { :by_season }
+    name.starts_with("For ") and not all_typed.contains(fallback.written)
+  })
 }
 
 // The note's indented sentences, with a condition's cut down to its verdict.
@@ -203,7 +215,9 @@ fn check_against_model(order: [Item], texts: Map<Text, List<Item>>, day: Day) {
   expect made.preview().lines().filter(line => line.contains("<i>")).map(line => "{line}")
     == lines.map(((role, number)) => "{role.mark else " "} <i>{number} & Señor")
   expect explanations(made.note) == model.note
-  expect made.warnings.is_empty() == not model.lacks_words
+  misnamed = model.misnamed(order).map(name => "{name}:1: no slot can name this text: {name}")
+  expect made.warnings.filter(warning => warning.contains("no slot can name")) == misnamed
+  expect (made.warnings.size > misnamed.size) == model.lacks_words
 }
 
 test "any order gives the model's booklet and note, or neither" (

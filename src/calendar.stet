@@ -201,6 +201,10 @@ pub fn Calendar.days_on(self, date: Date) -> List<Day> {
   falling_on(@days, date)
 }
 
+pub fn Calendar.all_seasons(self) -> List<Text> { @seasons.map(season => season.0) }
+
+pub fn Calendar.all_days(self) -> List<Day> { @days.map(day => day.0) }
+
 pub fn Calendar.has_season_where(self, matches: fn(Str) -> Bool) -> Bool {
   @seasons.any(season => matches(season.0))
 }

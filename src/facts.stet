@@ -32,7 +32,11 @@ pub fn Fact.values(self, occasion: Occasion) -> List<Text> {
 }
 
 // A name such as "Collect for {day}": the words ahead of each blank, and those after the last.
-pub type Pattern { pub readonly written: Text, blanks: List<(Text, Fact)>, ending: Text }
+pub type Pattern {
+  pub readonly written: Text,
+  pub readonly blanks: List<(Text, Fact)>,
+  pub readonly ending: Text,
+}
 
 pub fn Pattern.read(written: Str, line: Line) -> Pattern {
   if written.is_empty() { fail line.mistake("a name is missing") }

@@ -38,6 +38,16 @@ pub fn may_say_something(steps: [Step]) -> Bool {
   })
 }
 
+// Returns the names in all the slots, whatever their conditions. A @show names no text.
+pub fn fallbacks_in(steps: [Step]) -> List<Pattern> {
+  steps.flat_map(step => match step {
+    :use(slot) | :use_if_supplied(slot) => slot.fallbacks
+    :refrain(slot, verses) => slot.fallbacks + fallbacks_in(verses)
+    :choose(branches) => branches.flat_map(branch => fallbacks_in(branch.steps))
+    :print(_, _) | :end_paragraph | :show(_) => []
+  })
+}
+
 // A line such as "@use Psalm 95" has the word "use" and the argument "Psalm 95".
 data Directive { word: Text, argument: Text }
 
@@ -160,7 +170,7 @@ pub fn read_order(file: File, calendar: Calendar) -> List<Step> {
 pub data SuppliedText { name: Text, place: Place, steps: List<Step> }
 
 // All of the congregation's texts, by the keys of their names.
-pub type Library { texts: Map<Text, SuppliedText> }
+pub type Library { pub readonly texts: Map<Text, SuppliedText> }
 
 pub fn Library.get(self, name: Str) -> read SuppliedText? { @texts.get(key(name)) }
 
