@@ -15,12 +15,13 @@ import ./script { Library }
 import ./source { File, Mistake, Place }
 
 // `unread` names whatever else is among the texts, since the volunteer may think that it's
-// supplied.
+// supplied. `other_orders` has those that could be read, and is only for warnings.
 pub data Sources {
   calendar: File,
   ranking: File,
   books: File = File { name: "books.txt", contents: "" },
   order: File,
+  other_orders: List<File> = [],
   texts: List<File>,
   unread: List<Text>,
 }
@@ -52,7 +53,7 @@ pub fn make(sources: Sources, request: Request) -> Booklet {
   warnings = sources.unread.map(name => "{name} wasn't read, as it isn't a .txt file")
     + service.warnings
     + leftovers.warnings(service.paragraphs, books)
-    + misnamed.warnings(service.reasons, order, library, calendar)
+    + misnamed.warnings(service.reasons, order, sources.other_orders, library, calendar)
   Booklet {
     title,
     format: request.format,

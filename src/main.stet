@@ -51,11 +51,27 @@ fn read_sources(folder: Path, order: Str) -> Sources {
       name: "orders/{order}.txt",
       contents: io.read_text("{folder}/orders/{order}.txt"),
     },
+    other_orders: read_other_orders(folder, order),
     texts: names.filter(is_text_file).map(name => {
       File { name: "texts/{name}", contents: io.read_text("{folder}/texts/{name}") }
     }),
     unread: names.filter(name => not is_text_file(name)).map(name => "texts/{name}"),
   }
+}
+
+// Whatever can't be read is left out, since another order must never stop this one's booklet.
+fn read_other_orders(folder: Path, order: Str) -> List<File> {
+  names = io.list_names("{folder}/orders") catch _ { return [] }
+  names.filter_map(name => {
+    if name == "{order}.txt" or is_hidden(name) or not is_text_file(name) { return none }
+    contents = try (read_regular_file("{folder}/orders/{name}") catch _ { none })
+    File { name: "orders/{name}", contents }
+  })
+}
+
+// Reading a named pipe could wait forever.
+fn read_regular_file(path: Path) -> Text? {
+  if io.stat(path)?.kind is some(:file) { io.read_text(path) } else { none }
 }
 
 // A link that leads nowhere is there, and can't be read.

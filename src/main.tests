@@ -468,3 +468,120 @@ test "an instruction that stands in for a psalm gets a warning" with scenarios {
     }
   })
 }
+
+test "a misnamed text gets a warning" with scenarios {
+  with_saint_andrew(() => {
+    write_file(
+      "c/texts/a.txt",
+      """
+        @text Collect for St Andrew
+        Give us grace to follow.
+        @text Collect for Apostles
+        Join us together in unity.
+        @text Collect for Peace
+        Give us thy peace.
+        @text Collect for Friday
+        Keep us by thy cross.
+        @text Harvest hymn
+        Come, ye thankful people, come.
+        """,
+    )
+    write_file("c/orders/morning.txt", "@use Collect for \{day} | Collect for \{kind}\n")
+    write_file("c/orders/evening.txt", "@use Collect for \{weekday} | Collect for Peace\n")
+    write_file("c/orders/draft.txt", "@if season is\n")
+    expect run_command("c morning 2027-11-30") == CommandResult {
+      stdout: """
+        ---------- page 1 of 1 ----------
+          Join us together in unity.
+
+        Why each text was chosen
+        morning, Tuesday, November 30, 2027
+
+        Season: none
+        Special day: Saint Andrew (rank 1, Holy days)
+
+        Warning: texts/a.txt:1: no slot can name this text: Collect for St Andrew
+
+        orders/morning.txt:1: @use Collect for \{day} | Collect for \{kind}
+          "Collect for Saint Andrew" isn't supplied.
+          Used "Collect for Apostles", from texts/a.txt:3.
+
+        """,
+      stderr: """
+        booklet: warning: texts/a.txt:1: no slot can name this text: Collect for St Andrew
+
+        """,
+    }
+  })
+}
+
+test "a misnamed text gets no warning if no name like it was passed over" with scenarios {
+  with_saint_andrew(() => {
+    write_file(
+      "c/texts/a.txt",
+      """
+        @text Collect for St Andrew
+        Give us grace to follow.
+        @text Collect for Apostles
+        Join us together in unity.
+        @text Collect for Peace
+        Give us thy peace.
+        @text Collect for Friday
+        Keep us by thy cross.
+        @text Harvest hymn
+        Come, ye thankful people, come.
+        """,
+    )
+    write_file("c/orders/morning.txt", "@use Collect for \{kind} | Collect for \{day}\n")
+    write_file("c/orders/evening.txt", "@use Collect for \{weekday} | Collect for Peace\n")
+    expect run_command("c morning 2027-11-30") == CommandResult {
+      stdout: """
+        ---------- page 1 of 1 ----------
+          Join us together in unity.
+
+        Why each text was chosen
+        morning, Tuesday, November 30, 2027
+
+        Season: none
+        Special day: Saint Andrew (rank 1, Holy days)
+
+        orders/morning.txt:1: @use Collect for \{kind} | Collect for \{day}
+          Used "Collect for Apostles", from texts/a.txt:3.
+
+        """,
+    }
+  })
+}
+
+const slot_for_peace = "@use Collect for Peace\n"
+
+// Returns whether a text that only the given file names gets a warning.
+fn is_peace_misnamed(path: Str, contents: [u8]) -> Bool {
+  write_file("church/orders/noon.txt", "@use Collect for \{day} | Greeting")
+  write_file("church/texts/a.txt", "@text Collect for Peace\nGive us thy peace.")
+  write_file(path, contents)
+  made = run_command("church noon 2027-03-25")
+  expect made.exit_code == 0 and made.stdout.contains("The Lord be with you.")
+  expect made.stderr is ""
+    | "booklet: warning: texts/a.txt:1: no slot can name this text: Collect for Peace\n"
+  not made.stderr.is_empty()
+}
+
+test "another order's slots count, unless it has a mistake or can't be read" with scenarios {
+  with_church(() => {
+    path = "church/orders/evening.txt"
+    expect not is_peace_misnamed(path, "{slot_for_peace}@use Unsupplied")
+    for mistake in ["@end", "@if day is Unknown\n@end", "\u{1b}"] {
+      expect is_peace_misnamed(path, "{slot_for_peace}{mistake}")
+    }
+
+    expect is_peace_misnamed(path, concat([slot_for_peace, [0xe9]]))
+  })
+}
+
+test "only the orders among the files in orders/ count" with scenarios {
+  with_church(() => {
+    name = each("evening.txt.bak", ".evening.txt", "~$evening.txt", "old.txt/evening.txt")
+    expect is_peace_misnamed("church/orders/{name}", slot_for_peace)
+  })
+}

@@ -7,7 +7,7 @@ import ./dates { Weekday }
 import ./expand { Reason }
 import ./facts { Fact, Pattern }
 import ./script { Library, Step }
-import ./source { key }
+import ./source { File, Mistake, key }
 
 // A pattern's first words, and then each blank with the words that follow it.
 data Shape { start: Text, blanks: List<(Fact, Text)> }
@@ -111,6 +111,7 @@ fn Shape.can_make(self, name: Str, values: Values) -> Bool {
 pub fn warnings(
   reasons: [Reason],
   order: [Step],
+  other_orders: [File],
   library: Library,
   calendar: Calendar,
 ) -> List<Text> {
@@ -118,8 +119,14 @@ pub fn warnings(
   suspects = library.texts.keys().filter(name => frames.any(frame => frame.surrounds(name)))
   if suspects.is_empty() { return [] }
 
-  patterns = script.fallbacks_in(order)
-    + library.texts.map((_, text) => script.fallbacks_in(text.steps)).join([])
+  var patterns = script.fallbacks_in(order)
+  for _, text in library.texts { patterns.append(script.fallbacks_in(text.steps)) }
+  for file in other_orders {
+    // Another order's mistake is for its own booklet to report.
+    steps = script.read_order(file, calendar) catch Mistake { .. } { continue }
+    patterns.append(script.fallbacks_in(steps))
+  }
+
   shapes = Set.of(patterns.map(pattern => Shape.of(pattern)))
   values = Values.of(calendar)
   suspects.filter(name => not shapes.any(shape => shape.can_make(name, values))).map(name => {

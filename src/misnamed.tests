@@ -1,5 +1,4 @@
 import ./fixtures { occasion, read_calendar }
-import ./source { File }
 
 // Returns the names that get a warning on Maundy Thursday, of texts that each say one word.
 fn warned(order: Str, names: [Str], more_texts: Str = "", day: Str = "2027-03-25") -> List<Text> {
@@ -8,7 +7,7 @@ fn warned(order: Str, names: [Str], more_texts: Str = "", day: Str = "2027-03-25
   contents = names.map(name => "@text {name}\nword\n").join("") + more_texts
   library = Library.read([File { name: "texts", contents }], calendar)
   reasons = expand.write_out(steps, library, occasion(day)).reasons
-  warnings(reasons, steps, library, calendar)
+  warnings(reasons, steps, [], library, calendar)
     .map(warning => "{warning.cut_text("this text: ").1 else panic("a warning names its text")}")
 }
 

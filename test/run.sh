@@ -24,6 +24,19 @@ test "$(grep -L 'Praise ye the Lord' 2027-* | wc -l)" -eq 47  # the 46 days of L
 grep -q '<span>Dedication Festival</span>' booklets/2027-10-28-morning.html
 grep -q 'It ties with Saint Simon and Saint Jude' booklets/2027-10-28-morning-note.txt
 
+# Nothing that's among the other orders stops the booklet, but a list of books has to be readable.
+cp -R "$example" church
+printf '@text Collect for St Andrew\nGive us grace.\n' > church/texts/misnamed.txt
+mkfifo church/orders/pipe.txt
+ln -s nowhere church/orders/broken.txt
+"$PROGRAM" church morning 2027-11-30 > /dev/null 2> warned
+grep -q 'no slot can name this text: Collect for St Andrew' warned
+
+ln -s nowhere church/books.txt
+code=0
+"$PROGRAM" church morning 2027-11-30 > /dev/null 2> unread || code=$?
+test $code -eq 2
+
 # Output that's lost is exit code 3, whether it's the preview or the names of the saved files.
 if [ -w /dev/full ]; then
   for options in '' '--out booklets'; do
