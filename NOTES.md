@@ -1,6 +1,8 @@
 # Notes
 
 ## Open questions about the spec
+- **Is an instruction at the end of a refrain part of what has to fit with the verse?** Here it isn't,
+  since nobody says it, so it may go overleaf. So may a refrain that's only an instruction.
 - **Does a slot pass over `Collect for {day}` on a date that has no special day?** Here it doesn't, as
   no name is made and no spelling could have changed the booklet. So a misnamed collect is only
   reported on a special day. The other choice is to report it in every booklet.
@@ -55,8 +57,8 @@
 - If a verse in bold and its refrain fit on a page, as many of the headings and instructions just
   above them as fit go with them, nearest first, and the rest end the page before. If the two don't
   fit, the verse is the response to what's above it, unless that's a response too.
-- A refrain ends with its last words to say, so an instruction after those may go overleaf. If they're
-  the leader's, and a response comes next, they're its prompt: rule 5 then comes before rule 9.
+- If a refrain's last words are the leader's, and a response comes next, they're its prompt. Rule 5
+  then comes before rule 9.
 - Where they can, headings and instructions stay with what follows, and paragraphs stay whole.
 - The only words added to a booklet are page numbers, as "2 / 5", and what `@show` asks for.
 - Warnings go in the note and to standard error. They cover files in texts/ that don't end in .txt

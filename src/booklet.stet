@@ -63,6 +63,19 @@ pub fn make(sources: Sources, request: Request) -> Booklet {
   }
 }
 
+// The list of books and the other orders only bear on warnings, so they never change a page.
+pub proof fn warnings_change_no_page(
+  sources: Sources,
+  request: Request,
+  books: File,
+  other_orders: List<File>,
+) {
+  claim if make(sources, request) returns first
+      and make(Sources { ..sources, books, other_orders }, request) returns second {
+    first.pages == second.pages
+  }
+}
+
 // Shows the rows of each page as plain text, with each role's mark in the margin.
 pub fn Booklet.preview(self) -> Text {
   var text = ""
