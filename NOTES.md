@@ -1,14 +1,15 @@
 # Notes
 
 ## Open questions about the spec
-- **Is an instruction at the end of a refrain part of what has to fit with the verse?** Here it isn't,
-  since nobody says it, so it may go overleaf. So may a refrain that's only an instruction.
-- **Does a slot pass over `Collect for {day}` on a date that has no special day?** Here it doesn't, as
-  no name is made and no spelling could have changed the booklet. So a misnamed collect is only
-  reported on a special day. The other choice is to report it in every booklet.
+- **May a verse that's cited print nothing on the date?** Here it may, if its own `@if` or `@optional`
+  leaves it empty, as with an Alleluia in Lent. The other choice is to refuse the booklet.
+- **Is a `@refrain` line part of the verse above it, if more verses are marked before its `@end`?** Here
+  it goes with them: it's written out after those that are printed, even if the verse above is left
+  out, and a verse that has no other line is a mistake.
 
 ## Rules that must always hold
-1. Our texts are printed word for word: nothing is dropped, added, changed or put out of order.
+1. Our texts are printed word for word: nothing is added, changed or put out of order, and nothing is
+   dropped but what a slot's list of verses leaves out.
 2. I never have to look anything up. Every slot is filled and every refrain is written out, or else
    there's no booklet.
 3. A slot gets the first of its fallbacks that we have supplied.
@@ -20,6 +21,9 @@
 8. A warning never changes a page, or which text is chosen.
 9. I never turn the page between a verse and its refrain when both fit on one, unless the verse has to
    stay with a spoken prompt.
+10. I get every verse that I cite, once, word for word and in the text's order, and no other verse, or
+    else there's no booklet.
+11. Marking a text's verses never changes the pages of a booklet that uses it whole.
 
 ## Other rules
 - Names match whatever their capitals, spacing, or style of apostrophe, quotation mark or dash.
@@ -50,13 +54,23 @@
 - A verse is a spoken paragraph with its responses, or a response that has no prompt. A refrain comes
   only after verses, so `@use` it to have it first too. It's all a response unless part is marked `>`.
 - A `@refrain` with no verse before its `@end` is a mistake, unless what's there is all left out on
-  the date. Then the refrain is left out too.
+  the date, or a list has left out its verses. Then the refrain is left out too. Its slot still has
+  to be filled, and the note says "after 0 verses", unless it's in a verse that's left out.
+- A verse's number is in the digits 0 to 9, and its letter may be a capital. A mark's number has to fit
+  in 63 bits. A line that's only a mark such as `>` counts as blank in a verse.
+- A verse that begins above a `@refrain` goes on past its `@end`, if no mark has ended it.
+- A list is never made from a blank's value, and `@show` has none. With several seasons, each is tried
+  by its whole name and then without the list, before the next season is.
+- In a verse that's left out, an `@if` or a `@show` still ends a paragraph if it would have on that date.
+- The warning that a text's words are all left out goes by the lines that its list keeps.
 - An instruction between a prompt and its response stays with them, and counts toward whether they fit.
 - A response of several paragraphs keeps as many with its prompt as fit. If not even the first does,
   a spoken prompt's last rows go with it. Across an instruction, that's only if they fit.
 - If a verse in bold and its refrain fit on a page, as many of the headings and instructions just
   above them as fit go with them, nearest first, and the rest end the page before. If the two don't
   fit, the verse is the response to what's above it, unless that's a response too.
+- An instruction at the end of a refrain needn't fit with the verse, so it may go overleaf. So may a
+  refrain that's only an instruction.
 - If a refrain's last words are the leader's, and a response comes next, they're its prompt. Rule 5
   then comes before rule 9.
 - Where they can, headings and instructions stay with what follows, and paragraphs stay whole.
@@ -73,7 +87,10 @@
   between the heading above it and the next. The booklet's start and end count as headings.
 - If a slot passes over a name that was made from words and a single `{day}`, `{kind}` or `{season}`,
   each text whose name has those words around something else gets one warning, unless some slot could
-  name it. Other texts that are kept for later get none.
+  name it. Other texts that are kept for later get none. `Collect for {day}` makes no name on a date
+  with no special day, so a misnamed collect is only reported on a special day.
+- A fallback that has a list counts there as two names, with the list and without it, both when it's
+  passed over and as a slot that could name a text.
 - For that, every `@use`, `@optional` and `@refrain` counts, in every order and text, whatever its
   conditions. Each blank may be any of the calendar's days, kinds or seasons, or any weekday or date.
   The other orders are the .txt files in orders/ that aren't hidden. One that has a mistake, or can't
