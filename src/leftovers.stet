@@ -91,7 +91,9 @@ fn has_cue(text: Str) -> Bool {
 fn has_directive(text: Str) -> Bool {
   text.split('@')
     .list()[1..]
-    .any(rest => is_one_of(rest.cut(' ').0, "use optional refrain show text if else end"))
+    .any(
+      rest => is_one_of(rest.cut(' ').0, "use optional refrain show text if else end verse always")
+    )
 }
 
 // A blank is only filled in a name, so "# {day}" is printed as it stands too.

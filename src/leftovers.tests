@@ -65,6 +65,7 @@ test "a response that trails off is spotted, but the leader may leave room for n
 
 test "a directive that's printed and not followed is spotted" {
   expect warned(each("> @use Amen", "Let us pray. @USE Collect", "a\u{feff}@text B")).size == 1
+  expect warned(each("> @verse 2", "Amen. @always")).size == 1
 }
 
 test "a numbered heading is only a reference if its words aren't under it" {

@@ -3,6 +3,7 @@ import unicode
 import ./calendar { Calendar }
 import ./conditions { Condition }
 import ./facts { Pattern }
+import ./numbering { Numbering }
 import ./source { File, Line, Place, key }
 
 // A line that begins with a role's mark and a space has that role. Any other line is spoken.
@@ -49,7 +50,7 @@ pub fn fallbacks_in(steps: [Step]) -> List<Pattern> {
 }
 
 // A line such as "@use Psalm 95" has the word "use" and the argument "Psalm 95".
-data Directive { word: Text, argument: Text }
+pub data Directive { word: Text, argument: Text }
 
 // Returns the first word in lower case, and the rest as it was written.
 fn first_word(text: Str) -> (Text, Text) {
@@ -57,7 +58,7 @@ fn first_word(text: Str) -> (Text, Text) {
   (word.lower_ascii(), unicode.trim(rest))
 }
 
-fn read_directive(line: Line) -> Directive? {
+pub fn read_directive(line: Line) -> Directive? {
   (word, argument) = first_word(try line.text.strip_prefix("@"))
   Directive { word, argument }
 }
@@ -81,6 +82,9 @@ fn read_words(line: Line) -> Step {
 
   :print(:spoken, line)
 }
+
+// A role's mark with nothing after it is a blank line too.
+pub fn is_blank(line: Line) -> Bool { read_words(line) is :end_paragraph }
 
 fn print(role: Role, marked: Str, line: Line) -> Step {
   text = source.trim(marked)
@@ -115,6 +119,7 @@ fn Reader.read_step(edit self, directive: Directive, line: Line) -> Step {
       @read_end(line)
       :refrain(slot, verses)
     }
+    "verse" | "always" => fail line.mistake("@{directive.word} belongs in a text, not an order")
     else => fail line.mistake("@{directive.word} has no meaning here")
   }
 }
@@ -167,7 +172,8 @@ pub fn read_order(file: File, calendar: Calendar) -> List<Step> {
   read_steps(file.lines(), calendar)
 }
 
-pub data SuppliedText { name: Text, place: Place, steps: List<Step> }
+// The steps are read without the verses' marks, so a text that's used whole can't show them.
+pub data SuppliedText { name: Text, place: Place, steps: List<Step>, numbering: Numbering }
 
 // All of the congregation's texts, by the keys of their names.
 pub type Library { pub readonly texts: Map<Text, SuppliedText> }
@@ -202,10 +208,13 @@ fn Library.add(edit self, first: Line, body: [Line], calendar: Calendar) {
   }
 
   if name.is_empty() { fail first.mistake("a name is missing") }
-  if body.all(line => line.text.is_empty()) { fail first.mistake("\"{name}\" has no words") }
+  verses = Numbering.read(body)
+  unmarked = body.filter(line => not numbering.is_mark(line))
+  if unmarked.all(line => line.text.is_empty()) { fail first.mistake("\"{name}\" has no words") }
   if @get(name) is some(earlier) {
     fail first.mistake("\"{name}\" is already supplied at {earlier.place}")
   }
 
-  @texts[key(name)] = SuppliedText { name, place: first.place, steps: read_steps(body, calendar) }
+  steps = read_steps(unmarked, calendar)
+  @texts[key(name)] = SuppliedText { name, place: first.place, steps, numbering: verses }
 }
