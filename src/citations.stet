@@ -1,0 +1,101 @@
+// Lists of verses, such as "1-11, 45b", and which lines of a text they take.
+import unicode
+import ./numbering { Label, Numbering }
+import ./script { SuppliedText }
+import ./source { Line, key }
+
+// Each item has one end or two. They stay text until a text is chosen, since a list that asks for
+// an impossible verse is a mistake only then.
+pub type Citation { pub readonly typed: Text, items: List<List<Text>> }
+
+fn is_dash(character: Char) -> Bool {
+  character == '−' or unicode.category(character) is :dash_punctuation
+}
+
+// Returns none if what's after a colon isn't a list, and so is part of a name.
+pub fn Citation.read(typed: Str) -> Citation? {
+  var items = List<List<Text>>()
+  for item in key(typed).split(',') {
+    ends = unicode.split_where(item, is_dash).map(end => "{end.trim()}")
+    if ends.size is not 1 | 2 or ends.any(end => numbering.split_label(end) is none) { return none }
+    items.push(ends)
+  }
+
+  Citation { typed: unicode.trim(typed), items }
+}
+
+pub fn Citation.in_words(self) -> Text {
+  if @items is [[_]] { "verse {@typed}" } else { "verses {@typed}" }
+}
+
+// A single verse or part is a span from itself to itself.
+pub data Span { first: Label, last: Label }
+
+// None of one verse or part is the same as the other, or later. A verse has all of its parts.
+fn is_before(one: Label, other: Label) -> Bool {
+  one.number < other.number or (one.number == other.number and 0 < one.part < other.part)
+}
+
+fn Span.takes(self, label: Label) -> Bool {
+  not is_before(label, @first) and not is_before(@last, label)
+}
+
+type Fault = unmarked(verse: Text) | backward(Label) | twice(Label)
+
+fn Citation.spans(self) -> List<Span> {
+  @items.map(ends => Span { first: read_end(ends[0]), last: read_end(ends[ends.size - 1]) })
+}
+
+fn read_end(end: Str) -> Label { Label.read(end) else fail Fault.unmarked(end) }
+
+fn check_order(spans: [Span]) {
+  for at, span in spans {
+    if is_before(span.last, span.first) { fail Fault.backward(span.last) }
+    if at > 0 and not is_before(spans[at - 1].last, span.first) {
+      is_repeat = spans[..at].any(earlier => earlier.takes(span.first))
+      fail if is_repeat { Fault.twice(span.first) } else { Fault.backward(span.first) }
+    }
+  }
+}
+
+// Parts are marked without a gap, so only those at a span's ends can be missing.
+fn check_marked(spans: [Span], marks: Numbering) {
+  labels = Set.of(marks.verses.values())
+  numbers = Set.of(marks.verses.values().map(label => label.number))
+  for span in spans {
+    for number in span.first.number..=span.last.number {
+      if not numbers.has(number) { fail Fault.unmarked("{number}") }
+    }
+
+    for end in [span.first, span.last] {
+      if end.part > 0 and not labels.has(end) { fail Fault.unmarked("{end}") }
+    }
+  }
+}
+
+// The lines of one text that a list takes.
+pub type Selection { spans: List<Span>, marks: read Numbering }
+
+// Fails with a Mistake at the slot unless the text has all that's cited.
+pub fn Citation.select(self, text: SuppliedText, slot: Line) -> Selection {
+  Selection.new(@spans(), text.numbering) catch fault {
+    fail slot.mistake(match fault {
+      :unmarked(verse) =>
+        "the list {@typed} asks for verse {verse}, which isn't marked in \"{text.name}\", "
+          + "at {text.place}"
+      :backward(verse) => "the list {@typed} goes backward to verse {verse}"
+      :twice(verse) => "the list {@typed} takes verse {verse} twice"
+    })
+  }
+}
+
+fn Selection.new(take spans: List<Span>, marks: Numbering) -> Selection {
+  check_order(spans)
+  check_marked(spans, marks)
+  Selection { spans, marks }
+}
+
+pub fn Selection.keeps(self, line: Line) -> Bool {
+  label = @marks.verses.get(line.place.line) else return true
+  @spans.any(span => span.takes(label))
+}
