@@ -1,8 +1,10 @@
 // Writes out an order of service for one occasion.
+import ./citations { Citation }
+import ./excerpts
 import ./facts { Fact }
 import ./observance { Occasion }
 import ./refrains
-import ./script { Branch, Library, Role, Slot, Step, SuppliedText }
+import ./script { Branch, Library, Omission, Role, Slot, Step }
 import ./slots { Candidate, Choice }
 import ./source { Line, Place }
 
@@ -18,7 +20,7 @@ pub data Paragraph {
 }
 
 pub type Outcome =
-  | used(name: Text, source: Place, passed_over: List<Candidate>)
+  | used(name: Text, source: Place, citation: Citation?, passed_over: List<Candidate>)
   | left_out(passed_over: List<Candidate>)
   | tested(holds: Bool, fact: Fact)
   | otherwise
@@ -58,6 +60,7 @@ fn Writer.follow(edit self, steps: [Step]) {
       :show(slot) => @show(slot)
       :choose(branches) => @choose(branches)
       :refrain(slot, verses) => @write_with_refrain(slot, verses)
+      :omitted(omission) => if @ends_paragraph(omission) { @is_in_paragraph = false }
     }
   }
 }
@@ -72,6 +75,16 @@ fn Writer.print(edit self, role: Role, line: Line) {
   @is_in_paragraph = true
 }
 
+// What's left out parts the lines around it just as it does in the whole text, but a slot always
+// does.
+fn Writer.ends_paragraph(self, omission: Omission) -> Bool {
+  match omission {
+    :words(role) => @service.paragraphs.last()?.role != role
+    :show(slot) => @heading_for(slot) is not none
+    :slot => true
+  }
+}
+
 fn Writer.explain(edit self, line: Line, take outcome: Outcome) {
   @service.reasons.push(Reason { line, depth: @open_texts.size, outcome })
 }
@@ -80,9 +93,9 @@ fn Writer.choose(edit self, branches: [Branch]) {
   for branch in branches {
     if branch.condition is some(condition) {
       holds = condition.holds(@occasion)
-      @explain(branch.line, :tested(holds, condition.fact))
+      if not branch.is_omitted { @explain(branch.line, :tested(holds, condition.fact)) }
       if not holds { continue }
-    } else {
+    } else if not branch.is_omitted {
       @explain(branch.line, :otherwise)
     }
 
@@ -90,9 +103,13 @@ fn Writer.choose(edit self, branches: [Branch]) {
   }
 }
 
+fn Writer.heading_for(self, slot: Slot) -> Text? {
+  slot.fallbacks.flat_map(fallback => fallback.names(@occasion)).first()
+}
+
 // Prints the first name that applies as a heading of its own.
 fn Writer.show(edit self, slot: Slot) {
-  text = slot.fallbacks.flat_map(fallback => fallback.names(@occasion)).first() else return
+  text = @heading_for(slot) else return
   line = Line { place: slot.line.place, text }
   @service.paragraphs.push(Paragraph { role: :heading, lines: [line] })
   @is_in_paragraph = false
@@ -115,9 +132,11 @@ fn Writer.fill(edit self, slot: Slot, is_required: Bool) {
     fail slot.line.mistake("a text uses itself: {circle} > {text.name}")
   }
 
-  @explain(slot.line, :used(text.name, text.place, choice.passed_over))
+  excerpt = choice.citation.map(list => excerpts.cut(text.steps, list.select(text, slot.line)))
+  steps: [Step] = if excerpt is some(cited) { cited } else { text.steps }
+  @explain(slot.line, :used(text.name, text.place, choice.citation, choice.passed_over))
   start = @service.paragraphs.size
-  @write_text(text)
+  @write_text(text.name, steps)
 
   // Going on to the next fallback would pass over a text that was supplied.
   if is_required and @service.paragraphs.size <= start {
@@ -126,9 +145,7 @@ fn Writer.fill(edit self, slot: Slot, is_required: Bool) {
     )
   }
 
-  if is_required
-      and is_wordless(@service.paragraphs[start..])
-      and script.may_say_something(text.steps) {
+  if is_required and is_wordless(@service.paragraphs[start..]) and script.may_say_something(steps) {
     @warn_of_no_words(slot)
   }
 }
@@ -144,10 +161,10 @@ fn Writer.warn_of_no_words(edit self, slot: Slot) {
   )
 }
 
-fn Writer.write_text(edit self, text: SuppliedText) {
-  @open_texts.push(text.name)
+fn Writer.write_text(edit self, name: Str, steps: [Step]) {
+  @open_texts.push(name)
   @is_in_paragraph = false
-  @follow(text.steps)
+  @follow(steps)
   @is_in_paragraph = false
   _ = @open_texts.pop()
 }
@@ -171,9 +188,9 @@ fn Writer.write_with_refrain(edit self, slot: Slot, steps: [Step]) {
 
   repeated = refrains.repeat(refrain, verses)
 
-  // A refrain is only left out along with its verses, as when they're optional.
+  // A refrain is only left out along with its verses, as when they're optional or aren't cited.
   is_left_out = verses.is_empty() and steps.any(step => step is not :end_paragraph)
-  if repeated.times == 0 and not is_left_out {
+  if repeated.times == 0 and not is_left_out and not excerpts.has_omission(steps) {
     fail slot.line.mistake("this refrain has no verse to follow: put its verses before the @end")
   }
 

@@ -141,3 +141,76 @@ test "a refrain is never dropped for want of a verse, unless all that it covers 
     .starts_with("order:1: this refrain has no verse to follow")
   expect with_refrain(each("@optional Nothing", "@if weekday is Sunday\na\n@end")) == ""
 }
+
+const two_verses = "@verse 1\na\n@verse 2\nb\n"
+
+test "a list follows the last colon of a fallback, and anything else is part of the name" {
+  texts = "@text P\n{two_verses}@text P: old\n@verse 1\nold\n@text Other\nother"
+  expect written(each("@use P : 2", "@optional Q:1 | p:2 | Other"), texts) == "b"
+  expect written("@use P: old:1", texts) == "old"
+  expect written("@use {each("P:1ff", "P:", "Q:1")} | Other", texts) == "other"
+  expect written("@use Q:1-2") == `order:1: nothing fills this slot: "Q:1-2" isn't supplied`
+  expect written("@show P:1", texts) == "# P:1"
+  expect written("@use Other:1 | P", texts).starts_with("order:1: the list 1 asks for verse 1,")
+}
+
+test "each season is tried with its list and without, before the next" {
+  texts = "@text Lent:2\nlent\n@text Holy Week\n{two_verses}"
+  expect written(`@use {season}:2`, texts) == "b"
+  expect written(`@use {season}:2`, texts, "2027-03-01") == "lent"
+}
+
+test "a blank's value is never a list" {
+  expect written(`@optional P:{date}`, "@text P\n{two_verses}") == ""
+}
+
+test "only the chosen text's own marks count, and it still can't use itself" {
+  texts = "@text A\n@verse 2\n@use B\n@verse 3\n@use A:2\n@text B\n{two_verses}"
+  expect written("@use A:2", texts) == "a b"
+  expect written("@use A:1", texts).starts_with("order:1: the list 1 asks for verse 1,")
+  expect written("@use A:3", texts) == "texts:5: a text uses itself: A > A"
+}
+
+test "a verse that's left out parts its neighbors if it did in the whole text, or has a slot" {
+  for (middle, printed) in [
+    ("x", "a c"),
+    ("x\n\ny", "a / c"),
+    ("> x", "a / c"),
+    ("! x\ny", "a / c"),
+    ("@if season is Lent\n> x\n@end", "a / c"),
+    ("@if season is not Lent\n> x\n@use X\n@else\nx\n@end", "a c"),
+    (`@show {day}`, "a / c"),
+    ("@optional X", "a / c"),
+    ("@use X", "a / c"),
+    ("@refrain X\nx\n@end", "a / c"),
+  ] {
+    texts = "@text P\n@verse 1\na\n@verse 2\n{middle}\n@verse 3\nc"
+    expect written("@use P:1, 3", texts) == printed
+    expect service("@use P:1, 3", texts).reasons.size == 1
+  }
+
+  texts = "@text P\n@verse 1\na\n@verse 2\n@show \{day}\n@verse 3\nc"
+  expect written("@use P:1, 3", texts, "2027-07-01") == "a c"
+}
+
+test "a refrain is left out with its verses, even if a heading under it is printed" {
+  heading = each("", "# h\n")
+  verse = each("b", "@if season is not Lent\nb\n@end", "@use X")
+  covered = each("@verse 2\n{verse}", "@refrain R\n@verse 2\n{verse}\n@end")
+  texts = "@text R\nR\n@text P\n@verse 1\na\n@always\n@refrain R\n{heading}{covered}\n@end"
+  expect written("@use P:1", texts) == if heading == "" { "a" } else { "a / # h" }
+}
+
+test "a refrain follows the verses that are printed, even if it begins in one that isn't" {
+  texts = "@text R\nR\n@text P\n@verse 1\n@refrain R\na\n\n@verse 2\nb\n@end\n@verse 3\nc"
+  expect written("@use P:2", texts) == "b / > R"
+  expect written("@use P:3", texts) == "c"
+  expect service("@use P:3", texts).reasons.size == 1
+}
+
+test "whether a text prints nothing, or lacks its words, goes by the verses that are cited" {
+  verses = "@verse 1\n@optional X\n@verse 2\n! Silence.\n@verse 3\nc"
+  expect written("@use P:1", "@text P\n{verses}").ends_with("prints nothing on this date")
+  expect service("@use P:1", "@text P\n# h\n{verses}").warnings.size == 1
+  expect service("@use P:2", "@text P\n# h\n{verses}").warnings.is_empty()
+}

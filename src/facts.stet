@@ -1,5 +1,6 @@
 // The facts about a date that an order of service can use, and names that have blanks for them.
 import time { Date }
+import ./citations { Citation }
 import ./dates
 import ./observance { Occasion }
 import ./source { Line, key }
@@ -56,6 +57,9 @@ pub fn Pattern.read(written: Str, line: Line) -> Pattern {
 
   Pattern { written, blanks, ending: rest }
 }
+
+// A list of verses has to be typed in the slot, so it's looked for only after the last blank.
+pub fn Pattern.citation(self) -> Citation? { Citation.read(try @ending.cut_last(':').1) }
 
 // Returns each way of filling in the blanks, so nothing if a fact has no value on this occasion.
 pub fn Pattern.names(self, occasion: Occasion) -> List<Text> {

@@ -39,7 +39,7 @@ fn Frame.surrounds(self, name: Str) -> Bool {
 fn frames_passed_over(reasons: [Reason]) -> Set<Frame> {
   var frames = Set<Frame>()
   for reason in reasons {
-    (:used(_, _, passed_over) | :left_out(passed_over)) = reason.outcome else continue
+    (:used(_, _, _, passed_over) | :left_out(passed_over)) = reason.outcome else continue
     for candidate in passed_over {
       if candidate is :named(_, pattern) and Frame.of(Shape.of(pattern)) is some(frame) {
         frames.add(frame)

@@ -37,8 +37,10 @@ fn ranked(day: Day) -> Text { "{day.name} (rank {day.rank.level}, {day.rank.titl
 
 fn sentences(outcome: Outcome, occasion: Occasion) -> List<Text> {
   match outcome {
-    :used(name, source, passed_over) =>
-      passed_over.map(candidate => candidate.excuse()) + ["Used \"{name}\", from {source}"]
+    :used(name, source, citation, passed_over) => {
+      verses = if citation is some(list) { "{list.in_words()} of " } else { "" }
+      passed_over.map(candidate => candidate.excuse()) + ["Used {verses}\"{name}\", from {source}"]
+    }
     :left_out(passed_over) =>
       passed_over.map(candidate => candidate.excuse()) + ["Left out, as it's optional"]
     :tested(holds, fact) => {

@@ -25,9 +25,15 @@ pub type Step =
   | show(Slot)
   | choose(List<Branch>)
   | refrain(Slot, verses: List<Step>)
+  | omitted(Omission)
 
-// The first branch whose condition holds is followed. An @else has no condition.
-pub data Branch { line: Line, condition: Condition?, steps: List<Step> }
+// Stands for a step that a list of verses left out.
+pub type Omission = words(Role) | show(Slot) | slot
+
+// The first branch whose condition holds is followed. An @else has no condition. A branch that a
+// list of verses left out is still followed, for the paragraphs that it ends, but isn't in the
+// note.
+pub data Branch { line: Line, condition: Condition?, steps: List<Step>, is_omitted: Bool = false }
 
 // Returns false if the steps give only headings and instructions, whatever the date.
 pub fn may_say_something(steps: [Step]) -> Bool {
@@ -35,7 +41,7 @@ pub fn may_say_something(steps: [Step]) -> Bool {
     :print(role, _) => role is :spoken | :response
     :use(_) | :use_if_supplied(_) | :refrain(_, _) => true
     :choose(branches) => branches.any(branch => may_say_something(branch.steps))
-    :end_paragraph | :show(_) => false
+    :end_paragraph | :show(_) | :omitted(_) => false
   })
 }
 
@@ -45,7 +51,7 @@ pub fn fallbacks_in(steps: [Step]) -> List<Pattern> {
     :use(slot) | :use_if_supplied(slot) => slot.fallbacks
     :refrain(slot, verses) => slot.fallbacks + fallbacks_in(verses)
     :choose(branches) => branches.flat_map(branch => fallbacks_in(branch.steps))
-    :print(_, _) | :end_paragraph | :show(_) => []
+    :print(_, _) | :end_paragraph | :show(_) | :omitted(_) => []
   })
 }
 

@@ -1,4 +1,5 @@
 // Chooses the text for a slot.
+import ./citations { Citation }
 import ./facts { Pattern }
 import ./observance { Occasion }
 import ./script { Library, Slot }
@@ -17,28 +18,42 @@ pub fn candidates(slot: Slot, occasion: Occasion) -> List<Candidate> {
   found
 }
 
+// If a name ends with a list of verses, returns the words before the list's colon, and the list.
+fn cited_by(name: Str, pattern: Pattern) -> (Text, Citation)? {
+  (name.cut_last(':').0, try pattern.citation())
+}
+
 // This both fills the slot and goes in the note, so the two can't disagree.
-pub data Choice { passed_over: List<Candidate>, chosen: Text? }
+pub data Choice { passed_over: List<Candidate>, chosen: Text?, citation: Citation? = none }
 
 pub fn Choice.new(options: [Candidate], library: Library) -> Choice {
   // What's chosen is supplied, and comes straight after what's passed over.
   claim result.passed_over == options.first_items(result.passed_over.size)
   claim if result.chosen is some(name) {
     library.get(name) is not none
-      and options[result.passed_over.size] is :named(next, _)
-      and next == name
+      and options[result.passed_over.size] is :named(next, pattern)
+      and if result.citation is some(citation) {
+        library.get(next) is none and cited_by(next, pattern) == (name, citation)
+      } else {
+        next == name
+      }
   } else {
     result.passed_over.size == options.size
   }
 
   // A text that the congregation supplied is never passed over.
   claim every option in result.passed_over {
-    if option is :named(name, _) { library.get(name) is none }
+    if option is :named(name, pattern) {
+      library.get(name) is none
+        and if cited_by(name, pattern) is some((cited, _)) { library.get(cited) is none }
+    }
   }
 
   for at, option in options {
-    if option is :named(name, _) and library.get(name) is not none {
-      return Choice { passed_over: options[..at], chosen: name }
+    :named(name, pattern) = option else continue
+    if library.get(name) is not none { return Choice { passed_over: options[..at], chosen: name } }
+    if cited_by(name, pattern) is some((cited, citation)) and library.get(cited) is not none {
+      return Choice { passed_over: options[..at], chosen: cited, citation }
     }
   }
 
