@@ -73,12 +73,13 @@ fn check_marked(spans: [Span], marks: Numbering) {
   }
 }
 
-// The lines of one text that a list takes.
-pub type Selection { spans: List<Span>, marks: read Numbering }
+// The lines of one text that a list takes. A refrain gets its verses alone, without the text's
+// other lines or its refrains.
+pub type Selection { spans: List<Span>, marks: read Numbering, pub readonly is_alone: Bool }
 
 // Fails with a Mistake at the slot unless the text has all that's cited.
-pub fn Citation.select(self, text: SuppliedText, slot: Line) -> Selection {
-  Selection.new(@spans(), text.numbering) catch fault {
+pub fn Citation.select(self, text: SuppliedText, slot: Line, is_alone: Bool) -> Selection {
+  Selection.new(@spans(), text.numbering, is_alone) catch fault {
     fail slot.mistake(match fault {
       :unmarked(verse) =>
         "the list {@typed} asks for verse {verse}, which isn't marked in \"{text.name}\", "
@@ -89,13 +90,13 @@ pub fn Citation.select(self, text: SuppliedText, slot: Line) -> Selection {
   }
 }
 
-fn Selection.new(take spans: List<Span>, marks: Numbering) -> Selection {
+fn Selection.new(take spans: List<Span>, marks: Numbering, is_alone: Bool) -> Selection {
   check_order(spans)
   check_marked(spans, marks)
-  Selection { spans, marks }
+  Selection { spans, marks, is_alone }
 }
 
 pub fn Selection.keeps(self, line: Line) -> Bool {
-  label = @marks.verses.get(line.place.line) else return true
+  label = @marks.verses.get(line.place.line) else return not @is_alone
   @spans.any(span => span.takes(label))
 }

@@ -19,10 +19,8 @@ fn cut_step(step: Step, selection: Selection) -> List<Step> {
       inside = cut(verses, selection)
 
       // A refrain can begin in a verse that's left out, and go on to cover one that's printed.
-      if selection.keeps(slot.line) or script.may_say_something(inside) {
-        return [:refrain(slot, inside)]
-      }
-
+      is_needed = selection.keeps(slot.line) or script.may_say_something(inside)
+      if is_needed and not selection.is_alone { return [:refrain(slot, inside)] }
       [Step.omitted(:slot)] + inside + [Step.end_paragraph]
     }
     else => [step]

@@ -115,7 +115,7 @@ fn Writer.show(edit self, slot: Slot) {
   @is_in_paragraph = false
 }
 
-fn Writer.fill(edit self, slot: Slot, is_required: Bool) {
+fn Writer.fill(edit self, slot: Slot, is_required: Bool, is_refrain: Bool = false) {
   // A slot that's required never comes out empty.
   claim if succeeds and is_required { @service.paragraphs.size > old @service.paragraphs.size }
 
@@ -132,7 +132,10 @@ fn Writer.fill(edit self, slot: Slot, is_required: Bool) {
     fail slot.line.mistake("a text uses itself: {circle} > {text.name}")
   }
 
-  excerpt = choice.citation.map(list => excerpts.cut(text.steps, list.select(text, slot.line)))
+  excerpt = choice.citation.map(list => {
+    excerpts.cut(text.steps, list.select(text, slot.line, is_alone: is_refrain))
+  })
+
   steps: [Step] = if excerpt is some(cited) { cited } else { text.steps }
   @explain(slot.line, :used(text.name, text.place, choice.citation, choice.passed_over))
   start = @service.paragraphs.size
@@ -171,7 +174,7 @@ fn Writer.write_text(edit self, name: Str, steps: [Step]) {
 
 fn Writer.write_with_refrain(edit self, slot: Slot, steps: [Step]) {
   start = @service.paragraphs.size
-  @fill(slot, is_required: true)
+  @fill(slot, is_required: true, is_refrain: true)
   refrain = @service.paragraphs.split_off(start)
 
   // A refrain may be just an instruction, such as a silence, but a heading promises words.

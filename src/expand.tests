@@ -214,3 +214,22 @@ test "whether a text prints nothing, or lacks its words, goes by the verses that
   expect service("@use P:1", "@text P\n# h\n{verses}").warnings.size == 1
   expect service("@use P:2", "@text P\n# h\n{verses}").warnings.is_empty()
 }
+
+test "a refrain with a list gets those verses without the text's other lines or its refrains" {
+  for (body, refrain) in [
+    ("# h\n@verse 1\na\n@verse 2\nb\n@always\nGloria\n@use X\n@show \{day}", "> a b"),
+    ("@refrain X\n@verse 1\na\n\n@verse 2\nb\n@end", "> a / > b"),
+    ("@verse 1\n@refrain P:1\na\n@end\n@verse 2\nb", "> a / > b"),
+    ("@verse 1\na\n@verse 2\n@if season is Lent\n@refrain X\nb\n@end\n@end", "> a / > b"),
+    ("@verse 1\na\n@always\n! i\n@verse 2\n> b", "a / > b"),
+  ] {
+    order = "@refrain P:1-2\nv\n@end"
+    expect written(order, "@text P\n{body}") == "v / {refrain}"
+    expect service(order, "@text P\n{body}").reasons
+      .all(reason => reason.depth == 0 or reason.outcome is :tested(_, _))
+  }
+}
+
+test "a refrain that's supplied under its whole name is used whole" {
+  expect written("@refrain P:1\nv\n@end", "@text P:1\n# h\n{two_verses}") == "v / # h / > a b"
+}

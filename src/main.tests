@@ -871,3 +871,51 @@ test "a wrong mark is a mistake even in a text that isn't used" with scenarios {
     }
   })
 }
+
+test "an antiphon can come from its psalm" with scenarios {
+  with_empty_calendar(() => {
+    write_file(
+      "c/texts/a.txt",
+      """
+        @text Psalm 8
+        # Psalm 8
+        @verse 1
+        O Lord, how excellent is thy name!
+
+        @verse 3
+        When I consider thy heavens,
+
+        @verse 4
+        What is man, that thou art mindful of him?
+        """,
+    )
+    write_file("c/orders/morning.txt", "@refrain Psalm 8:1\n@use Psalm 8:3-4\n@end")
+    expect run_command("c morning 2027-01-10") == CommandResult {
+      stdout: """
+        ---------- page 1 of 1 ----------
+        # Psalm 8
+          When I consider thy heavens,
+        > O Lord, how excellent is thy name!
+
+          What is man, that thou art mindful of him?
+        > O Lord, how excellent is thy name!
+
+        Why each text was chosen
+        morning, Sunday, January 10, 2027
+
+        Season: none
+        Special day: none
+
+        orders/morning.txt:1: @refrain Psalm 8:1
+          Used verse 1 of "Psalm 8", from texts/a.txt:1.
+
+        orders/morning.txt:2: @use Psalm 8:3-4
+          Used verses 3-4 of "Psalm 8", from texts/a.txt:1.
+
+        orders/morning.txt:1: @refrain Psalm 8:1
+          The refrain is written out after 2 verses.
+
+        """,
+    }
+  })
+}
