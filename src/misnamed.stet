@@ -12,9 +12,16 @@ import ./source { File, Mistake, key }
 // A pattern's first words, and then each blank with the words that follow it.
 data Shape { start: Text, blanks: List<(Fact, Text)> }
 
-fn Shape.of(pattern: Pattern) -> Shape {
+// A fallback that ends with a list of verses can name a text with the list, or without it.
+fn shapes_of(pattern: Pattern) -> List<Shape> {
+  whole = Shape.of(pattern, pattern.ending)
+  if pattern.citation() is none { return [whole] }
+  [whole, Shape.of(pattern, pattern.ending.cut_last(':').0)]
+}
+
+fn Shape.of(pattern: Pattern, ending: Str) -> Shape {
   // The key is made of the whole name, so that the spaces beside a blank are kept.
-  whole = key(pattern.blanks.map(((before, _)) => "{before}\{").join("") + pattern.ending)
+  whole = key(pattern.blanks.map(((before, _)) => "{before}\{").join("") + ending)
   words = whole.split('{').list()
   Shape {
     start: words[0],
@@ -41,9 +48,8 @@ fn frames_passed_over(reasons: [Reason]) -> Set<Frame> {
   for reason in reasons {
     (:used(_, _, _, passed_over) | :left_out(passed_over)) = reason.outcome else continue
     for candidate in passed_over {
-      if candidate is :named(_, pattern) and Frame.of(Shape.of(pattern)) is some(frame) {
-        frames.add(frame)
-      }
+      :named(_, pattern) = candidate else continue
+      frames.extend(shapes_of(pattern).filter_map(shape => Frame.of(shape)))
     }
   }
 
@@ -127,7 +133,7 @@ pub fn warnings(
     patterns.append(script.fallbacks_in(steps))
   }
 
-  shapes = Set.of(patterns.map(pattern => Shape.of(pattern)))
+  shapes = Set.of(patterns.flat_map(shapes_of))
   values = Values.of(calendar)
   suspects.filter(name => not shapes.any(shape => shape.can_make(name, values))).map(name => {
     text = library.texts[name]

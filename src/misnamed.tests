@@ -46,6 +46,19 @@ test "a slot counts wherever it is, but a @show isn't one" {
   expect warned("{order}@show For X", ["For X"]) == ["For X"]
 }
 
+test "a slot that could cite a text names it" {
+  slot = each("@use", "@optional")
+  order = "@optional For \{day}\n@if weekday is Sunday\n{slot} For X : 1-3 | For \{kind}:2\n"
+    + "@refrain For Y:1\n@use For Z:1ff\n@end\n@end"
+  names = ["For X", "For Apostles", "For Apostles:2", "For Apostles:3", "For Y", "For Z"]
+  expect warned(order, names) == ["For Apostles:3", "For Z"]
+}
+
+test "a fallback with a list is passed over both with the list and without it" {
+  names = ["For Apostles", "For X (old)", "For X (old):1", "For Saint Andrew (old)"]
+  expect warned(`@optional For {day} (old):1`, names) == ["For X (old)", "For X (old):1"]
+}
+
 test "a blank can be any value of its own fact, and nothing else" {
   for (blank, named, misnamed) in [
     ("day", "saint  ANDREW", "Saint Andrews"),
