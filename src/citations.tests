@@ -80,3 +80,63 @@ test "a list is a verse if it's a single number or part, and is given as it was 
     expect Citation.read(list)?.in_words() == words
   }
 }
+
+type Number = Int where 0 <= it <= 7
+
+table Letter | text: Str {
+  whole      | ""
+  a          | "a"
+  b          | "b"
+  c          | "c"
+  d          | "d"
+}
+
+data End { number: Number, letter: Letter }
+
+type Items = List<(End, End?)> where 1 <= it.size <= 3
+
+// The psalm's verses in order, with a gap where a number is skipped.
+const in_order = ["1", "2a", "2b", "2c", "3", "4a", "4b", "gap", "6"]
+
+fn End.typed(self) -> Text { "{@number}{@letter.text}" }
+
+fn End.names(self, verse: Str) -> Bool { verse.starts_with(@typed()) }
+
+// Writes each item out verse by verse, or returns none if the list has to be refused.
+fn written_out(items: [(End, End?)]) -> Text? {
+  var positions = List<Int>()
+  for (first, last) in items {
+    from = try in_order.find_where(verse => first.names(verse))
+    to = try in_order.find_last_where(verse => (last else first).names(verse))
+    if to < from or from <= (positions.last() else -1) { return none }
+    for at in from..=to { positions.push(at) }
+  }
+
+  verses = positions.map(at => in_order[at])
+  if verses.has("gap") { none } else { verses.join(" ") }
+}
+
+fn check_against_model(items: [(End, End?)]) {
+  list = items
+    .map(((first, last)) => first.typed() + (last.map(end => "-{end.typed()}") else ""))
+    .join(",")
+  if written_out(items) is some(verses) {
+    expect taken(list) == verses
+  } else {
+    expect taken(list).starts_with("order:7: the list")
+  }
+}
+
+test "any list takes the verses that it does when it's written out, or is refused" (items: Items) {
+  check_against_model(items)
+}
+
+test "so does every range, and every pair" {
+  first = End { number: each(0..8), letter: each(Letter.all) }
+  for number in 0..8 {
+    for letter in Letter.all {
+      check_against_model([(first, End { number, letter })])
+      check_against_model([(first, none), (End { number, letter }, none)])
+    }
+  }
+}

@@ -1,4 +1,5 @@
 import ./fixtures { service }
+import ./source { File }
 
 // Returns the paragraphs with " / " between them, or else the mistake.
 fn written(order: Str, texts: Str = "", day: Str = "2027-03-25") -> Text {
@@ -161,7 +162,12 @@ test "each season is tried with its list and without, before the next" {
 }
 
 test "a blank's value is never a list" {
-  expect written(`@optional P:{date}`, "@text P\n{two_verses}") == ""
+  calendar = fixtures.read_calendar("[Seasons]\n1: every day\nP:1: every day", "")
+  order = File { name: "order", contents: `@optional P:{season} | {season} | P:{season}-2` }
+  library = Library.read([File { name: "texts", contents: "@text P\n{two_verses}" }], calendar)
+  occasion = observance.decide(calendar, fixtures.date("2027-07-01"))
+  expect occasion.seasons == ["1", "P:1"]
+  expect write_out(script.read_order(order, calendar), library, occasion).paragraphs.is_empty()
 }
 
 test "only the chosen text's own marks count, and it still can't use itself" {
