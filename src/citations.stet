@@ -31,6 +31,30 @@ pub fn Citation.in_words(self) -> Text {
 // A single verse or part is a span from itself to itself.
 pub data Span { first: Label, last: Label }
 
+// Every part of every verse has a place in one order. A whole verse spans 27 of them.
+spec fn start_of(label: Label) -> Int { label.number * 27 + label.part }
+
+spec fn end_of(label: Label) -> Int {
+  start_of(label) + if label.part == 0 { 26 } else { 0 }
+}
+
+spec fn cites(span: Span, label: Label) -> Bool {
+  start_of(span.first) <= end_of(label) and start_of(label) <= end_of(span.last)
+}
+
+spec fn go_forward(spans: [Span]) -> Bool {
+  (every span in spans { start_of(span.first) <= end_of(span.last) })
+    and every at in 1..spans.size { end_of(spans[at - 1].last) < start_of(spans[at].first) }
+}
+
+spec fn is_marked(span: Span, labels: [Label]) -> Bool {
+  (every number in span.first.number..span.last.number + 1 {
+    any label in labels { label.number == number }
+  })
+    and (span.first.part == 0 or labels.has(span.first))
+    and (span.last.part == 0 or labels.has(span.last))
+}
+
 // None of one verse or part is the same as the other, or later. A verse has all of its parts.
 fn is_before(one: Label, other: Label) -> Bool {
   one.number < other.number or (one.number == other.number and 0 < one.part < other.part)
@@ -49,6 +73,8 @@ fn Citation.spans(self) -> List<Span> {
 fn read_end(end: Str) -> Label { Label.read(end) else fail Fault.unmarked(end) }
 
 fn check_order(spans: [Span]) {
+  claim succeeds == go_forward(spans)
+
   for at, span in spans {
     if is_before(span.last, span.first) { fail Fault.backward(span.last) }
     if at > 0 and not is_before(spans[at - 1].last, span.first) {
@@ -59,9 +85,11 @@ fn check_order(spans: [Span]) {
 }
 
 // Parts are marked without a gap, so only those at a span's ends can be missing.
-fn check_marked(spans: [Span], marks: Numbering) {
-  labels = Set.of(marks.verses.values())
-  numbers = Set.of(marks.verses.values().map(label => label.number))
+fn check_marked(spans: [Span], marked: [Label]) {
+  claim succeeds == every span in spans { is_marked(span, marked) }
+
+  labels = Set.of(marked)
+  numbers = Set.of(marked.map(label => label.number))
   for span in spans {
     for number in span.first.number..=span.last.number {
       if not numbers.has(number) { fail Fault.unmarked("{number}") }
@@ -91,12 +119,34 @@ pub fn Citation.select(self, text: SuppliedText, slot: Line, is_alone: Bool) -> 
 }
 
 fn Selection.new(take spans: List<Span>, marks: Numbering, is_alone: Bool) -> Selection {
+  // A list is accepted just when it goes forward, and each verse that it asks for has a line.
+  claim succeeds
+    == (go_forward(spans) and every span in spans { is_marked(span, marks.verses.values()) })
+  claim if succeeds { identical(result, Selection { spans, marks, is_alone }) }
+
+  // No verse from one end of a span to the other goes missing.
+  claim if succeeds {
+    every span in spans {
+      every number in span.first.number..span.last.number + 1 {
+        any label in marks.verses.values() { label.number == number and cites(span, label) }
+      }
+    }
+  }
+
   check_order(spans)
-  check_marked(spans, marks)
+  check_marked(spans, marks.verses.values())
   Selection { spans, marks, is_alone }
 }
 
 pub fn Selection.keeps(self, line: Line) -> Bool {
+  // A verse's line is kept if it's cited and not otherwise, and other lines unless it's a refrain.
+  claim result
+    == if @marks.verses.get(line.place.line) is some(verse) {
+      any span in @spans { cites(span, verse) }
+    } else {
+      not @is_alone
+    }
+
   label = @marks.verses.get(line.place.line) else return not @is_alone
   @spans.any(span => span.takes(label))
 }
