@@ -51,8 +51,9 @@
 - A line is read in the direction of its first letter, however it wraps. A direction mark (U+200E or
   U+200F) before that letter decides it instead.
 - A text starts and ends a paragraph. A condition doesn't.
-- A verse is a spoken paragraph with its responses, or a response that has no prompt. A refrain comes
-  only after verses, so `@use` it to have it first too. It's all a response unless part is marked `>`.
+- For a refrain, a verse is a spoken paragraph with its responses, or a response that has no prompt,
+  wherever the `@verse` marks are. A refrain comes only after verses, so `@use` it to have it first too.
+  It's all a response unless part is marked `>`.
 - A `@refrain` with no verse before its `@end` is a mistake, unless what's there is all left out on
   the date, or a list has left out its verses. Then the refrain is left out too. Its slot still has
   to be filled, and the note says "after 0 verses", unless it's in a verse that's left out.
