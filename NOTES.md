@@ -1,11 +1,10 @@
 # Notes
 
 ## Open questions about the spec
-- **May a verse that's cited print nothing on the date?** Here it may, if its own `@if` or `@optional`
-  leaves it empty, as with an Alleluia in Lent. The other choice is to refuse the booklet.
-- **Is a `@refrain` line part of the verse above it, if more verses are marked before its `@end`?** Here
-  it goes with them: it's written out after those that are printed, even if the verse above is left
-  out, and a verse that has no other line is a mistake.
+- **What should a dated foot do when it's wider than the page?** That starts at 23 to 32 points, going
+  by the date and the paper, and one row would then break rule 6. Here it keeps the booklet's type and
+  wraps, so each page holds fewer rows: as few as two, from about 60 points. The other choice is one row
+  in smaller type, which would leave every page turn where it is, but which the reader may not make out.
 
 ## Rules that must always hold
 1. Our texts are printed word for word: nothing is added, changed or put out of order, and nothing is
@@ -24,6 +23,8 @@
 10. I get every verse that I cite, once, word for word and in the text's order, and no other verse, or
     else there's no booklet.
 11. Marking a text's verses never changes the pages of a booklet that uses it whole.
+12. Every page of a dated booklet has the right date, its own number and the true count of pages.
+13. `--dated` never changes the words of the service, their order, or the note.
 
 ## Other rules
 - Names match whatever their capitals, spacing, or style of apostrophe, quotation mark or dash.
@@ -60,6 +61,10 @@
 - A verse's number is in the digits 0 to 9, and its letter may be a capital. A mark's number has to fit
   in 63 bits. A line that's only a mark such as `>` counts as blank in a verse.
 - A verse that begins above a `@refrain` goes on past its `@end`, if no mark has ended it.
+- A `@refrain` line goes with the verses that are marked before its `@end`, if there are any. It's
+  written out after those that are printed, even if the verse above it is left out, and a verse that has
+  no other line is a mistake.
+- A verse that's cited may print nothing, if its own `@if` or `@optional` leaves it empty on the date.
 - A list is never made from a blank's value, and `@show` has none. With several seasons, each is tried
   by its whole name and then without the list, before the next season is.
 - In a verse that's left out, an `@if` or a `@show` still ends a paragraph if it would have on that date.
@@ -75,7 +80,13 @@
 - If a refrain's last words are the leader's, and a response comes next, they're its prompt. Rule 5
   then comes before rule 9.
 - Where they can, headings and instructions stay with what follows, and paragraphs stay whole.
-- The only words added to a booklet are page numbers, as "2 / 5", and what `@show` asks for.
+- The only words added to a booklet are each page's foot, which is "2 / 5" unless it's dated, and what
+  `@show` asks for. The foot gets no warning, and isn't in the note.
+- A dated foot that wraps starts a row with "page", unless that would take an extra row.
+- Every page leaves room for the booklet's tallest foot, and "fit on a page" means in the rows that are
+  left. A foot of one row changes no page turn.
+- The blank row above the foot shrinks if the page would otherwise hold just one row. If even that can't
+  leave two, there's no booklet, and the exit code is 2. That takes 100,000 pages at 70 points or more.
 - Warnings go in the note and to standard error. They cover files in texts/ that don't end in .txt
   (hidden ones are ignored), and printed lines that look like references in English: a page or hymn
   number, "see" or "repeat" with a place, a cue such as "(Refrain)", "etc.", a response that ends in
