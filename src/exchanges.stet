@@ -115,7 +115,7 @@ pub fn find(
   height: Size,
   giving_way: Set<Int>,
 ) -> List<Exchange> {
-  proved require are_placed(paragraphs, positions) and height >= 3
+  proved require are_placed(paragraphs, positions) and height >= 2
   claim are_apart(result)
   claim every exchange in result {
     exchange.is_in(paragraphs, positions)
@@ -157,7 +157,7 @@ fn exchange_at(
   positions: [Position],
   height: Size,
 ) -> Exchange? {
-  proved require are_placed(paragraphs, positions) and height >= 3 and 0 <= prompt < paragraphs.size
+  proved require are_placed(paragraphs, positions) and height >= 2 and 0 <= prompt < paragraphs.size
   claim if result is some(exchange) {
     exchange.prompt == prompt
       and exchange.is_in(paragraphs, positions)

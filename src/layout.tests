@@ -102,6 +102,13 @@ test "a paragraph is only split if it has to be, and never leaves one row alone"
   expect paged("1,2,3,4,5,6,7") == ["1,2,3,4,5", "6,7"]
 }
 
+test "a page of two rows still keeps the end of a prompt with its response" {
+  format = Format { paper: :letter, size: 72, foot_rows: 4 }
+  laid_out = lay_out(service("# h\n1\n2\n3\n> r\n> s\n! i\n4\n> t").paragraphs, format)
+  expect laid_out.map(page => page.rows.filter_map(row => row?.text).join(","))
+    == ["h,1", "2", "3,r", "s", "i", "4,t"]
+}
+
 test "the rest of a stanza's long line is indented, but prose isn't" {
   long = "word ".repeat(5)
   rows = lay_out(service("{long}\n\n{long}\nend").paragraphs, six_rows)[0].rows

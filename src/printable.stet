@@ -61,6 +61,8 @@ fn style_rule(style: Style, format: Format) -> Text {
 // Only numbers and the program's own words go in here, so there's nothing to escape.
 fn style_sheet(format: Format) -> Html {
   pitch = points(format, paper.row_pitch)
+  foot_height = points(format, paper.row_pitch * format.foot_rows)
+  taller = if format.foot_rows > 1 { " height: {foot_height};" } else { "" }
   markup.any_html("""
     <style>
     @page \{ size: {format.paper.name}; margin: {paper.margin}pt; }
@@ -68,9 +70,9 @@ fn style_sheet(format: Format) -> Html {
     body \{ font: {format.size}pt/{pitch} Arial, "Liberation Sans", Helvetica, sans-serif; }
     section \{ width: {format.paper.width - 2 * paper.margin}pt; break-inside: avoid; }
     section + section \{ break-before: page; }
-    .rows \{ height: {points(format, paper.row_pitch * (format.rows_per_page() + 1))}; }
+    .rows \{ height: {points(format, format.foot_top())}; }
     p, footer \{ margin: 0; height: {pitch}; white-space: pre; }
-    footer \{ text-align: center; }
+    footer \{ text-align: center;{taller} }
     {Style.all.map(style => style_rule(style, format)).join("\n")}
     .run-over span \{ margin-inline-start: {points(format, paper.indent)}; }
     @media screen \{

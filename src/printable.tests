@@ -71,7 +71,8 @@ test "by the HTML's own lengths, the print is large and inside the paper's margi
   margins = 2.0 * number_in(page, "@page", "margin: ")
   pitch = number_in(page, "p, footer", "height: ")
   rows_height = number_in(page, ".rows", "height: ")
-  expect margins + rows_height + pitch <= height_mm * 72.0 / 25.4 + 0.001
+  foot_height = max(pitch, number_in(page, "footer", "height: "))
+  expect margins + rows_height + foot_height <= height_mm * 72.0 / 25.4 + 0.001
   for sheet in page.split_text("<section>") { expect F64(sheet.count("<p")) * pitch < rows_height }
 
   for row in page.lines().filter(row => row.starts_with("<p ")) {
