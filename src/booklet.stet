@@ -4,6 +4,7 @@ import ./books { Books }
 import ./calendar { Calendar }
 import ./expand
 import ./facts
+import ./feet { Foot }
 import ./layout
 import ./leftovers
 import ./misnamed
@@ -26,12 +27,20 @@ pub data Sources {
   unread: List<Text>,
 }
 
-pub data Request { order_name: Text, date: Date, preferred: Text?, format: Format }
+pub data Request {
+  order_name: Text,
+  date: Date,
+  preferred: Text?,
+  format: Format,
+  is_dated: Bool = false,
+}
 
+// A dated booklet has `feet`, one for each page.
 pub data Booklet {
   title: Text,
   format: Format,
   pages: List<Page>,
+  feet: List<Foot>? = none,
   note: Text,
   warnings: List<Text> = [],
 }
@@ -54,13 +63,21 @@ pub fn make(sources: Sources, request: Request) -> Booklet {
     + service.warnings
     + leftovers.warnings(service.paragraphs, books)
     + misnamed.warnings(service.reasons, order, sources.other_orders, library, calendar)
-  Booklet {
-    title,
-    format: request.format,
-    pages: layout.lay_out(service.paragraphs, request.format),
-    note: note.write(title, occasion, service.reasons, warnings),
-    warnings,
+  why = note.write(title, occasion, service.reasons, warnings)
+  if request.is_dated {
+    dated = feet.lay_out(service.paragraphs, request.date, request.format)
+    return Booklet {
+      title,
+      format: dated.format,
+      pages: dated.pages,
+      feet: dated.feet,
+      note: why,
+      warnings,
+    }
   }
+
+  pages = layout.lay_out(service.paragraphs, request.format)
+  Booklet { title, format: request.format, pages, note: why, warnings }
 }
 
 // The list of books and the other orders only bear on warnings, so they never change a page.
@@ -89,6 +106,10 @@ pub fn Booklet.preview(self) -> Text {
       }
 
       text.push('\n')
+    }
+
+    if @feet is some(all) {
+      for row in all[index].rows { text.add("= {row.text}\n") }
     }
   }
 

@@ -5,10 +5,10 @@ import ./printable
 import ./script { Role }
 
 // What the fixtures' calendar has on three dates.
-table Day | when: Str    | kept: Str?        | seasons: Str {
-  feast   | "2027-03-25" | "Maundy Thursday" | "Holy Week,Lent"
-  fast    | "2027-03-01" | none              | "Lent"
-  feria   | "2027-07-01" | none              | ""
+table Day | when: Str    | kept: Str?        | seasons: Str     | in_words: Str {
+  feast   | "2027-03-25" | "Maundy Thursday" | "Holy Week,Lent" | "Thursday, March 25, 2027"
+  fast    | "2027-03-01" | none              | "Lent"           | "Monday, March 1, 2027"
+  feria   | "2027-07-01" | none              | ""               | "Thursday, July 1, 2027"
 }
 
 table Fallback | written: Str {
@@ -218,6 +218,14 @@ fn check_against_model(order: [Item], texts: Map<Text, List<Item>>, day: Day) {
   misnamed = model.misnamed(order).map(name => "{name}:1: no slot can name this text: {name}")
   expect made.warnings.filter(warning => warning.contains("no slot can name")) == misnamed
   expect (made.warnings.size > misnamed.size) == model.lacks_words
+
+  // On these dates and at this size, a dated foot has one row, so no page turn moves.
+  dated = make(sources, Request { ..request, is_dated: true })
+  expect Booklet { ..dated, feet: none } == made
+  expect dated.preview().lines().filter(line => line.starts_with("=")).map(line => "{line}")
+    == List.filled_by(made.pages.size, at => {
+      "= {day.in_words}, page {at + 1} of {made.pages.size}"
+    })
 }
 
 test "any order gives the model's booklet and note, or neither" (

@@ -3,6 +3,7 @@ import cli
 import io
 import time
 import ./booklet { Booklet, Request, Sources }
+import ./feet { NoRoom }
 import ./observance { NotEligible, Tie }
 import ./paper { Format, Paper, TypeSize }
 import ./printable
@@ -17,6 +18,7 @@ data Options {
   size: TypeSize = 20,  // the type size
   paper: Paper = :letter,  // the paper that it will be printed on
   prefer: Text?,  // the day to keep, if the ranking leaves a tie
+  dated: Bool,  // put the date at the foot of every page
 }
 
 Options is cli.Cli {
@@ -26,7 +28,8 @@ Options is cli.Cli {
   out as "-o --out FOLDER",
   size as "--size POINTS",
   paper as "--paper",
-  prefer as "--prefer DAY"
+  prefer as "--prefer DAY",
+  dated as "--dated"
 }
 
 table Exit    | code: u8 {
@@ -131,6 +134,7 @@ fn main() -> u8 {
     date: options.date,
     preferred: options.prefer,
     format: Format { paper: options.paper, size: options.size },
+    is_dated: options.dated,
   }
 
   made = booklet.make(sources, request) catch e {
@@ -139,6 +143,10 @@ fn main() -> u8 {
       Tie(tie) => stop(:tie, describe(tie, options.date))
       NotEligible(day) =>
         stop(:unusable, "--prefer: \"{day.name}\" isn't a highest-ranked day on {options.date}")
+      NoRoom(_) => stop(
+        :unusable,
+        "--dated: at {options.size} points, the foot leaves no room for the service",
+      )
     }
   }
 

@@ -919,3 +919,247 @@ test "an antiphon can come from its psalm" with scenarios {
     }
   })
 }
+
+fn with_order(order: Str, scene: fn()) {
+  with_empty_calendar(() => {
+    write_file("c/texts/a.txt", "")
+    write_file("c/orders/morning.txt", order)
+    scene()
+  })
+}
+
+const greeting = "The Lord be with you.\n> And also with you.\n"
+
+const litany = [
+  "the Church", "the world", "our town", "the sick", "the lonely", "the poor", "our homes",
+  "the dying",
+]
+  .map(whom => "For {whom}, let us pray.\n> Lord, have mercy.\n\n")
+  .join("")
+
+test "a dated booklet of one page says so at its foot" with scenarios {
+  with_order(greeting, () => {
+    expect run_command("c morning 2027-01-10 --dated") == CommandResult {
+      stdout: """
+        ---------- page 1 of 1 ----------
+          The Lord be with you.
+        > And also with you.
+        = Sunday, January 10, 2027, page 1 of 1
+
+        Why each text was chosen
+        morning, Sunday, January 10, 2027
+
+        Season: none
+        Special day: none
+
+        """,
+    }
+  })
+}
+
+test "each dated foot comes straight after its page's last line, even a blank one" with scenarios {
+  with_order(litany, () => {
+    expect run_command("c morning 2027-01-10 --dated") == CommandResult {
+      stdout: """
+        ---------- page 1 of 2 ----------
+          For the Church, let us pray.
+        > Lord, have mercy.
+
+          For the world, let us pray.
+        > Lord, have mercy.
+
+          For our town, let us pray.
+        > Lord, have mercy.
+
+          For the sick, let us pray.
+        > Lord, have mercy.
+
+          For the lonely, let us pray.
+        > Lord, have mercy.
+
+          For the poor, let us pray.
+        > Lord, have mercy.
+
+          For our homes, let us pray.
+        > Lord, have mercy.
+
+        = Sunday, January 10, 2027, page 1 of 2
+        ---------- page 2 of 2 ----------
+          For the dying, let us pray.
+        > Lord, have mercy.
+        = Sunday, January 10, 2027, page 2 of 2
+
+        Why each text was chosen
+        morning, Sunday, January 10, 2027
+
+        Season: none
+        Special day: none
+
+        """,
+    }
+  })
+}
+
+test "without --dated, the preview has no foot" with scenarios {
+  with_order(litany, () => {
+    expect run_command("c morning 2027-01-10") == CommandResult {
+      stdout: """
+        ---------- page 1 of 2 ----------
+          For the Church, let us pray.
+        > Lord, have mercy.
+
+          For the world, let us pray.
+        > Lord, have mercy.
+
+          For our town, let us pray.
+        > Lord, have mercy.
+
+          For the sick, let us pray.
+        > Lord, have mercy.
+
+          For the lonely, let us pray.
+        > Lord, have mercy.
+
+          For the poor, let us pray.
+        > Lord, have mercy.
+
+          For our homes, let us pray.
+        > Lord, have mercy.
+
+        ---------- page 2 of 2 ----------
+          For the dying, let us pray.
+        > Lord, have mercy.
+
+        Why each text was chosen
+        morning, Sunday, January 10, 2027
+
+        Season: none
+        Special day: none
+
+        """,
+    }
+  })
+}
+
+test "the foot has the date as @show writes it" with scenarios {
+  with_order("@show \{long date}\n{litany}", () => {
+    expect run_command("c morning 2028-02-29 --dated --size 16 --paper a4") == CommandResult {
+      stdout: """
+        ---------- page 1 of 1 ----------
+        # Tuesday, February 29, 2028
+          For the Church, let us pray.
+        > Lord, have mercy.
+
+          For the world, let us pray.
+        > Lord, have mercy.
+
+          For our town, let us pray.
+        > Lord, have mercy.
+
+          For the sick, let us pray.
+        > Lord, have mercy.
+
+          For the lonely, let us pray.
+        > Lord, have mercy.
+
+          For the poor, let us pray.
+        > Lord, have mercy.
+
+          For our homes, let us pray.
+        > Lord, have mercy.
+
+          For the dying, let us pray.
+        > Lord, have mercy.
+        = Tuesday, February 29, 2028, page 1 of 1
+
+        Why each text was chosen
+        morning, Tuesday, February 29, 2028
+
+        Season: none
+        Special day: none
+
+        """,
+    }
+  })
+}
+
+test "the foot isn't in the note" with scenarios {
+  with_order("@use Psalm 117:2\n", () => {
+    write_file(
+      "c/texts/a.txt",
+      """
+        @text Psalm 117
+        @verse 1
+        O praise the Lord, all ye nations.
+        @verse 2
+        His merciful kindness is great toward us.
+        """,
+    )
+    expect run_command("c morning 2027-05-02 --dated") == CommandResult {
+      stdout: """
+        ---------- page 1 of 1 ----------
+          His merciful kindness is great toward us.
+        = Sunday, May 2, 2027, page 1 of 1
+
+        Why each text was chosen
+        morning, Sunday, May 2, 2027
+
+        Season: none
+        Special day: none
+
+        orders/morning.txt:1: @use Psalm 117:2
+          Used verse 2 of "Psalm 117", from texts/a.txt:1.
+
+        """,
+    }
+  })
+}
+
+test "a dated booklet is saved under the same names, and only its feet differ" with scenarios {
+  with_order(litany, () => {
+    (html, note) = ("out/2027-01-10-morning.html", "out/2027-01-10-morning-note.txt")
+    saved = CommandResult { stdout: "Booklet: {html}, 2 pages\nNote: {note}\n" }
+    expect run_command("c morning 2027-01-10 --out out") == saved
+    (some(plain_html), plain_note) = (read_file(html), read_file(note)) else panic("it was saved")
+
+    expect run_command("c morning 2027-01-10 --dated --out out") == saved
+    expect read_file(note) == plain_note
+    expect read_file(html)
+      == plain_html
+        .replace("<footer>1 / 2<", "<footer>Sunday, January 10, 2027, page 1 of 2<")
+        .replace("<footer>2 / 2<", "<footer>Sunday, January 10, 2027, page 2 of 2<")
+    expect read_file(html) != plain_html
+  })
+}
+
+test "a mistake stops a dated booklet, and --dated takes no value" with scenarios {
+  with_order("@use Collect for Grace\n", () => {
+    expect run_command("c morning 2027-01-10 --dated") == CommandResult {
+      exit_code: 1,
+      stderr: "booklet: orders/morning.txt:1: nothing fills this slot: "
+        + "\"Collect for Grace\" isn't supplied\n",
+    }
+
+    expect run_command("c morning 2027-01-10 --dated 2027-01-17").exit_code == 2
+  })
+}
+
+test "a foot that's wider than the page wraps, in the preview and the HTML" with scenarios {
+  with_order(greeting, () => {
+    command = "c morning 2027-01-10 --dated --size 36"
+    expect run_command(command).stdout.starts_with("""
+      ---------- page 1 of 1 ----------
+        The Lord be with you.
+      > And also with you.
+      = Sunday, January 10, 2027,
+      = page 1 of 1
+
+      """)
+
+    expect run_command("{command} --out out").exit_code == 0
+    html = read_file("out/2027-01-10-morning.html") else panic("it was saved")
+    expect html.contains("<footer>Sunday, January 10, 2027,\npage 1 of 1</footer>")
+    expect html.contains(`.rows { height: 554.400pt; }`)
+    expect html.contains(`footer { text-align: center; height: 100.800pt; }`)
+  })
+}

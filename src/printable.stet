@@ -13,7 +13,7 @@ pub fn html(booklet: Booklet) -> Html {
       <section>
       <div class="rows">
       {rows}</div>
-      <footer>{index + 1} / {booklet.pages.size}</footer>
+      <footer>{foot_text(booklet, index)}</footer>
       </section>
 
       """)
@@ -26,6 +26,12 @@ pub fn html(booklet: Booklet) -> Html {
     {style_sheet(booklet.format)}
     {sheets}
     """
+}
+
+// The style sheet keeps a foot's line breaks.
+fn foot_text(booklet: Booklet, index: Int) -> Text {
+  feet = booklet.feet else return "{index + 1} / {booklet.pages.size}"
+  feet[index].rows.map(row => row.text).join("\n")
 }
 
 fn row_html(row: Words?) -> Html {
