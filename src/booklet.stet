@@ -14,6 +14,7 @@ import ./pages { Page }
 import ./paper { Format }
 import ./script { Library }
 import ./source { File, Mistake, Place }
+import ./wrap
 
 // `unread` names whatever else is among the texts, since the volunteer may think that it's
 // supplied. `other_orders` has those that could be read, and is only for warnings.
@@ -89,7 +90,37 @@ pub proof fn warnings_change_no_page(
 ) {
   claim if make(sources, request) returns first
       and make(Sources { ..sources, books, other_orders }, request) returns second {
-    first.pages == second.pages
+    first.pages == second.pages and first.feet == second.feet
+  }
+}
+
+pub proof fn every_page_is_dated(sources: Sources, request: Request) {
+  claim if make(sources, request) returns made { (made.feet is not none) == request.is_dated }
+
+  // Each page has the date that was asked for, its own number and the true count.
+  claim if make(sources, request) returns made and made.feet is some(all) {
+    all.size == made.pages.size and every at, foot in all {
+      foot.spelled()
+        == wrap.spelling("{facts.in_words(request.date)}, page {at + 1} of {made.pages.size}")
+    }
+  }
+
+  // The format that it's printed in has room for each page's rows and its foot.
+  claim if make(sources, request) returns made and made.feet is some(all) {
+    (every page in made.pages { page.rows.size <= made.format.rows_per_page() })
+      and every foot in all {
+        foot.rows.size <= made.format.foot_rows and foot.is_within_margins(made.format)
+      }
+  }
+}
+
+// Dating a booklet never changes the words of the service, their order, or the note.
+pub proof fn dating_changes_no_words(sources: Sources, request: Request) {
+  claim if make(sources, Request { ..request, is_dated: false }) returns plain
+      and make(sources, Request { ..request, is_dated: true }) returns dated {
+    dated.pages.flat_map(page => page.spelled()) == plain.pages.flat_map(page => page.spelled())
+      and dated.note == plain.note
+      and dated.warnings == plain.warnings
   }
 }
 

@@ -61,6 +61,9 @@ spec fn are_placed(paragraphs: [Paragraph], positions: [Position]) -> Bool {
   positions.size == paragraphs.size
     and is_in_order(positions)
     and every at in 1..positions.size { positions[at].start <= positions[at - 1].end + 1 }
+    and every at in 1..positions.size {
+      if is_answered_at_once(paragraphs, at - 1) { positions[at].start == positions[at - 1].end }
+    }
 }
 
 // Rows that are to share a page. They begin in the paragraph `prompt`, and end in `last`.

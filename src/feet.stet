@@ -3,12 +3,22 @@ import time { Date }
 import ./expand { Paragraph }
 import ./facts
 import ./layout
+import ./metrics
 import ./pages { Page }
 import ./paper { Format }
 import ./wrap { Run }
 
 // In large type, a foot has several rows.
 pub data Foot { rows: List<Run> }
+
+// This is in the form that `wrap.spelling` gives a line.
+pub spec fn Foot.spelled(self) -> [u8] { @rows.flat_map(run => run.spelling()) }
+
+pub spec fn Foot.is_within_margins(self, format: Format) -> Bool {
+  every run in @rows {
+    metrics.exact_width(run.text, :regular) <= format.room(:plain)
+  }
+}
 
 // There's a foot for each page, and `format` has room for the tallest.
 pub data Dated { format: Format, pages: List<Page>, feet: List<Foot> }
@@ -17,6 +27,34 @@ pub data Dated { format: Format, pages: List<Page>, feet: List<Foot> }
 pub data NoRoom {}
 
 pub fn lay_out(paragraphs: [Paragraph], date: Date, usual: Format) -> Dated {
+  // The pages are laid out as any booklet's are, on the same paper and in the same type.
+  claim if succeeds {
+    result.pages == layout.lay_out(paragraphs, result.format)
+      and result.format.paper == usual.paper
+      and result.format.size == usual.size
+  }
+
+  // The pages have the paragraphs' words, letter for letter and in order.
+  claim if succeeds {
+    result.pages.flat_map(page => page.spelled())
+      == paragraphs.flat_map(each => layout.spelled(each))
+  }
+
+  // Every page has the date, its own number and the true count.
+  claim if succeeds {
+    result.feet.size == result.pages.size and every at, foot in result.feet {
+      foot.spelled()
+        == wrap.spelling("{facts.in_words(date)}, page {at + 1} of {result.pages.size}")
+    }
+  }
+
+  // No foot runs off the bottom or the side.
+  claim if succeeds {
+    every foot in result.feet {
+      foot.rows.size <= result.format.foot_rows and foot.is_within_margins(result.format)
+    }
+  }
+
   // A taller foot makes more pages, and their longer numbers can make the foot taller again.
   var format = usual
   loop {
@@ -31,6 +69,9 @@ pub fn lay_out(paragraphs: [Paragraph], date: Date, usual: Format) -> Dated {
 // Where it can, a foot wraps before "page", since a count that's alone on a row looks like the
 // page's own number.
 fn write(date: Date, number: Int, count: Int, format: Format) -> Foot {
+  claim result.spelled() == wrap.spelling("{facts.in_words(date)}, page {number} of {count}")
+  claim result.is_within_margins(format)
+
   day = "{facts.in_words(date)},"
   page = "page {number} of {count}"
   filled = wrap_plain("{day} {page}", format)

@@ -9,7 +9,7 @@ import ./script { Role }
 import ./verses
 import ./wrap
 
-spec fn spelled(paragraph: Paragraph) -> [u8] {
+pub spec fn spelled(paragraph: Paragraph) -> [u8] {
   paragraph.lines.flat_map(line => wrap.spelling(line.text))
 }
 
@@ -173,6 +173,13 @@ fn stack(paragraphs: [Paragraph], format: Format) -> Column {
       and pages.spelled(result.rows[position.start..position.end]) == spelled(paragraphs[at])
       and (every row in position.start..position.end { result.rows[row].words is not none })
       and (at == 0 or position.start <= result.positions[at - 1].end + 1)
+  }
+
+  // There's no space between a spoken prompt and its response, so two rows can hold one of each.
+  claim every at in 1..paragraphs.size {
+    if exchanges.is_answered_at_once(paragraphs, at - 1) {
+      result.positions[at].start == result.positions[at - 1].end
+    }
   }
 
   var rows = List<Row>(), positions = List<Position>()
