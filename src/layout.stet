@@ -100,6 +100,8 @@ pub fn lay_out(paragraphs: [Paragraph], format: Format) -> List<Page> {
 
   laid_out = pages.paginate(verses.mark(marked, sung, positions, height), height)
   prove every exchange in found { share_a_page(laid_out, exchange.start, exchange.end) }
+
+  // A verse was bound to its refrain, unless either already had to stay with an exchange.
   prove every verse in sung {
     verses.has_spoken_prompt(paragraphs, verse.first)
       or verses.runs_on(paragraphs, verse.last)
