@@ -1,9 +1,9 @@
 # Notes
 
 ## Open questions about the spec
-- **What should a dated foot do when it's wider than the page?** That starts at 23 to 32 points, going
+- **What should a dated foot do when it's wider than the page?** That starts at about 23 to 33 points,
   by the date and the paper, and one row would then break rule 6. Here it keeps the booklet's type and
-  wraps, so each page holds fewer rows: as few as two, from about 60 points. The other choice is one row
+  wraps, so each page holds fewer rows: as few as two, above 60 points. The other choice is one row
   in smaller type, which would leave every page turn where it is, but which the reader may not make out.
 
 ## Rules that must always hold
