@@ -67,3 +67,67 @@ These look deliberate, but could hurt a reader. None gets a warning.
    2027-09-22 from 13 pages to 14 at 36 points, from 22 to 30 at 48, and from 58 to 112 at 72.
 8. **Do you print any very wide characters?** None is counted as more than 1.1 times the type size. So 22
    three-em dashes (U+2E3B) get one row at 20 points, which has room for eight, and rows can't wrap.
+
+## 2027-01-09, a second look, at fd99d0c
+Two more small bugs. The code is as it was, so the bugs and questions above still stand.
+
+Tried on the built program, where the first review didn't look:
+- 400 drawn date phrases and spans on each of 2,920 days, against a separate model with a library's
+  Easters. All agreed. Spans whose ends cross in some years were left out, as they're question 4 above.
+- Ties, `--prefer`, odd names in the calendar, misspelled dates and weekdays in conditions, and refrains
+  that meet lists, headings and other refrains.
+- 4,000 drawn orders at 20 to 72 points, for empty pages, stranded headings, needless splits and turns
+  before a response. A response was sometimes split, but only when it didn't fit with its prompt.
+- Warnings on 33 ways of writing a reference, and on headings beside slots and conditions.
+- Order names with a slash or with HTML in them, Latin-1 files and file names, odd options, and `--out`
+  through `..` or onto a file. Each was handled or refused.
+- 3,000 conditions on 3,000 days, 15,000 texts with 200 orders, a line of 1 MB, 50,000 responses to one
+  prompt, and conditions and texts nested 2,000 deep. None took over half a second.
+
+There's still no browser here, so the HTML hasn't been seen in one.
+
+### Bugs, worst first
+**1. A heading that's left with no words gets no warning, unless a blank line comes before the next heading.**
+With no text called "Hymn 345", take this order:
+
+    # Hymn 345
+    @optional Hymn 345
+    # The Collect
+    Let us pray.
+
+The booklet has "Hymn 345" with nothing under it, so the reader has to look it up. NOTES.md promises a
+warning for 'a heading such as "Psalm 23" with no words under it'. The program exited with 0, and gave no
+warning in the note or on standard error. With a blank line above `# The Collect` it does warn, though the
+saved HTML is byte for byte the same.
+
+The same goes for a book. With `BCP` in books.txt, this gets no warning on 2027-01-10, a Sunday:
+
+    # The Creed, BCP 358
+    @if weekday is Monday
+    I believe.
+    @end
+    # The Collect
+    Let us pray.
+
+Two headings with no line at all between them get none either, but those could be a title and its subtitle.
+
+**2. A supplied text is passed over for a difference in Turkish or Greek capitals.** With the texts `İlahi`
+and `Other`, the order `@use İLAHİ | Other` should print the first, since NOTES.md says that names match
+"whatever their capitals". It printed Other, and exited with 0 and no warning. The note says that "İLAHİ"
+isn't supplied. `ΨΑΛΜΟΣ` misses `Ψαλμός` in the same way, though Greek in capitals is written without accents.
+
+### For the owner to decide
+These look deliberate, but could hurt a reader. None gets a warning.
+1. **Should an `@optional` that isn't supplied still end a paragraph?** Under a `@refrain`, take the three
+   lines "For the church,", `@optional Petition for {weekday}` and "For the sick,". On a day that has a
+   petition, each of the three gets the refrain. On other days the two run together, and "For the church,"
+   loses its response. Blank lines around the slot keep them apart.
+2. **Should a heading just above a `@verse` go with that verse?** It goes with the verse before. Type Psalm
+   119 with `# Aleph` at the top, `# Beth` above `@verse 9` and `# Gimel` above `@verse 17`. Citing the
+   verses between those two then prints them under "Aleph", and ends with "Gimel".
+3. **Should more cues get a warning?** README.md says that some are missed. `(Refrain)` and `(Refrain x2)` get
+   one, but these don't: `(Refrain 2)`, `Chorus 1`, `Antiphon 1`, `Holy (×3)`, `Holy (x4)`, `Lord have mercy
+   (3 times)`, `! Repeat after each verse`, `> Our Father . . .` and `> “Our Father…”`.
+4. **Do you print in another alphabet?** README.md says that its widths are high guesses. The harm starts
+   below the 48 points that it mentions: at 36, `> Господи, помилуй. Преблагословенная Владычице.` has
+   one row that ends with "Пребла" and the next with "гословенная", and no hyphen.
