@@ -1,4 +1,5 @@
 import ./fixtures { occasion, read_calendar }
+import ./observance
 
 // Returns the names that get a warning on Maundy Thursday, of texts that each say one word.
 fn warned(order: Str, names: [Str], more_texts: Str = "", day: Str = "2027-03-25") -> List<Text> {
@@ -112,4 +113,41 @@ test "a text is reported just when it's not among all the names that the slots c
 
   names = Set.of(texts.map(words => "For {words.map(word => word.text).join(" ")}")).keys()
   expect warned(order, names.map(name => name[..])) == names.filter(name => not possible.has(name))
+}
+
+// Some of these begin or end with punctuation, which takes away the space beside it.
+table Piece | written: Str  | values: Str {
+  season    | `{season}`    | "Lent|(Old) Lent|Lent, etc."
+  long_date | `{long date}` | "Thursday, March 25, 2027"
+  word      | "Lent"        | "Lent"
+  bracket   | "(Old)"       | "(Old)"
+  comma     | ","           | ","
+  space     | " "           | " "
+}
+
+type Pieces = List<Piece> where it.size <= 4
+
+test "a text is reported just when a slot can't find it, whatever the spaces and punctuation" (
+  slot: Pieces,
+  other: Pieces,
+) {
+  seasons = Piece.season.values.split('|').map(season => "{season}: every day\n").join("")
+  calendar = read_calendar("[Seasons]\n{seasons}Unsupplied: every day", "")
+  today = observance.decide(calendar, fixtures.date("2027-03-25"))
+  slot_line = "@optional For {slot.map(piece => piece.written).join("")}"
+  finder = script.read_order(File { name: "order", contents: slot_line }, calendar)
+  order = script.read_order(File { name: "order", contents: `@optional For {season}` }, calendar)
+  for pieces in [slot, other] {
+    var names: List<Text> = ["For "]
+    for piece in pieces {
+      names = names.flat_map(name => piece.values.split('|').map(value => "{name}{value}"))
+    }
+
+    for name in names.filter(name => name.trim() != "For") {
+      library = Library.read([File { name: "texts", contents: "@text {name}\nword" }], calendar)
+      reasons = expand.write_out(order, library, today).reasons
+      is_found = not expand.write_out(order + finder, library, today).paragraphs.is_empty()
+      expect warnings(reasons, order + finder, [], library, calendar).is_empty() == is_found
+    }
+  }
 }
