@@ -27,8 +27,9 @@
 13. `--dated` never changes the words of the service, their order, or the note.
 
 ## Other rules
-- Names match whatever their capitals, spacing, or style of apostrophe, quotation mark or dash.
-  Characters that can't be seen, such as a zero-width space, don't count in a name or before a line's
+- In a name, a punctuation mark is what Unicode calls one, so a space beside a symbol such as `+` counts.
+  Greek breathings and the diaeresis are accents, but an iota subscript is the letter iota, as in capitals.
+- Characters that can't be seen, such as a zero-width space, don't count in a name or before a line's
   mark, and a line that has no others is blank.
 - Seasons aren't ranked, and may overlap. A condition sees them all, and `{season}` tries each in the
   calendar's order. So a lectionary's years can be seasons too.

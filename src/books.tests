@@ -11,6 +11,10 @@ test "a book's name is matched as names are, with any spaces or punctuation befo
   expect is_cited("{before}{book}{between}{each("358", "7a)")}")
 }
 
+test "spaces beside the punctuation in a book's name don't count" {
+  expect is_cited(each("A.&M. 3", "A . & M . 3", "God ´ s Praise 3"))
+}
+
 test "a citation is found after a false start, or straight after a name's own punctuation" {
   expect is_cited(each("The BCP, at BCP 3", "La la la 3", "A. & M.3", "BCP ٣"))
 }

@@ -8,15 +8,11 @@ import ./source { Line, key }
 // an impossible verse is a mistake only then.
 pub type Citation { pub readonly typed: Text, items: List<List<Text>> }
 
-fn is_dash(character: Char) -> Bool {
-  character == '−' or unicode.category(character) is :dash_punctuation
-}
-
 // Returns none if what's after a colon isn't a list, and so is part of a name.
 pub fn Citation.read(typed: Str) -> Citation? {
   var items = List<List<Text>>()
   for item in key(typed).split(',') {
-    ends = unicode.split_where(item, is_dash).map(end => "{end.trim()}")
+    ends = item.split('-').map(end => "{end}")
     if ends.size is not 1 | 2 or ends.any(end => numbering.split_label(end) is none) { return none }
     items.push(ends)
   }

@@ -20,13 +20,30 @@ fn shapes_of(pattern: Pattern) -> List<Shape> {
 }
 
 fn Shape.of(pattern: Pattern, ending: Str) -> Shape {
-  // The key is made of the whole name, so that the spaces beside a blank are kept.
-  whole = key(pattern.blanks.map(((before, _)) => "{before}\{").join("") + ending)
-  words = whole.split('{').list()
+  // The key is made of the whole name, so that the spaces beside a blank are kept. What stands for
+  // the blank is a control character, which isn't punctuation and can't be in a name.
+  whole = key(pattern.blanks.map(((before, _)) => "{before}\u{1}").join("") + ending)
+  words = whole.split('\u{1}').list()
   Shape {
     start: words[0],
     blanks: List.filled_by(pattern.blanks.size, at => (pattern.blanks[at].1, "{words[at + 1]}")),
   }
+}
+
+// Returns where a space that's typed at `at` ends. A key leaves it out beside punctuation.
+fn end_of_space(name: Str, at: Int) -> Int? {
+  if name[at..].starts_with(" ") { return at + 1 }
+  sides = [name[..at].chars.last(), name[at..].chars.first()]
+  if sides.any(side => side is some(mark) and source.is_punctuation(mark)) { at } else { none }
+}
+
+// Returns where a shape's words end, if `name` has them from `start` on.
+fn end_of(words: Str, name: Str, start: Int) -> Int? {
+  at = if words.starts_with(" ") { try end_of_space(name, start) } else { start }
+  inner = words.trim()
+  if not name[at..].starts_with(inner) { return none }
+  if words.ends_with(" ") and not inner.is_empty() { return end_of_space(name, at + inner.size) }
+  at + inner.size
 }
 
 // The words on each side of a single blank.
@@ -39,7 +56,9 @@ fn Frame.of(shape: Shape) -> Frame? {
 }
 
 fn Frame.surrounds(self, name: Str) -> Bool {
-  name.strip_prefix(@before)?.strip_suffix(@after) is some(inside) and not inside.is_blank()
+  start = end_of(@before, name, 0) else return false
+  inside = name[start..].strip_suffix(@after.trim_start())?.trim_end() else return false
+  not inside.is_blank() and end_of(@after, name, start + inside.size) is not none
 }
 
 // A fallback that doesn't apply on the date makes no name, so it has no frame here.
@@ -86,24 +105,25 @@ fn sizes_of_prefixes(values: [Text], text: Str) -> List<Int> {
 
 // Returns the dates that `text` might begin with, as {long date} writes them.
 fn long_dates_like(text: Str) -> List<Text> {
-  [_, month_name, day_and_comma, year, ..] = text.words().list() else return []
+  [_, month_and_day, year, ..] = text.split(',').list() else return []
+  [month_name, day_digits] = month_and_day.words().list() else return []
   month = time.month_names.find_where(name => key(name) == month_name) else return []
-  day = day_and_comma.trim_suffix(",").to_int() else return []
+  day = day_digits.to_int() else return []
   [1, 2, 3, 4]
     .filter_map(digits => Date.of(try year.first_bytes(digits).to_int(), month + 1, day))
     .map(date => key(facts.in_words(date)))
 }
 
 fn Shape.can_make(self, name: Str, values: Values) -> Bool {
-  if not name.starts_with(@start) { return false }
+  start = end_of(@start, name, 0) else return false
 
   // One value can begin another, so there may be several places that the match has reached.
-  var reached = Set.of([Int(@start.size)])
+  var reached = Set.of([start])
   for (fact, words) in @blanks {
     var further = Set<Int>()
     for at in reached {
       for size in values.sizes_at(fact, name[at..]) {
-        if name[at + size..].starts_with(words) { further.add(at + size + words.size) }
+        if end_of(words, name, at + size) is some(end) { further.add(end) }
       }
     }
 

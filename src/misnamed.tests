@@ -20,6 +20,11 @@ test "a text is reported once if it has the words of a name that any kind of slo
   expect warned("@use Inner", names, "@text Inner\nword\n{slot}") == ["for  X (OLD)", "For Y (old)"]
 }
 
+test "a name has a slot's words if punctuation takes the place of the spaces beside its blank" {
+  names = ["For(X)Day", "For X. Day", "For X Someday", "Fore X Day", "For Day"]
+  expect warned(`@optional For {day} Day`, names) == ["For(X)Day", "For X. Day"]
+}
+
 test "a season that's passed over counts, even if the next season's text is used" {
   expect warned(`@use For {season}`, ["For Lent", "For Holyweek"]) == ["For Holyweek"]
 }
