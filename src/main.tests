@@ -1329,3 +1329,52 @@ test "two texts whose names match are a mistake" with scenarios {
     }
   })
 }
+
+test "the petitions around an optional one that isn't supplied each get their response"
+    with scenarios {
+  order = """
+    @refrain Mercy
+    For the church,
+    @optional Petition for \{weekday}
+    For the sick,
+    @end
+    """
+  with_order(order, () => {
+    write_file(
+      "c/texts/a.txt",
+      """
+          @text Mercy
+          Lord, have mercy.
+          @text Petition for Monday
+          For all who work,
+          """,
+    )
+    expect run_command("c morning 2027-01-10") == CommandResult {
+      stdout: """
+        ---------- page 1 of 1 ----------
+          For the church,
+        > Lord, have mercy.
+
+          For the sick,
+        > Lord, have mercy.
+
+        Why each text was chosen
+        morning, Sunday, January 10, 2027
+
+        Season: none
+        Special day: none
+
+        orders/morning.txt:1: @refrain Mercy
+          Used "Mercy", from texts/a.txt:1.
+
+        orders/morning.txt:3: @optional Petition for \{weekday}
+          "Petition for Sunday" isn't supplied.
+          Left out, as it's optional.
+
+        orders/morning.txt:1: @refrain Mercy
+          The refrain is written out after 2 verses.
+
+        """,
+    }
+  })
+}
