@@ -66,6 +66,11 @@ fn Writer.follow(edit self, steps: [Step]) {
 }
 
 fn Writer.print(edit self, role: Role, line: Line) {
+  // A line is never joined to a paragraph that has ended.
+  claim if not old @is_in_paragraph {
+    @service.paragraphs == old @service.paragraphs + [Paragraph { role, lines: [line] }]
+  }
+
   if @is_in_paragraph and edit @service.paragraphs.last() is some(last) and last.role == role {
     last.lines.push(line)
   } else {
@@ -118,6 +123,9 @@ fn Writer.show(edit self, slot: Slot) {
 fn Writer.fill(edit self, slot: Slot, is_required: Bool, is_refrain: Bool = false) {
   // A slot that's required never comes out empty.
   claim if succeeds and is_required { @service.paragraphs.size > old @service.paragraphs.size }
+
+  // Whatever comes of a slot, it ends the paragraph.
+  claim if succeeds { not @is_in_paragraph }
 
   choice = Choice(slots.candidates(slot, @occasion), @library)
   name = choice.chosen else {

@@ -113,6 +113,52 @@ fn with_refrain(verses: Str, refrain: Str = "R") -> Text {
   written("@refrain R\n{verses}\n@end", "@text R\n{refrain}\n@text Psalm\np\n\nq\n@text S\nS")
 }
 
+table Optional | written: Str {
+  missing      | "@optional Missing"
+  inapplicable | `@optional For {day}`
+  cited        | "@optional Missing:1"
+  empty        | "@optional Empty"
+}
+
+type Piece = words(is_response: Bool) | optional(Optional) | condition(holds: Bool, List<Piece>)
+
+// Returns the pieces as they're typed, and what the date reaches of them with a blank line for each
+// slot.
+fn typed_and_plain(pieces: [Piece]) -> (Text, Text) {
+  var typed = "", plain = ""
+  for piece in pieces {
+    match piece {
+      :words(is_response) => {
+        line = if is_response { "> w\n" } else { "w\n" }
+        typed.add(line)
+        plain.add(line)
+      }
+      :optional(slot) => {
+        typed.add("{slot.written}\n")
+        plain.add("\n")
+      }
+      :condition(holds, inside) => {
+        both = typed_and_plain(inside)
+        typed.add("@if weekday is {if holds { "Thursday" } else { "Sunday" }}\n{both.0}@end\n")
+        if holds { plain.add(both.1) }
+      }
+    }
+  }
+
+  (typed, plain)
+}
+
+test "an @optional that prints nothing parts lines as a blank one does, and a condition doesn't" (
+  pieces: List<Piece>,
+) {
+  (typed, plain) = typed_and_plain([Piece.words(false)] + pieces + [Piece.words(false)])
+  texts = "@text R\nR\n@text Empty\n@show \{day}\n@text Typed\n{typed}@text Plain\n{plain}"
+  day = "2027-07-01"
+  expect written(typed, texts, day) == written(plain, texts, day)
+  expect written("@refrain R\n@use Typed\n@end", texts, day)
+    == written("@refrain R\n@use Plain\n@end", texts, day)
+}
+
 test "a refrain follows every verse, as a response" {
   expect with_refrain("a\nb\n\nc") == "a b / > R / c / > R"
   expect with_refrain("a\n\u{200b}\nb") == "a / > R / b / > R"
