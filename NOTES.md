@@ -25,6 +25,7 @@
 11. Marking a text's verses never changes the pages of a booklet that uses it whole.
 12. Every page of a dated booklet has the right date, its own number and the true count of pages.
 13. `--dated` never changes the words of the service, their order, or the note.
+14. An `@optional` never joins the lines around it.
 
 ## Other rules
 - In a name, a punctuation mark is what Unicode calls one, so a space beside a symbol such as `+` counts.
@@ -52,7 +53,8 @@
 - The rest of a stanza's long line is indented, unless that would split a word.
 - A line is read in the direction of its first letter, however it wraps. A direction mark (U+200E or
   U+200F) before that letter decides it instead.
-- A text starts and ends a paragraph. A condition doesn't.
+- A text starts and ends a paragraph, and an `@optional` that the date reaches ends one even if it isn't
+  supplied. A condition doesn't.
 - For a refrain, a verse is a spoken paragraph with its responses, or a response that has no prompt,
   wherever the `@verse` marks are. A refrain comes only after verses, so `@use` it to have it first too.
   It's all a response unless part is marked `>`.

@@ -80,8 +80,7 @@ fn Writer.print(edit self, role: Role, line: Line) {
   @is_in_paragraph = true
 }
 
-// What's left out parts the lines around it just as it does in the whole text, but a slot always
-// does.
+// What's left out parts the lines around it just as it does in the whole text.
 fn Writer.ends_paragraph(self, omission: Omission) -> Bool {
   match omission {
     :words(role) => @service.paragraphs.last()?.role != role
@@ -127,6 +126,7 @@ fn Writer.fill(edit self, slot: Slot, is_required: Bool, is_refrain: Bool = fals
   // Whatever comes of a slot, it ends the paragraph.
   claim if succeeds { not @is_in_paragraph }
 
+  @is_in_paragraph = false
   choice = Choice(slots.candidates(slot, @occasion), @library)
   name = choice.chosen else {
     if not is_required { return @explain(slot.line, :left_out(choice.passed_over)) }
@@ -174,7 +174,6 @@ fn Writer.warn_of_no_words(edit self, slot: Slot) {
 
 fn Writer.write_text(edit self, name: Str, steps: [Step]) {
   @open_texts.push(name)
-  @is_in_paragraph = false
   @follow(steps)
   @is_in_paragraph = false
   _ = @open_texts.pop()
