@@ -1378,3 +1378,42 @@ test "the petitions around an optional one that isn't supplied each get their re
     }
   })
 }
+
+test "a span that has no days this year gets a warning" with scenarios {
+  with_order("The Lord be with you.\n", () => {
+    write_file(
+      "c/calendar.txt",
+      """
+          [Seasons]
+          School year: first Sunday in September to first Saturday in September
+          Year B: January 1 to Sunday after December 25
+          Epiphany: January 6 to February 2
+          Lent: 46 days before Easter to 1 day before Easter
+          Mission: 2026-03-01 to 2026-03-10
+          New Year: every Sunday from January 4 to January 5
+          """,
+    )
+    expect run_command("c morning 2027-01-10") == CommandResult {
+      stdout: """
+        ---------- page 1 of 1 ----------
+          The Lord be with you.
+
+        Why each text was chosen
+        morning, Sunday, January 10, 2027
+
+        Season: Epiphany
+        Special day: none
+
+        Warning: calendar.txt:2: a span has no days in 2027: School year
+
+        Warning: calendar.txt:3: a span has no days in 2027: Year B
+
+        """,
+      stderr: """
+        booklet: warning: calendar.txt:2: a span has no days in 2027: School year
+        booklet: warning: calendar.txt:3: a span has no days in 2027: Year B
+
+        """,
+    }
+  })
+}
