@@ -1,4 +1,6 @@
+import ./booklet
 import ./fixtures { date, read_calendar }
+import ./paper { Format }
 
 test "a date has every season and day that falls on it" {
   calendar = read_calendar()
@@ -45,4 +47,96 @@ test "a line that can't be read is pointed out" {
   expect mistake("[ ]", "") == "calendar.txt:1: this heading is empty"
   expect mistake("[Days]\n{each("A May 1", ": May 1")}", "").contains(":2: write a name, a colon")
   expect mistake("[Seasons]\nA: May 1; May 32", "").contains(`:2: "May 32" can't be used`)
+}
+
+// The days that spans are drawn between. They're close together, so that the ends often cross.
+table Anchor | phrase: Str {
+  new_year   | "January 1"
+  year_end   | "December 31"
+  christmas  | "Sunday after December 25"
+  sunday     | "first Sunday in September"
+  saturday   | "first Saturday in September"
+  easter     | "Easter"
+  april      | "April 10"
+}
+
+type Offset = Int where -3 <= it <= 3
+
+data End { anchor: Anchor, offset: Offset }
+
+fn End.phrase(self) -> Text {
+  if @offset == 0 { return @anchor.phrase }
+  "{@offset.abs()} days {if @offset < 0 { "before" } else { "after" }} {@anchor.phrase}"
+}
+
+type Phrase = span(End, End, is_weekly: Bool) | day(End) | leap_day | dated_span | every_sunday
+
+type Phrases = List<Phrase> where 1 <= it.size <= 2
+type Listings = List<(Bool, Phrases)> where it.size <= 4  // True for a season.
+type Year = Int where 2020 <= it <= 2050
+
+fn Phrase.typed(self) -> Text {
+  match self {
+    :span(first, last, is_weekly) =>
+      "{if is_weekly { "every Monday from " } else { "" }}{first.phrase()} to {last.phrase()}"
+    :day(end) => end.phrase()
+    :leap_day => "February 29"
+    :dated_span => "2026-03-01 to 2 days after 2026-03-10"
+    :every_sunday => "every Sunday"
+  }
+}
+
+// Asks a calendar that has only this span about each day of the year.
+fn is_never_in_season(span: Str, year: Int) -> Bool {
+  calendar = read_calendar("[Seasons]\nA: {span}", "")
+  date("{year}-01-01").through(date("{year}-12-31")).all(day => calendar.seasons_on(day).is_empty())
+}
+
+fn warned(days: Str, ranks: Str, year: Int) -> List<Text> {
+  sources = booklet.Sources {
+    calendar: File { name: "calendar", contents: days },
+    ranking: File { name: "ranking", contents: ranks },
+    order: File { name: "order", contents: "words" },
+    texts: [],
+    unread: ["other"],
+  }
+
+  format = Format { paper: :a4, size: 20 }
+  request = booklet.Request { order_name: "o", date: date("{year}-06-15"), preferred: none, format }
+  booklet.make(sources, request).warnings
+}
+
+fn check_warnings(listings: [(Bool, Phrases)], year: Int) {
+  var days = "", ranks = "", expected = List<Text>()
+  for at, (is_season, phrases) in listings {
+    days.add("[{if is_season { "Seasons" } else { "Days" }}]\n")
+    days.add("Name {at}: {phrases.map(phrase => phrase.typed()).join("; ")}\n")
+    if not is_season { ranks.add("[Rank {at}]\nName {at}\n") }
+    has_empty_span = phrases.any(phrase => {
+      phrase is :span(first, last, _)
+        and is_never_in_season("{first.phrase()} to {last.phrase()}", year)
+    })
+
+    if has_empty_span {
+      expected.push("calendar:{2 * at + 2}: a span has no days in {year}: Name {at}")
+    }
+  }
+
+  expect warned(days, ranks, year) == expected + ["other wasn't read, as it isn't a .txt file"]
+}
+
+test "a line gets a warning just when one of its yearly spans is on no date of the year" (
+  listings: Listings,
+  year: Year,
+) {
+  check_warnings(listings, year)
+}
+
+test "so does a span between any two of those days, in any year" {
+  first = End { anchor: each(Anchor.all), offset: 0 }
+  last = End { anchor: each(Anchor.all), offset: 0 }
+  span = Phrase.span(first, last, true)
+  for year in 2021..=2028 {
+    check_warnings([(false, [span, span]), (true, [:day(first)]), (true, [:day(last), span])], year)
+  }
 }
