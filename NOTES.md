@@ -39,8 +39,10 @@
 - An outranked day isn't moved to another date. The note lists it as outranked.
 - `--prefer` can't choose a day that's outranked, or that doesn't fall on the date.
 - Dates are Gregorian, and a day runs from midnight. Eves and lunar feasts are listed by their dates.
-- A span runs from its start to its next end, even over the new year. If its ends cross only in some
-  years, it's empty in those. It can't end or start on February 29 or a fifth Sunday.
+- A span can't end or start on February 29 or a fifth Sunday.
+- A line of the calendar gets one warning if any of its spans has no days in the year, even if its other
+  dates do. `every Sunday from A to B` goes by the span alone, and a single day such as February 29 gets
+  none. These warnings come first, in the calendar's order.
 - A condition that names something unknown is a mistake on any date. An unfilled slot, or a text that
   uses itself, is only a mistake on a date that reaches it.
 - A text that prints nothing on the date doesn't fill an `@use` or a `@refrain`. With `@optional` it

@@ -60,7 +60,8 @@ pub fn make(sources: Sources, request: Request) -> Booklet {
   }
 
   title = "{request.order_name}, {facts.in_words(request.date)}"
-  warnings = sources.unread.map(name => "{name} wasn't read, as it isn't a .txt file")
+  warnings = calendar.warnings(request.date.year)
+    + sources.unread.map(name => "{name} wasn't read, as it isn't a .txt file")
     + service.warnings
     + leftovers.warnings(service.paragraphs, books)
     + misnamed.warnings(service.reasons, order, sources.other_orders, library, calendar)

@@ -2,8 +2,8 @@
 import time { Date }
 import unicode
 import ./date_phrases
-import ./dates { When }
-import ./source { File, Line, key }
+import ./dates { Span, When }
+import ./source { File, Line, Place, key }
 
 // Level 1 is the highest.
 pub data Rank { level: Size, title: Text }
@@ -11,7 +11,14 @@ pub data Rank { level: Size, title: Text }
 // `kind` is the heading that the calendar lists the day under, such as Apostles.
 pub data Day { name: Text, kind: Text, rank: Rank }
 
-pub type Calendar { seasons: List<(Text, List<When>)>, days: List<(Day, List<When>)> }
+// The spans on one line of the calendar, whether it's a season's or a day's.
+data Listing { place: Place, name: Text, spans: List<Span> }
+
+pub type Calendar {
+  seasons: List<(Text, List<When>)>,
+  days: List<(Day, List<When>)>,
+  listings: List<Listing>,
+}
 
 // A line of a file that's made of lists, with the heading above it and that heading's number.
 data Entry { heading: Text, section: Size, line: Line }
@@ -142,7 +149,7 @@ pub fn Calendar.read(calendar_file: File, ranking_file: File) -> Calendar {
 
   ranked = read_ranking(read_entries(ranking_file.lines()))
   entries = read_entries(calendar_file.lines())
-  var calendar = Calendar { seasons: [], days: [] }
+  var calendar = Calendar { seasons: [], days: [], listings: [] }
   var season_keys = Set<Text>(), day_keys = Set<Text>()
   for entry in entries {
     invariant every item in calendar.days {
@@ -162,6 +169,8 @@ pub fn Calendar.read(calendar_file: File, ranking_file: File) -> Calendar {
       )
     }
 
+    spans = whens.filter_map(when => when.span)
+    calendar.listings.push(Listing { place: entry.line.place, name, spans })
     if is_season {
       calendar.seasons.push((name, whens))
     } else {
@@ -199,6 +208,13 @@ pub fn Calendar.days_on(self, date: Date) -> List<Day> {
   claim every day: Day { result.has(day) == @has_on(day, date) }
 
   falling_on(@days, date)
+}
+
+// A span may be meant to be empty in some years, so this isn't a mistake.
+pub fn Calendar.warnings(self, year: Int) -> List<Text> {
+  @listings
+    .filter(listing => listing.spans.any(span => span.vanishes_in(year)))
+    .map(listing => "{listing.place}: a span has no days in {year}: {listing.name}")
 }
 
 pub fn Calendar.all_seasons(self) -> List<Text> { @seasons.map(season => season.0) }

@@ -140,3 +140,21 @@ test "so does a span between any two of those days, in any year" {
     check_warnings([(false, [span, span]), (true, [:day(first)]), (true, [:day(last), span])], year)
   }
 }
+
+test "a span can miss a year by falling just before it and just after" {
+  sunday = "Sunday after December 25"
+  calendar = read_calendar("[Seasons]\nA: {sunday} to {sunday}\nB: {sunday}", "")
+  expect calendar.warnings(2022) == ["calendar.txt:2: a span has no days in 2022: A"]
+  expect calendar.warnings(each(2021, 2023)).is_empty()
+}
+
+test "the spans that README.md says are never empty have days in every year" {
+  days = """
+    [Seasons]
+    School year: September 1 to August 31
+    Term: first Sunday in September to 40 weeks after first Sunday in September
+    Year B: January 1 to December 24; December 25 to Sunday after December 25
+    """
+  calendar = read_calendar(days, "")
+  for year in 0..=9999 { expect calendar.warnings(year).is_empty() }
+}

@@ -84,11 +84,7 @@ fn read_rule(words: [Str]) -> Rule {
 }
 
 fn read_span(words: [Str]) -> Span {
-  at = words.find("to") else {
-    rule = read_rule(words)
-    return Span(rule, rule)
-  }
-
+  at = words.find("to") else return Span.of_one_day(read_rule(words))
   (first, last) = (read_rule(words[..at]), read_rule(words[at + 1..]))
   if (first.anchor is :once(_)) != (last.anchor is :once(_)) { fail BadPhrase.uneven_span }
   if first.anchor.skips_years() or last.anchor.skips_years() { fail BadPhrase.missing_end }

@@ -106,8 +106,13 @@ fn Rule.reach(self) -> Int {
 }
 
 // The days from `first` to `last`, including both. `last` is counted in the year that's
-// `years_ahead` of the one that `first` is counted in.
-pub type Span { first: Rule, last: Rule, years_ahead: Int }
+// `years_ahead` of the one that `first` is counted in. A single day, such as February 29, is a
+// span that wasn't written with two ends.
+pub type Span { first: Rule, last: Rule, years_ahead: Int, has_two_ends: Bool = true }
+
+pub fn Span.of_one_day(rule: Rule) -> Span {
+  Span { first: rule, last: rule, years_ahead: 0, has_two_ends: false }
+}
 
 // A span takes the earliest end that ever comes on or after its start. That's next year's for
 // December 25 to January 5, and last year's for January 6 to 39 days after December 25. If those
@@ -139,15 +144,27 @@ fn is_ever_in_order(first: Rule, last: Rule, years_ahead: Int) -> Bool {
 // This can only be true of a span whose ends have years of their own.
 pub fn Span.is_backward(self) -> Bool { not is_ever_in_order(@first, @last, @years_ahead) }
 
-pub fn Span.has(self, date: Date) -> Bool {
+// `from` and `to` are both in the year `within`.
+fn Span.has_day_between(self, from: Int, to: Int, within: Int) -> Bool {
   reach = max(@first.reach(), @last.reach()) + 1
-  for year in date.year - reach..=date.year + reach {
+  for year in within - reach..=within + reach {
     start = @first.day_in(year) else continue
     end = @last.day_in(year + @years_ahead) else continue
-    if start <= date.day_number() <= end { return true }
+    if max(start, from) <= min(end, to) { return true }
   }
 
   false
+}
+
+pub fn Span.has(self, date: Date) -> Bool {
+  @has_day_between(date.day_number(), date.day_number(), within: date.year)
+}
+
+// The span has two ends that come every year, and yet none of this year's days.
+pub fn Span.vanishes_in(self, year: Int) -> Bool {
+  @has_two_ends
+    and @first.anchor is not :once(_)
+    and not @has_day_between(first_of_month(year, 1), first_of_month(year + 1, 1) - 1, within: year)
 }
 
 // A set of dates. A part that's none doesn't narrow it.
