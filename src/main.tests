@@ -1417,3 +1417,53 @@ test "a span that has no days this year gets a warning" with scenarios {
     }
   })
 }
+
+test "a heading gets its warning if the slot or condition under it prints nothing" with scenarios {
+  order = """
+    # Hymn 345
+    @optional Hymn 345
+    # The Creed, BCP 358
+    @if weekday is Monday
+    I believe.
+    @end
+    # Psalm 117
+    # Laudate Dominum
+    O praise the Lord.
+    """
+  with_order(order, () => {
+    write_file("c/books.txt", "BCP\n")
+    expect run_command("c morning 2027-01-10") == CommandResult {
+      stdout: """
+        ---------- page 1 of 1 ----------
+        # Hymn 345
+        # The Creed, BCP 358
+        # Psalm 117
+        # Laudate Dominum
+          O praise the Lord.
+
+        Why each text was chosen
+        morning, Sunday, January 10, 2027
+
+        Season: none
+        Special day: none
+
+        Warning: orders/morning.txt:1: this may leave the reader to look something up: Hymn 345
+
+        Warning: orders/morning.txt:3: this may leave the reader to look something up: The Creed, BCP 358
+
+        orders/morning.txt:2: @optional Hymn 345
+          "Hymn 345" isn't supplied.
+          Left out, as it's optional.
+
+        orders/morning.txt:4: @if weekday is Monday
+          Skipped, as the weekday is Sunday.
+
+        """,
+      stderr: """
+        booklet: warning: orders/morning.txt:1: this may leave the reader to look something up: Hymn 345
+        booklet: warning: orders/morning.txt:3: this may leave the reader to look something up: The Creed, BCP 358
+
+        """,
+    }
+  })
+}
