@@ -1,5 +1,7 @@
 import ./facts { Fact }
 import ./fixtures { service }
+import ./layout
+import ./paper { Format }
 import ./source { File }
 
 fn warned(order: Str, texts: Str = "") -> List<Text> {
@@ -97,6 +99,73 @@ test "a numbered instruction is spotted just when nothing is said between its he
   }
 
   expect warned(order.join("\n")) == expected
+}
+
+// A gap prints nothing on a Thursday that has no special day.
+table Gap   | written: Str {
+  optional  | "@optional Missing"
+  show      | `@show {day}`
+  skipped   | "@if weekday is Sunday\nwords\n@end"
+  empty     | "@if weekday is Thursday\n@end"
+  otherwise | "@if weekday is Sunday\n# Title\n@else\n@if weekday is Monday\nwords\n@end\n@end"
+}
+
+table Printed | written: Str {
+  hymn        | "# Hymn 345"
+  creed       | "# The Creed, BCP 358"
+  psalm       | "! Psalm 23"
+  words       | "words"
+}
+
+// A line may be inside a condition that holds.
+type Piece = printed(Printed, is_conditional: Bool) | gap(Gap)
+
+// Each gap is either typed or left blank, and what isn't used is a comment, so that the lines keep
+// their numbers.
+fn typed(pieces: [Piece], is_plain: Bool) -> Text {
+  pieces
+    .map(piece => match piece {
+      :printed(line, false) => "{line.written}\n"
+      :printed(line, true) if is_plain => "//\n{line.written}\n//\n"
+      :printed(line, true) => "@if weekday is Thursday\n{line.written}\n@end\n"
+      :gap(gap) if is_plain => "\n".repeat(gap.written.lines().size)
+      :gap(gap) => "{gap.written}\n"
+    })
+    .join("")
+}
+
+fn check_against_blank_lines(pieces: [Piece]) {
+  books = Books.read(File { name: "books", contents: "BCP" })
+  for order in ["@use A", "@refrain A\nverse\n@end"] {
+    [drawn, plain] = [false, true].map(is_plain => {
+      texts = "@text A\n{typed(pieces, is_plain)}# Title\nwords"
+      warnings(service(order, texts, "2027-07-01").paragraphs, books)
+    }) else panic("there are two")
+
+    expect drawn == plain
+  }
+}
+
+test "whatever prints nothing gives the warnings that a blank line would" (pieces: List<Piece>) {
+  check_against_blank_lines(pieces)
+}
+
+test "that holds for a title and its subtitle on either side of it" {
+  heading = Piece.printed(each(:hymn, :creed), is_conditional: each(false, true))
+  check_against_blank_lines([heading, heading, :gap(each(Gap.all)), heading])
+}
+
+test "a title that's directly above its subtitle has the subtitle's words" {
+  subtitle = each("# Laudate", "// A comment\n# Laudate", "@if season is Lent\n# Laudate\n@end")
+  expect warned("{each("# Psalm 117", "# The Psalm, BCP 760")}\n{subtitle}\nwords").is_empty()
+}
+
+test "a heading that gets a warning is on the same page, in the same rows, as if it hadn't" {
+  (above, below) = ("# Hymn 345, with a title that's too long for one row", "# The Collect\nwords")
+  gap = each(Gap.all.filter(each => each is not :optional)).written
+  format = Format { paper: :a4, size: 36 }
+  expect layout.lay_out(service("{above}\n{gap}\n{below}", day: "2027-07-01").paragraphs, format)
+    == layout.lay_out(service("{above}\n{below}").paragraphs, format)
 }
 
 test "a book's page is spotted in any role, except in a heading that has its words under it" {
