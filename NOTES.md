@@ -102,6 +102,9 @@
   heading with words under it is a credit, and gets no warning for a book.
 - So does an instruction that names a psalm, canticle or song by number, if there are no words to say
   between the heading above it and the next. The booklet's start and end count as headings.
+- Headings on lines that follow each other are a title and its subtitle, and share the words below. If a
+  slot, a condition or a `@show` between two headings prints nothing, the first has no words, as if a
+  blank line were there. A condition that prints the second heading leaves it a subtitle.
 - If a slot passes over a name that was made from words and a single `{day}`, `{kind}` or `{season}`,
   each text whose name has those words around something else gets one warning, unless some slot could
   name it. Other texts that are kept for later get none. `Collect for {day}` makes no name on a date

@@ -10,13 +10,15 @@ import ./source { Line, Place }
 
 // There's no way to put a reference in one of these: it holds only words to print.
 // `is_first_verse` marks the first thing that's said under a @refrain, and `ends_refrain` the last
-// that's said in each copy of a refrain.
+// that's said in each copy of a refrain. A gap is a condition or a @show that printed nothing, and
+// `lines_above_gap` counts the lines above the paragraph's last one. It's only for warnings.
 pub data Paragraph {
   role: Role,
   lines: List<Line>,
   is_refrain: Bool = false,
   is_first_verse: Bool = false,
   ends_refrain: Bool = false,
+  lines_above_gap: Size = 0,
 }
 
 pub type Outcome =
@@ -40,6 +42,8 @@ type Writer {
   occasion: read Occasion,
   service: Service = Service {},
   is_in_paragraph: Bool = false,
+  is_after_gap: Bool = false,
+  lines_printed: Size = 0,
   open_texts: List<Text> = [],
 }
 
@@ -52,6 +56,7 @@ pub fn write_out(order: [Step], library: Library, occasion: Occasion) -> Service
 
 fn Writer.follow(edit self, steps: [Step]) {
   for step in steps {
+    printed_before = @lines_printed
     match step {
       :print(role, line) => @print(role, line)
       :end_paragraph => @is_in_paragraph = false
@@ -61,6 +66,10 @@ fn Writer.follow(edit self, steps: [Step]) {
       :choose(branches) => @choose(branches)
       :refrain(slot, verses) => @write_with_refrain(slot, verses)
       :omitted(omission) => if @ends_paragraph(omission) { @is_in_paragraph = false }
+    }
+
+    if step is :choose(_) | :show(_) | :omitted(:show(_)) and @lines_printed == printed_before {
+      @is_after_gap = true
     }
   }
 }
@@ -72,12 +81,15 @@ fn Writer.print(edit self, role: Role, line: Line) {
   }
 
   if @is_in_paragraph and edit @service.paragraphs.last() is some(last) and last.role == role {
+    if @is_after_gap { last.lines_above_gap = last.lines.size }
     last.lines.push(line)
   } else {
     @service.paragraphs.push(Paragraph { role, lines: [line] })
   }
 
   @is_in_paragraph = true
+  @is_after_gap = false
+  @lines_printed += 1
 }
 
 // What's left out parts the lines around it just as it does in the whole text.

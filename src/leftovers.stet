@@ -131,11 +131,16 @@ fn says_something(paragraphs: [Paragraph], start: Int) -> Bool {
 pub fn warnings(paragraphs: [Paragraph], books: Books) -> List<Text> {
   var found = Set<Text>(), has_words = says_something(paragraphs, 0)
   for at, paragraph in paragraphs {
-    if paragraph.role is :heading { has_words = says_something(paragraphs, at + 1) }
+    is_heading = paragraph.role is :heading
+    is_followed = is_heading and says_something(paragraphs, at + 1)
+    for index, line in paragraph.lines {
+      // A title shares its subtitle's words, unless something was left out between them.
+      if is_heading {
+        has_words = is_followed and index >= paragraph.lines_above_gap
+      }
 
-    // A heading that has its words under it only credits a book.
-    is_credit = paragraph.role is :heading and has_words
-    for line in paragraph.lines {
+      // A heading that has its words under it only credits a book.
+      is_credit = is_heading and has_words
       if seems_a_reference(line.text, paragraph.role, has_words)
           or (not is_credit and books.are_cited_in(line.text)) {
         found.add("{line.place}: this may leave the reader to look something up: {line.text}")

@@ -80,6 +80,7 @@ fn as_refrain(paragraphs: [Paragraph]) -> List<Paragraph> {
     role: if paragraph.role is :spoken and not has_response { :response } else { paragraph.role },
     lines: paragraph.lines,
     is_refrain: true,
+    lines_above_gap: paragraph.lines_above_gap,
   })
 
   if refrain.find_last_where(each => each.role is :spoken | :response) is some(last) {
