@@ -1467,3 +1467,27 @@ test "a heading gets its warning if the slot or condition under it prints nothin
     }
   })
 }
+
+test "a direction mark is kept before a square bracket" with scenarios {
+  with_order("\u{200e}[שמע] Hear, O Israel\n> \u{200f}[Cantor] ברכו את\n", () => {
+    expect run_command("c morning 2027-01-10") == CommandResult {
+      stdout: """
+        ---------- page 1 of 1 ----------
+          \u{200e}[שמע] Hear, O Israel
+        > \u{200f}[Cantor] ברכו את
+
+        Why each text was chosen
+        morning, Sunday, January 10, 2027
+
+        Season: none
+        Special day: none
+
+        """,
+    }
+
+    expect run_command("c morning 2027-01-10 --out out").exit_code == 0
+    html = read_file("out/2027-01-10-morning.html") else panic("it was saved")
+    expect html.contains("dir=\"ltr\"><span>\u{200e}[שמע] Hear, O Israel<")
+    expect html.contains("dir=\"rtl\"><span>\u{200f}[Cantor] ברכו את<")
+  })
+}
