@@ -158,3 +158,11 @@ test "the spans that README.md says are never empty have days in every year" {
   calendar = read_calendar(days, "")
   for year in 0..=9999 { expect calendar.warnings(year).is_empty() }
 }
+
+test "a name keeps its direction mark, whatever it begins with" {
+  for first in u8('!')..=u8('~') {
+    name = "\u{200e}{Char(first)}שבת"
+    calendar = read_calendar("\u{200e}[Days]\n{name}: May 1", "\u{200e}[High]\n{name}")
+    expect calendar.all_days().map(day => day.name) == [name]
+  }
+}

@@ -59,6 +59,10 @@ test "a cue is spotted at the end of a line, or in brackets" {
   expect warned("{each("", "> ")}His mercy endureth for ever. {cue}").size == 1
 }
 
+test "a cue at the start only labels the line, even behind a direction mark" {
+  expect warned("\u{200e}{each("[Refrain]", "(Refrain)")} Alleluia!").is_empty()
+}
+
 test "a response that trails off is spotted, but the leader may leave room for names" {
   dots = each("...", "…")
   expect warned("> Our Father{dots}").size == 1

@@ -140,3 +140,22 @@ test "every row runs the way that its line does, wherever the line wraps" (
       List.filled(words.sum(word => word.text.size), "{if is_leftward { "rtl" } else { "ltr" }}")
     })
 }
+
+table Marked | mark: Str  | words: Str    | direction: Str {
+  rightward  | "\u{200e}" | "שמע Hear"    | "ltr"
+  leftward   | "\u{200f}" | "Cantor ברכו" | "rtl"
+  arabic     | "\u{61c}"  | "Cantor سلام" | "rtl"
+}
+
+test "a direction mark is kept and decides, whatever the words after it begin with" {
+  marked = each(Marked.all)
+  lead = each("", `\`, "> ", "! ", "# ", "@show ")
+  for first in u8('!')..=u8('~') {
+    // These would be the line's own mark, or part of a @show's notation.
+    if lead == "" and first is '@' | '#' | '!' | '>' | '\\' { continue }
+    if lead == "@show " and first is '{' | '}' | '|' { continue }
+    line = "{marked.mark}{Char(first)}{marked.words}"
+    row: Html = "dir=\"{marked.direction}\"><span>{line}</span>"
+    expect printed("{lead}{line}").contains(row.text())
+  }
+}
