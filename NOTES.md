@@ -54,7 +54,7 @@
   Words that are joined by dashes or no-break spaces are parted there first.
 - The rest of a stanza's long line is indented, unless that would split a word.
 - A line is read in the direction of its first letter, however it wraps. A direction mark (U+200E or
-  U+200F) before that letter decides it instead.
+  U+200F) before that letter decides it instead. It goes after any `>`, `#`, `!` or `\` that marks the line.
 - A text starts and ends a paragraph, and an `@optional` that the date reaches ends one even if it isn't
   supplied. A condition doesn't.
 - For a refrain, a verse is a spoken paragraph with its responses, or a response that has no prompt,

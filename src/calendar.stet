@@ -23,7 +23,9 @@ pub type Calendar {
 // A line of a file that's made of lists, with the heading above it and that heading's number.
 data Entry { heading: Text, section: Size, line: Line }
 
-spec fn is_heading(line: Line) -> Bool { line.text.starts_with("[") and line.text.ends_with("]") }
+spec fn is_heading(line: Line) -> Bool {
+  line.seen().starts_with("[") and line.seen().ends_with("]")
+}
 
 spec fn is_item(line: Line) -> Bool { not line.text.is_empty() and not is_heading(line) }
 
@@ -52,7 +54,7 @@ fn read_entries(lines: [Line]) -> List<Entry> {
     invariant headings.size == headings_above(lines, done)
 
     if line.text.is_empty() { continue }
-    if line.text.strip_prefix("[")?.strip_suffix("]") is some(heading) {
+    if line.seen().strip_prefix("[")?.strip_suffix("]") is some(heading) {
       if key(heading).is_empty() { fail line.mistake("this heading is empty") }
       headings.push(unicode.trim(heading))
     } else {

@@ -141,7 +141,7 @@ pub fn warnings(paragraphs: [Paragraph], books: Books) -> List<Text> {
 
       // A heading that has its words under it only credits a book.
       is_credit = is_heading and has_words
-      if seems_a_reference(line.text, paragraph.role, has_words)
+      if seems_a_reference(line.seen(), paragraph.role, has_words)
           or (not is_credit and books.are_cited_in(line.text)) {
         found.add("{line.place}: this may leave the reader to look something up: {line.text}")
       }

@@ -11,7 +11,7 @@ pub fn write(title: Str, occasion: Occasion, reasons: [Reason], warnings: [Text]
   for warning in warnings { note.add("\nWarning: {warning}\n") }
   for reason in reasons {
     margin = "    ".repeat(reason.depth)
-    note.add("\n{margin}{reason.line.place}: {reason.line.text}\n")
+    note.add("\n{margin}{reason.line.place}: {reason.line.seen()}\n")
     for sentence in sentences(reason.outcome, occasion) { note.add("{margin}  {sentence}.\n") }
   }
 

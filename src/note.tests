@@ -59,3 +59,8 @@ test "a condition on the season is explained by all of the date's seasons" {
   expect write("", occasion("2027-03-25"), service("@if season is Lent\n@end").reasons)
     .ends_with("Followed, as the season is Holy Week and Lent.\n")
 }
+
+test "a directive is quoted without what can't be seen before it" {
+  reasons = service("\u{feff}\u{200f}@optional A").reasons
+  expect write("Title", occasion("2027-03-25"), reasons).contains("order:1: @optional A\n")
+}

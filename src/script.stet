@@ -65,7 +65,7 @@ fn first_word(text: Str) -> (Text, Text) {
 }
 
 pub fn read_directive(line: Line) -> Directive? {
-  (word, argument) = first_word(try line.text.strip_prefix("@"))
+  (word, argument) = first_word(try line.seen().strip_prefix("@"))
   Directive { word, argument }
 }
 
@@ -75,10 +75,10 @@ fn read_slot(argument: Str, line: Line) -> Slot {
 
 fn read_words(line: Line) -> Step {
   if line.text.is_empty() { return :end_paragraph }
-  if line.text.strip_prefix(`\`) is some(rest) { return print(:spoken, rest, line) }
+  if line.seen().strip_prefix(`\`) is some(rest) { return print(:spoken, rest, line) }
   for role in Role.all {
     mark = role.mark else continue
-    rest = line.text.strip_prefix(mark) else continue
+    rest = line.seen().strip_prefix(mark) else continue
     if rest.chars.first() is some(next) and not next.is_space() {
       fail line.mistake("put a space after the {mark}, or a \\ before it to have it printed")
     }

@@ -31,15 +31,15 @@ fn is_unseen(character: Char) -> Bool {
   character.is_space() or unicode.is_default_ignorable(character)
 }
 
-// What a line can begin with, in any of the files, to be something other than words.
-const marks = ascii_set(`/[@#!>\`)
-
-// Returns `text` without the spaces around it, or nothing if none of it can be seen. Characters
-// that can't be seen would hide a mark, but before words they're kept, as they can set a direction.
+// Returns `text` without the spaces around it, or nothing if none of it can be seen. Other
+// characters that can't be seen are kept, as they can set a direction.
 pub fn trim(text: Str) -> Text {
   (unseen, seen) = unicode.split_prefix_where(unicode.trim(text), is_unseen)
-  if seen.is_empty() or marks.has(seen[0]) { seen } else { unicode.words(unseen).join("") + seen }
+  if seen.is_empty() { seen } else { unicode.words(unseen).join("") + seen }
 }
+
+// The line from its first character that can be seen, which is where to look for a mark.
+pub fn Line.seen(self) -> Str { unicode.split_prefix_where(@text, is_unseen).1 }
 
 // Returns the lines that aren't comments, without the spaces around them. Blank ones are kept.
 pub fn File.lines(self) -> List<Line> {
@@ -50,7 +50,7 @@ pub fn File.lines(self) -> List<Line> {
       fail line.mistake("this line has a control character, U+{Int(character).hex(4)}")
     }
 
-    if not line.text.starts_with("//") { lines.push(line) }
+    if not line.seen().starts_with("//") { lines.push(line) }
   }
 
   lines
