@@ -1,10 +1,10 @@
 # Notes
 
 ## Open questions about the spec
-- **What should a dated foot do when it's wider than the page?** That starts at about 23 to 33 points,
-  by the date and the paper, and one row would then break rule 6. Here it keeps the booklet's type and
-  wraps, so each page holds fewer rows: as few as two, above 60 points. The other choice is one row
-  in smaller type, which would leave every page turn where it is, but which the reader may not make out.
+- **Is a Greek iota subscript an accent?** Here it's the letter iota, as it was before accents stopped
+  counting, so "ᾠδή" matches `ΩΙΔΗ` and not `ΩΔΗ`. The other choice swaps those two.
+- **Is a `@show` that doesn't apply like a slot that prints nothing?** Here the heading above it gets the
+  same warning, as it does on a date when the `@show` applies. It still doesn't end a paragraph.
 
 ## Rules that must always hold
 1. Our texts are printed word for word: nothing is added, changed or put out of order, and nothing is
@@ -59,7 +59,7 @@
   supplied. A condition doesn't.
 - For a refrain, a verse is a spoken paragraph with its responses, or a response that has no prompt,
   wherever the `@verse` marks are. A refrain comes only after verses, so `@use` it to have it first too.
-  It's all a response unless part is marked `>`.
+  It's all a response unless part is marked `>`. It comes before an instruction that's below the verse.
 - A `@refrain` with no verse before its `@end` is a mistake, unless what's there is all left out on
   the date, or a list has left out its verses. Then the refrain is left out too. Its slot still has
   to be filled, and the note says "after 0 verses", unless it's in a verse that's left out.
@@ -83,11 +83,12 @@
 - An instruction at the end of a refrain needn't fit with the verse, so it may go overleaf. So may a
   refrain that's only an instruction.
 - If a refrain's last words are the leader's, and a response comes next, they're its prompt. Rule 5
-  then comes before rule 9.
+  then comes before rule 9. It does too if a second refrain follows at once, as more of the response.
 - Where they can, headings and instructions stay with what follows, and paragraphs stay whole.
 - The only words added to a booklet are each page's foot, which is "2 / 5" unless it's dated, and what
   `@show` asks for. The foot gets no warning, and isn't in the note.
-- A dated foot that wraps starts a row with "page", unless that would take an extra row.
+- A dated foot that's wider than the page wraps in the booklet's own type, so a page may hold as few as
+  two rows. It starts a row with "page", unless that would take an extra row.
 - Every page leaves room for the booklet's tallest foot, and "fit on a page" means in the rows that are
   left. A foot of one row changes no page turn.
 - The blank row above the foot shrinks if the page would otherwise hold just one row. If even that can't

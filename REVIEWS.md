@@ -131,3 +131,7 @@ These look deliberate, but could hurt a reader. None gets a warning.
 4. **Do you print in another alphabet?** README.md says that its widths are high guesses. The harm starts
    below the 48 points that it mentions: at 36, `> Господи, помилуй. Преблагословенная Владычице.` has
    one row that ends with "Пребла" and the next with "гословенная", and no hyphen.
+
+## Since those reviews
+All four bugs are fixed. A span that's empty this year now gets a warning, and an `@optional` always ends
+a paragraph. The owner settled the other questions as the program stands.

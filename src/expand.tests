@@ -201,6 +201,11 @@ test "a list follows the last colon of a fallback, and anything else is part of 
   expect written("@use Other:1 | P", texts).starts_with("order:1: the list 1 asks for verse 1,")
 }
 
+test "a heading goes with the verse whose mark is above it" {
+  texts = "@text P\n@verse 1\n# Aleph\na\n@verse 9\n# Beth\nb\n# Gimel\n@verse 17\nc"
+  expect written("@use P:9", texts) == "# Beth / b / # Gimel"
+}
+
 test "each season is tried with its list and without, before the next" {
   texts = "@text Lent:2\nlent\n@text Holy Week\n{two_verses}"
   expect written(`@use {season}:2`, texts) == "b"
