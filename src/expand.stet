@@ -11,7 +11,7 @@ import ./source { Line, Place }
 // There's no way to put a reference in one of these: it holds only words to print.
 // `is_first_verse` marks the first thing that's said under a @refrain, and `ends_refrain` the last
 // that's said in each copy of a refrain. A gap is a condition or a @show that printed nothing, and
-// `lines_above_gap` counts the lines above the paragraph's last one. It's only for warnings.
+// `lines_above_gap` counts the lines above the paragraph's last gap. It's only for warnings.
 pub data Paragraph {
   role: Role,
   lines: List<Line>,
