@@ -1,6 +1,6 @@
 // Draws an order and its texts, and compares the HTML and the note with a plain model's.
 import unicode
-import ./fixtures { calendar_text, date, ranking_text }
+import ./fixtures { Church, calendar_text, parish, ranking_text }
 import ./printable
 import ./script { Role }
 
@@ -177,24 +177,10 @@ table style_for(role: Role) -> Str {
 }
 
 fn check_against_model(order: [Item], texts: Map<Text, List<Item>>, day: Day) {
-  sources = Sources {
-    calendar: File { name: "calendar", contents: calendar_text },
-    ranking: File { name: "ranking", contents: ranking_text },
-    order: File { name: "order", contents: typed_items(order) },
-    texts: texts.map((name, items) => File {
-      name,
-      contents: "@text {name}\n{typed_items(items)}\n>",
-    }),
-    unread: [],
-  }
-
-  request = Request {
-    order_name: "o",
-    date: date(day.when),
-    preferred: none,
-    format: Format { paper: :a4, size: 24 },
-  }
-
+  files =
+    texts.map((name, items) => File { name, contents: "@text {name}\n{typed_items(items)}\n>" })
+  sources = Sources { ..Church { ..parish, order: typed_items(order) }.sources(), texts: files }
+  request = fixtures.request(day.when)
   var model = Model { day, texts }
   lines = model.lines(order) catch _ { [] }
   if lines.is_empty() {
@@ -275,18 +261,8 @@ const plain_texts = """
   """
 
 fn made_from(files: [Text]) -> Text {
-  file = files.map(contents => File { name: "a", contents })
-  sources = Sources {
-    calendar: file[0],
-    ranking: file[1],
-    order: file[2],
-    texts: [file[3]],
-    unread: [],
-  }
-
-  format = Format { paper: :a4, size: 24 }
-  request = Request { order_name: "o", date: date("2027-03-25"), preferred: none, format }
-  visible(make(sources, request).preview())
+  church = Church { calendar: files[0], ranking: files[1], order: files[2], texts: files[3] }
+  visible(make(church.sources(), fixtures.request("2027-03-25")).preview())
 }
 
 fn visible(text: Str) -> Text {

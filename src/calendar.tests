@@ -1,6 +1,5 @@
-import ./booklet
-import ./fixtures { date, read_calendar }
-import ./paper { Format }
+import ./booklet { Sources }
+import ./fixtures { Church, date, read_calendar, request }
 
 test "a date has every season and day that falls on it" {
   calendar = read_calendar()
@@ -93,17 +92,8 @@ fn is_never_in_season(span: Str, year: Int) -> Bool {
 }
 
 fn warned(days: Str, ranks: Str, year: Int) -> List<Text> {
-  sources = booklet.Sources {
-    calendar: File { name: "calendar", contents: days },
-    ranking: File { name: "ranking", contents: ranks },
-    order: File { name: "order", contents: "words" },
-    texts: [],
-    unread: ["other"],
-  }
-
-  format = Format { paper: :a4, size: 20 }
-  request = booklet.Request { order_name: "o", date: date("{year}-06-15"), preferred: none, format }
-  booklet.make(sources, request).warnings
+  church = Church { calendar: days, ranking: ranks, order: "words" }
+  booklet.make(Sources { ..church.sources(), unread: ["other"] }, request("{year}-06-15")).warnings
 }
 
 fn check_warnings(listings: [(Bool, Phrases)], year: Int) {
@@ -118,7 +108,7 @@ fn check_warnings(listings: [(Bool, Phrases)], year: Int) {
     })
 
     if has_empty_span {
-      expected.push("calendar:{2 * at + 2}: a span has no days in {year}: Name {at}")
+      expected.push("calendar.txt:{2 * at + 2}: a span has no days in {year}: Name {at}")
     }
   }
 

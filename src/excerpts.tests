@@ -1,11 +1,9 @@
 // Draws a text with marks and a list of its verses. The model prints the whole text without its
 // marks, and strikes out the lines that aren't cited.
-import ./booklet { Request, Sources }
+import ./booklet
 import ./expand { Paragraph }
-import ./fixtures { calendar_text, date, ranking_text, service }
-import ./paper { Format }
+import ./fixtures { Church, parish, request, service }
 import ./script { Role }
-import ./source { File, Mistake }
 
 type Piece =
   | words(Role)
@@ -81,17 +79,8 @@ fn marked(lines: [Typed]) -> Text { lines.map(line => line.text).join("\n") + ot
 fn unmarked(text: Str) -> Text { text.replace("@verse", "//").replace("@always", "//") }
 
 fn preview(order: Str, texts: Str) -> Text {
-  sources = Sources {
-    calendar: File { name: "calendar", contents: calendar_text },
-    ranking: File { name: "ranking", contents: ranking_text },
-    order: File { name: "order", contents: order },
-    texts: [File { name: "texts", contents: texts }],
-    unread: [],
-  }
-
-  format = Format { paper: :a4, size: 48 }
-  request = Request { order_name: "o", date: date(lent), preferred: none, format }
-  made = booklet.make(sources, request) catch e { return "{e}" }
+  sources = Church { ..parish, order, texts }.sources()
+  made = booklet.make(sources, request(lent, size: 48)) catch e { return "{e}" }
   made.preview() + made.note
 }
 
