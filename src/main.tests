@@ -1,26 +1,28 @@
 // These tests run the real main on a simulated machine.
 import server/scenarios { CommandResult, check_concurrent, read_file, run_command, write_file }
-import ./fixtures { calendar_text, ranking_text }
+import ./fixtures { Church, parish }
 
-fn with_church(scene: fn()) {
+// Puts the church's files in the folder c, along with two that an editor left there.
+fn with_church(church: Church, scene: fn()) {
   scenarios.run(
     main,
     autostart: false,
     files: [
-      ("church/calendar.txt", calendar_text),
-      ("church/ranking.txt", ranking_text),
-      ("church/orders/noon.txt", "@show \{day}\n@use Greeting"),
-      ("church/texts/common.TXT", "@text Greeting\nThe Lord be with you.\n> And also with you."),
-      ("church/texts/._common.txt", "not ours"),
-      ("church/texts/~$common.txt", "not ours"),
+      ("c/calendar.txt", church.calendar),
+      ("c/ranking.txt", church.ranking),
+      ("c/orders/morning.txt", church.order),
+      ("c/texts/a.txt", church.texts),
+      ("c/texts/._a.txt", "not ours"),
+      ("c/texts/~$a.txt", "not ours"),
     ],
     scene,
   )
 }
 
 test "the pages and the note are previewed" with scenarios {
-  with_church(() => {
-    expect run_command("church noon 2027-03-25 --size 60") == CommandResult {
+  with_church(Church { ..parish, texts: "" }, () => {
+    write_file("c/texts/common.TXT", parish.texts)
+    expect run_command("c morning 2027-03-25 --size 60") == CommandResult {
       stdout: """
         ---------- page 1 of 1 ----------
         # Maundy
@@ -31,13 +33,13 @@ test "the pages and the note are previewed" with scenarios {
         > you.
 
         Why each text was chosen
-        noon, Thursday, March 25, 2027
+        morning, Thursday, March 25, 2027
 
         Season: Holy Week, Lent
         Special day: Maundy Thursday (rank 1, Great days)
           It outranks Annunciation (rank 2, Holy days).
 
-        orders/noon.txt:2: @use Greeting
+        orders/morning.txt:2: @use Greeting
           Used "Greeting", from texts/common.TXT:1.
 
         """,
@@ -46,69 +48,68 @@ test "the pages and the note are previewed" with scenarios {
 }
 
 test "a tie is reported, and can be settled" with scenarios {
-  with_church(() => {
-    expect run_command("church noon 2027-11-30") == CommandResult {
+  with_church(parish, () => {
+    expect run_command("c morning 2027-11-30") == CommandResult {
       exit_code: 4,
       stderr: `booklet: a tie on 2027-11-30: "Dedication" and "Saint Andrew" share the rank `
         + "\"Holy days\". Choose one with --prefer, or rank them apart in ranking.txt.\n",
     }
 
-    settled = run_command("church noon 2027-11-30 --prefer 'Saint Andrew'")
+    settled = run_command("c morning 2027-11-30 --prefer 'Saint Andrew'")
     expect settled.exit_code == 0 and settled.stdout.contains("# Saint Andrew\n")
-    expect run_command("church noon 2027-03-25 --prefer Annunciation").exit_code == 2
+    expect run_command("c morning 2027-03-25 --prefer Annunciation").exit_code == 2
   })
 }
 
 test "a mistake in the files is pointed out, and nothing is printed" with scenarios {
-  with_church(() => {
-    write_file("church/orders/noon.txt", "Welcome\n@use Creed")
-    expect run_command("church noon 2027-03-25") == CommandResult {
+  with_church(Church { ..parish, order: "Welcome\n@use Creed" }, () => {
+    expect run_command("c morning 2027-03-25") == CommandResult {
       exit_code: 1,
-      stderr: "booklet: orders/noon.txt:2: nothing fills this slot: \"Creed\" isn't supplied\n",
+      stderr: "booklet: orders/morning.txt:2: nothing fills this slot: \"Creed\" isn't supplied\n",
     }
 
-    write_file("church/orders/noon.txt", "@optional Creed")
-    expect run_command("church noon 2027-03-25").stderr.contains("has nothing to print")
+    write_file("c/orders/morning.txt", "@optional Creed")
+    expect run_command("c morning 2027-03-25").stderr.contains("has nothing to print")
   })
 }
 
 test "no booklet has a heading whose required text came out empty" with scenarios {
-  with_church(() => {
-    write_file("church/orders/noon.txt", "# The Collect\n@use Collect for \{day} | Greeting")
-    write_file("church/texts/saints.txt", "@text Collect for Saint Andrew\n@optional Nothing")
-    expect run_command("church noon 2026-11-30") == CommandResult {
+  church = Church { ..parish, order: "# The Collect\n@use Collect for \{day} | Greeting" }
+  with_church(church, () => {
+    write_file("c/texts/saints.txt", "@text Collect for Saint Andrew\n@optional Nothing")
+    expect run_command("c morning 2026-11-30") == CommandResult {
       exit_code: 1,
-      stderr: `booklet: orders/noon.txt:2: nothing fills this slot: "Collect for Saint Andrew", `
+      stderr: `booklet: orders/morning.txt:2: nothing fills this slot: "Collect for Saint Andrew", `
         + "at texts/saints.txt:1, prints nothing on this date\n",
     }
   })
 }
 
 test "a required text that's down to its title gets a warning" with scenarios {
-  with_church(() => {
-    write_file("church/orders/noon.txt", each("@use A", "@refrain A\nverse\n@end"))
+  with_church(parish, () => {
+    write_file("c/orders/morning.txt", each("@use A", "@refrain A\nverse\n@end"))
     title = each("# Antiphon", "! All kneel.")
-    write_file("church/texts/a.txt", "@text A\n{title}\n@if weekday is Sunday\nwords\n@end")
+    write_file("c/texts/a.txt", "@text A\n{title}\n@if weekday is Sunday\nwords\n@end")
     warning =
-      "orders/noon.txt:1: this has no words to say on this date, only headings or instructions\n"
-    made = run_command("church noon 2027-03-25")
+      "orders/morning.txt:1: this has no words to say on this date, only headings or instructions\n"
+    made = run_command("c morning 2027-03-25")
     expect made.exit_code == 0 and made.stderr == "booklet: warning: {warning}"
     expect made.stdout.contains("Warning: {warning}")
-    expect run_command("church noon 2027-03-28").stderr == ""
+    expect run_command("c morning 2027-03-28").stderr == ""
   })
 }
 
 test "a command that can't be carried out exits with 2" with scenarios {
-  with_church(() => {
-    write_file("church/orders/latin1.txt", [0xe9, '\n'])
+  with_church(parish, () => {
+    write_file("c/orders/latin1.txt", [0xe9, '\n'])
     for arguments in [
-      "church noon 2027-02-30",
-      "church noon 2027-03-25 --size 15",
-      "church evening 2027-03-25",
-      "church latin1 2027-03-25",
-      "church ../calendar 2027-03-25",
-      "church noon 2027-03-25 --out church/texts",
-      "chapel noon 2027-03-25",
+      "c morning 2027-02-30",
+      "c morning 2027-03-25 --size 15",
+      "c evening 2027-03-25",
+      "c latin1 2027-03-25",
+      "c ../calendar 2027-03-25",
+      "c morning 2027-03-25 --out c/texts",
+      "chapel morning 2027-03-25",
     ] {
       refused = run_command(arguments)
       expect refused.exit_code == 2 and refused.stdout.is_empty()
@@ -116,14 +117,14 @@ test "a command that can't be carried out exits with 2" with scenarios {
   })
 }
 
-const keep_andrew = "church noon 2027-11-30 --out out --prefer 'Saint Andrew'"
-const keep_dedication = "church noon 2027-11-30 --out out --prefer Dedication"
-const saved_booklet = "out/2027-11-30-noon.html"
-const saved_note = "out/2027-11-30-noon-note.txt"
+const keep_andrew = "c morning 2027-11-30 --out out --prefer 'Saint Andrew'"
+const keep_dedication = "c morning 2027-11-30 --out out --prefer Dedication"
+const saved_booklet = "out/2027-11-30-morning.html"
+const saved_note = "out/2027-11-30-morning-note.txt"
 
 test "the booklet and its note are saved, but only once a tie is settled" with scenarios {
-  with_church(() => {
-    expect run_command("church noon 2027-11-30 --out out").exit_code == 4
+  with_church(parish, () => {
+    expect run_command("c morning 2027-11-30 --out out").exit_code == 4
     expect read_file(saved_booklet) is none and read_file(saved_note) is none
 
     expect run_command(keep_andrew)
@@ -134,7 +135,7 @@ test "the booklet and its note are saved, but only once a tie is settled" with s
 }
 
 test "type is 20 points on letter paper, unless the command says otherwise" with scenarios {
-  with_church(() => {
+  with_church(parish, () => {
     for (options, paper, size) in [("", "letter", 20), (" --paper a4 --size 28", "a4", 28)] {
       expect run_command(keep_andrew + options).exit_code == 0
       expect read_file(saved_booklet) is some(html)
@@ -145,18 +146,18 @@ test "type is 20 points on letter paper, unless the command says otherwise" with
 }
 
 test "a folder that can't be written exits with 3" with scenarios {
-  with_church(() => {
+  with_church(parish, () => {
     write_file("out", "a file is in the way")
     expect run_command(keep_andrew).exit_code == 3
   })
 }
 
 test "two runs at once act as if one ran after the other" with scenarios {
-  with_church(() => check_concurrent(keep_andrew, keep_dedication))
+  with_church(parish, () => check_concurrent(keep_andrew, keep_dedication))
 }
 
 test "whatever fails, a booklet is whole and is beside its own note" with scenarios {
-  with_church(() => {
+  with_church(parish, () => {
     expect run_command(keep_andrew).exit_code == 0
     exit_code = simulate(() => run_command(keep_dedication).exit_code)
 
@@ -172,67 +173,51 @@ test "whatever fails, a booklet is whole and is beside its own note" with scenar
 }
 
 test "a reference in a supplied text is printed as it is, with a warning" with scenarios {
-  with_church(() => {
-    write_file("church/orders/noon.txt", "See page 12.")
-    warning = "orders/noon.txt:1: this may leave the reader to look something up: See page 12.\n"
-    made = run_command("church noon 2027-03-25")
+  with_church(Church { ..parish, order: "See page 12." }, () => {
+    warning = "orders/morning.txt:1: this may leave the reader to look something up: See page 12.\n"
+    made = run_command("c morning 2027-03-25")
     expect made.exit_code == 0 and made.stderr == "booklet: warning: {warning}"
     expect made.stdout.contains("\n  See page 12.\n") and made.stdout.contains("Warning: {warning}")
   })
 }
 
 test "a file of texts that can't be read as one gets a warning" with scenarios {
-  with_church(() => {
-    write_file("church/texts/lent.docx", "not ours")
-    made = run_command("church noon 2027-03-25")
+  with_church(parish, () => {
+    write_file("c/texts/lent.docx", "not ours")
+    made = run_command("c morning 2027-03-25")
     expect made.exit_code == 0
     expect made.stderr == "booklet: warning: texts/lent.docx wasn't read, as it isn't a .txt file\n"
   })
 }
 
-fn with_saint_andrew(scene: fn()) {
-  scenarios.run(
-    main,
-    autostart: false,
-    files: [
-      ("c/calendar.txt", "[Apostles]\nSaint Andrew: November 30\n"),
-      ("c/ranking.txt", "[Holy days]\nSaint Andrew\n"),
-    ],
-    scene,
-  )
-}
-
 test "a hymn's title ends the page before, if it doesn't fit with the verse and refrain"
     with scenarios {
-  with_saint_andrew(() => {
-    write_file(
-      "c/orders/morning.txt",
-      """
-        The Lord be with you.
-        > And with thy spirit.
-        # We Plough the Fields
-        @refrain All good gifts
-        > We plough the fields, and scatter
-        > The good seed on the land,
-        > But it is fed and watered
-        > By God's almighty hand;
-        > He sends the snow in winter,
-        > The warmth to swell the grain,
-        > The breezes and the sunshine,
-        > And soft refreshing rain.
-        @end
-        """,
-    )
-    write_file(
-      "c/texts/a.txt",
-      """
-        @text All good gifts
-        All good gifts around us
-        Are sent from heaven above;
-        Then thank the Lord, O thank the Lord,
-        For all his love.
-        """,
-    )
+  church = Church {
+    order: """
+      The Lord be with you.
+      > And with thy spirit.
+      # We Plough the Fields
+      @refrain All good gifts
+      > We plough the fields, and scatter
+      > The good seed on the land,
+      > But it is fed and watered
+      > By God's almighty hand;
+      > He sends the snow in winter,
+      > The warmth to swell the grain,
+      > The breezes and the sunshine,
+      > And soft refreshing rain.
+      @end
+      """,
+    texts: """
+      @text All good gifts
+      All good gifts around us
+      Are sent from heaven above;
+      Then thank the Lord, O thank the Lord,
+      For all his love.
+      """,
+  }
+
+  with_church(church, () => {
     expect run_command("c morning 2027-01-10 --size 30") == CommandResult {
       stdout: """
         ---------- page 1 of 2 ----------
@@ -274,20 +259,20 @@ test "a hymn's title ends the page before, if it doesn't fit with the verse and 
 }
 
 test "an instruction that fits goes with the verse and refrain" with scenarios {
-  with_saint_andrew(() => {
-    write_file(
-      "c/orders/morning.txt",
-      """
-        # The Hymn
-        ! All sing.
-        @refrain Alleluia
-        > The strife is o'er,
-        > The battle done,
-        > The victory won.
-        @end
-        """,
-    )
-    write_file("c/texts/a.txt", "@text Alleluia\nAlleluia,\nAlleluia!\n")
+  church = Church {
+    order: """
+      # The Hymn
+      ! All sing.
+      @refrain Alleluia
+      > The strife is o'er,
+      > The battle done,
+      > The victory won.
+      @end
+      """,
+    texts: "@text Alleluia\nAlleluia,\nAlleluia!\n",
+  }
+
+  with_church(church, () => {
     expect run_command("c morning 2027-01-10 --size 48") == CommandResult {
       stdout: """
         ---------- page 1 of 2 ----------
@@ -320,20 +305,20 @@ test "an instruction that fits goes with the verse and refrain" with scenarios {
 }
 
 test "a verse stays with its spoken prompt, if the refrain doesn't fit too" with scenarios {
-  with_saint_andrew(() => {
-    write_file(
-      "c/orders/morning.txt",
-      """
-        Christ is risen.
-        Let us sing.
-        @refrain Alleluia
-        > The strife is o'er,
-        > The battle done,
-        > The victory won.
-        @end
-        """,
-    )
-    write_file("c/texts/a.txt", "@text Alleluia\nAlleluia,\nAlleluia,\nAlleluia!\n")
+  church = Church {
+    order: """
+      Christ is risen.
+      Let us sing.
+      @refrain Alleluia
+      > The strife is o'er,
+      > The battle done,
+      > The victory won.
+      @end
+      """,
+    texts: "@text Alleluia\nAlleluia,\nAlleluia,\nAlleluia!\n",
+  }
+
+  with_church(church, () => {
     expect run_command("c morning 2027-01-10 --size 48") == CommandResult {
       stdout: """
         ---------- page 1 of 2 ----------
@@ -366,22 +351,22 @@ test "a verse stays with its spoken prompt, if the refrain doesn't fit too" with
 }
 
 test "a reference to one of the congregation's books gets a warning" with scenarios {
-  with_saint_andrew(() => {
+  church = Church {
+    order: """
+      # The Grace (BCP 102)
+      The grace of our Lord be with us all.
+
+      The Creed, bcp 358
+
+      ! Hymnal 1982, #390
+
+      Our words are from the BCP and the Hymnal 1982.
+      """,
+    texts: "@text Spare\nAmen.\n",
+  }
+
+  with_church(church, () => {
     write_file("c/books.txt", "// Ours\nBCP\n\nHymnal 1982\n")
-    write_file(
-      "c/orders/morning.txt",
-      """
-        # The Grace (BCP 102)
-        The grace of our Lord be with us all.
-
-        The Creed, bcp 358
-
-        ! Hymnal 1982, #390
-
-        Our words are from the BCP and the Hymnal 1982.
-        """,
-    )
-    write_file("c/texts/a.txt", "@text Spare\nAmen.\n")
     expect run_command("c morning 2027-01-10") == CommandResult {
       stdout: """
         ---------- page 1 of 1 ----------
@@ -415,29 +400,29 @@ test "a reference to one of the congregation's books gets a warning" with scenar
 }
 
 test "a list of books that's there and can't be read exits with 2" with scenarios {
-  with_church(() => {
-    write_file(each("church/books.txt", "church/books.txt/inside"), [0xe9, '\n'])
-    refused = run_command("church noon 2027-03-25")
+  with_church(parish, () => {
+    write_file(each("c/books.txt", "c/books.txt/inside"), [0xe9, '\n'])
+    refused = run_command("c morning 2027-03-25")
     expect refused.exit_code == 2 and refused.stdout.is_empty()
     expect refused.stderr.contains("books.txt")
   })
 }
 
 test "an instruction that stands in for a psalm gets a warning" with scenarios {
-  with_saint_andrew(() => {
-    write_file(
-      "c/orders/morning.txt",
-      """
-        # The Sentence
-        The Lord is in his holy temple.
-        ! Psalm 11:4
-        # The Psalm
-        ! Psalm 23
-        # The Creed
-        BCP 358
-        """,
-    )
-    write_file("c/texts/a.txt", "@text Spare\nAmen.\n")
+  church = Church {
+    order: """
+      # The Sentence
+      The Lord is in his holy temple.
+      ! Psalm 11:4
+      # The Psalm
+      ! Psalm 23
+      # The Creed
+      BCP 358
+      """,
+    texts: "@text Spare\nAmen.\n",
+  }
+
+  with_church(church, () => {
     expect run_command("c morning 2027-01-10") == CommandResult {
       stdout: """
         ---------- page 1 of 1 ----------
@@ -469,24 +454,26 @@ test "an instruction that stands in for a psalm gets a warning" with scenarios {
   })
 }
 
+const misnamed_collect = Church {
+  calendar: "[Apostles]\nSaint Andrew: November 30\n",
+  ranking: "[Holy days]\nSaint Andrew\n",
+  order: `@use Collect for {day} | Collect for {kind}`,
+  texts: """
+    @text Collect for St Andrew
+    Give us grace to follow.
+    @text Collect for Apostles
+    Join us together in unity.
+    @text Collect for Peace
+    Give us thy peace.
+    @text Collect for Friday
+    Keep us by thy cross.
+    @text Harvest hymn
+    Come, ye thankful people, come.
+    """,
+}
+
 test "a misnamed text gets a warning" with scenarios {
-  with_saint_andrew(() => {
-    write_file(
-      "c/texts/a.txt",
-      """
-        @text Collect for St Andrew
-        Give us grace to follow.
-        @text Collect for Apostles
-        Join us together in unity.
-        @text Collect for Peace
-        Give us thy peace.
-        @text Collect for Friday
-        Keep us by thy cross.
-        @text Harvest hymn
-        Come, ye thankful people, come.
-        """,
-    )
-    write_file("c/orders/morning.txt", "@use Collect for \{day} | Collect for \{kind}\n")
+  with_church(misnamed_collect, () => {
     write_file("c/orders/evening.txt", "@use Collect for \{weekday} | Collect for Peace\n")
     write_file("c/orders/draft.txt", "@if season is\n")
     expect run_command("c morning 2027-11-30") == CommandResult {
@@ -516,23 +503,8 @@ test "a misnamed text gets a warning" with scenarios {
 }
 
 test "a misnamed text gets no warning if no name like it was passed over" with scenarios {
-  with_saint_andrew(() => {
-    write_file(
-      "c/texts/a.txt",
-      """
-        @text Collect for St Andrew
-        Give us grace to follow.
-        @text Collect for Apostles
-        Join us together in unity.
-        @text Collect for Peace
-        Give us thy peace.
-        @text Collect for Friday
-        Keep us by thy cross.
-        @text Harvest hymn
-        Come, ye thankful people, come.
-        """,
-    )
-    write_file("c/orders/morning.txt", "@use Collect for \{kind} | Collect for \{day}\n")
+  church = Church { ..misnamed_collect, order: `@use Collect for {kind} | Collect for {day}` }
+  with_church(church, () => {
     write_file("c/orders/evening.txt", "@use Collect for \{weekday} | Collect for Peace\n")
     expect run_command("c morning 2027-11-30") == CommandResult {
       stdout: """
@@ -557,19 +529,19 @@ const slot_for_peace = "@use Collect for Peace\n"
 
 // Returns whether a text that only the given file names gets a warning.
 fn is_peace_misnamed(path: Str, contents: [u8]) -> Bool {
-  write_file("church/orders/noon.txt", "@use Collect for \{day} | Greeting")
-  write_file("church/texts/a.txt", "@text Collect for Peace\nGive us thy peace.")
+  write_file("c/orders/morning.txt", "@use Collect for \{day} | Greeting")
+  write_file("c/texts/b.txt", "@text Collect for Peace\nGive us thy peace.")
   write_file(path, contents)
-  made = run_command("church noon 2027-03-25")
+  made = run_command("c morning 2027-03-25")
   expect made.exit_code == 0 and made.stdout.contains("The Lord be with you.")
   expect made.stderr is ""
-    | "booklet: warning: texts/a.txt:1: no slot can name this text: Collect for Peace\n"
+    | "booklet: warning: texts/b.txt:1: no slot can name this text: Collect for Peace\n"
   not made.stderr.is_empty()
 }
 
 test "another order's slots count, unless it has a mistake or can't be read" with scenarios {
-  with_church(() => {
-    path = "church/orders/evening.txt"
+  with_church(parish, () => {
+    path = "c/orders/evening.txt"
     expect not is_peace_misnamed(path, "{slot_for_peace}@use Unsupplied")
     for mistake in ["@end", "@if day is Unknown\n@end", "\u{1b}"] {
       expect is_peace_misnamed(path, "{slot_for_peace}{mistake}")
@@ -580,48 +552,39 @@ test "another order's slots count, unless it has a mistake or can't be read" wit
 }
 
 test "only the orders among the files in orders/ count" with scenarios {
-  with_church(() => {
+  with_church(parish, () => {
     name = each("evening.txt.bak", ".evening.txt", "~$evening.txt", "old.txt/evening.txt")
-    expect is_peace_misnamed("church/orders/{name}", slot_for_peace)
+    expect is_peace_misnamed("c/orders/{name}", slot_for_peace)
   })
 }
 
-fn with_empty_calendar(scene: fn()) {
-  scenarios.run(
-    main,
-    autostart: false,
-    files: [("c/calendar.txt", ""), ("c/ranking.txt", "")],
-    scene,
-  )
-}
-
 test "a hymn's cited verses are printed with its title and its refrain" with scenarios {
-  with_empty_calendar(() => {
-    write_file(
-      "c/texts/a.txt",
-      """
-        @text We Plough
-        # We Plough the Fields
-        @refrain Good gifts
-        @verse 1
-        We plough the fields, and scatter
-        The good seed on the land.
+  church = Church {
+    order: "@use We Plough: 1, 3",
+    texts: """
+      @text We Plough
+      # We Plough the Fields
+      @refrain Good gifts
+      @verse 1
+      We plough the fields, and scatter
+      The good seed on the land.
 
-        @verse 2
-        He only is the Maker
-        Of all things near and far.
+      @verse 2
+      He only is the Maker
+      Of all things near and far.
 
-        @verse 3
-        We thank thee then, O Father,
-        For all things bright and good.
-        @end
-        ! Please be seated.
-        @text Good gifts
-        All good gifts around us
-        Are sent from heaven above.
-        """,
-    )
-    write_file("c/orders/morning.txt", "@use We Plough: 1, 3")
+      @verse 3
+      We thank thee then, O Father,
+      For all things bright and good.
+      @end
+      ! Please be seated.
+      @text Good gifts
+      All good gifts around us
+      Are sent from heaven above.
+      """,
+  }
+
+  with_church(church, () => {
     expect run_command("c morning 2027-01-10") == CommandResult {
       stdout: """
         ---------- page 1 of 1 ----------
@@ -659,31 +622,31 @@ test "a hymn's cited verses are printed with its title and its refrain" with sce
 }
 
 test "cited verses keep the paragraphs that they have in the whole text" with scenarios {
-  with_empty_calendar(() => {
-    write_file(
-      "c/texts/a.txt",
-      """
-        @text John 1
-        @verse 1
-        In the beginning was the Word.
-        @verse 2
-        The same was in the beginning with God.
-        @verse 3
-        All things were made by him.
-        @verse 4
-        In him was life.
+  church = Church {
+    order: "@use John 1:1, 3, 6",
+    texts: """
+      @text John 1
+      @verse 1
+      In the beginning was the Word.
+      @verse 2
+      The same was in the beginning with God.
+      @verse 3
+      All things were made by him.
+      @verse 4
+      In him was life.
 
-        @verse 5
-        And the light shineth in darkness.
-        @verse 6
-        There was a man sent from God.
-        @always
+      @verse 5
+      And the light shineth in darkness.
+      @verse 6
+      There was a man sent from God.
+      @always
 
-        Here endeth the lesson.
-        > Thanks be to God.
-        """,
-    )
-    write_file("c/orders/morning.txt", "@use John 1:1, 3, 6")
+      Here endeth the lesson.
+      > Thanks be to God.
+      """,
+  }
+
+  with_church(church, () => {
     expect run_command("c morning 2027-01-10") == CommandResult {
       stdout: """
         ---------- page 1 of 1 ----------
@@ -710,29 +673,29 @@ test "cited verses keep the paragraphs that they have in the whole text" with sc
 }
 
 test "parts of verses are cited from a fallback that has a blank" with scenarios {
-  with_empty_calendar(() => {
-    write_file("c/calendar.txt", "[Seasons]\nEpiphany: January 6 to February 2")
-    write_file(
-      "c/texts/a.txt",
-      """
-        @text Psalm for Epiphany
-        @verse 1a
-        O give thanks unto the Lord;
-        @verse 1b
-        > make known his deeds among the people.
-        @verse 2a
-        Sing unto him, sing psalms unto him:
-        @verse 2b
-        > talk ye of all his wondrous works.
-        @verse 3
-        @use A text that nobody supplied
-        @verse 45a
-        That they might observe his statutes.
-        @verse 45b
-        > Praise ye the Lord.
-        """,
-    )
-    write_file("c/orders/morning.txt", "@use Psalm 72:1-7 | Psalm for \{season}:1–2a, 45b")
+  church = Church {
+    calendar: "[Seasons]\nEpiphany: January 6 to February 2",
+    order: "@use Psalm 72:1-7 | Psalm for \{season}:1–2a, 45b",
+    texts: """
+      @text Psalm for Epiphany
+      @verse 1a
+      O give thanks unto the Lord;
+      @verse 1b
+      > make known his deeds among the people.
+      @verse 2a
+      Sing unto him, sing psalms unto him:
+      @verse 2b
+      > talk ye of all his wondrous works.
+      @verse 3
+      @use A text that nobody supplied
+      @verse 45a
+      That they might observe his statutes.
+      @verse 45b
+      > Praise ye the Lord.
+      """,
+  }
+
+  with_church(church, () => {
     expect run_command("c morning 2027-01-10") == CommandResult {
       stdout: """
         ---------- page 1 of 1 ----------
@@ -758,20 +721,20 @@ test "parts of verses are cited from a fallback that has a blank" with scenarios
 }
 
 test "a text that's supplied under the whole name is used in place of a verse" with scenarios {
-  with_empty_calendar(() => {
-    write_file(
-      "c/texts/a.txt",
-      """
-        @text John 3
-        @verse 16
-        For God so loved the world.
-        @verse 17
-        For God sent not his Son to condemn.
-        @text John 3:16
-        So God loved the world.
-        """,
-    )
-    write_file("c/orders/morning.txt", "@use John 3:16\n@use John 3:17\n@use John 3")
+  church = Church {
+    order: "@use John 3:16\n@use John 3:17\n@use John 3",
+    texts: """
+      @text John 3
+      @verse 16
+      For God so loved the world.
+      @verse 17
+      For God sent not his Son to condemn.
+      @text John 3:16
+      So God loved the world.
+      """,
+  }
+
+  with_church(church, () => {
     expect run_command("c morning 2027-01-10") == CommandResult {
       stdout: """
         ---------- page 1 of 1 ----------
@@ -802,25 +765,24 @@ test "a text that's supplied under the whole name is used in place of a verse" w
   })
 }
 
+const psalms = """
+  @text Psalm 119
+  @verse 105
+  Thy word is a lamp unto my feet.
+  @verse 107
+  I am afflicted very much.
+  @text Psalm 100
+  O be joyful in the Lord.
+  """
+
 test "a verse that's missing from a range stops the booklet, even in an optional slot"
     with scenarios {
-  with_empty_calendar(() => {
-    write_file(
-      "c/texts/a.txt",
-      """
-        @text Psalm 119
-        @verse 105
-        Thy word is a lamp unto my feet.
-        @verse 107
-        I am afflicted very much.
-        @text Psalm 100
-        O be joyful in the Lord.
-        """,
-    )
-    write_file(
-      "c/orders/morning.txt",
-      "Let us say the psalm.\n@optional Psalm 119:105-107 | Psalm 100",
-    )
+  church = Church {
+    order: "Let us say the psalm.\n@optional Psalm 119:105-107 | Psalm 100",
+    texts: psalms,
+  }
+
+  with_church(church, () => {
     expect run_command("c morning 2027-01-10") == CommandResult {
       exit_code: 1,
       stderr: "booklet: orders/morning.txt:2: the list 105-107 asks for verse 106, "
@@ -830,20 +792,9 @@ test "a verse that's missing from a range stops the booklet, even in an optional
 }
 
 test "a list that goes backward is a mistake at its slot" with scenarios {
-  with_empty_calendar(() => {
-    write_file(
-      "c/texts/a.txt",
-      """
-        @text Psalm 119
-        @verse 105
-        Thy word is a lamp unto my feet.
-        @verse 107
-        I am afflicted very much.
-        @text Psalm 100
-        O be joyful in the Lord.
-        """,
-    )
-    write_file("c/orders/morning.txt", "Let us say the psalm.\n@use Psalm 119:107, 105")
+  church = Church { order: "Let us say the psalm.\n@use Psalm 119:107, 105", texts: psalms }
+
+  with_church(church, () => {
     expect run_command("c morning 2027-01-10") == CommandResult {
       exit_code: 1,
       stderr: "booklet: orders/morning.txt:2: the list 107, 105 goes backward to verse 105\n",
@@ -852,18 +803,18 @@ test "a list that goes backward is a mistake at its slot" with scenarios {
 }
 
 test "a wrong mark is a mistake even in a text that isn't used" with scenarios {
-  with_empty_calendar(() => {
-    write_file(
-      "c/texts/a.txt",
-      """
-        @text Psalm 23
-        @verse 1
-        The Lord is my shepherd.
-        @verse 2b
-        He leadeth me beside the still waters.
-        """,
-    )
-    write_file("c/orders/morning.txt", "Let us pray.")
+  church = Church {
+    order: "Let us pray.",
+    texts: """
+      @text Psalm 23
+      @verse 1
+      The Lord is my shepherd.
+      @verse 2b
+      He leadeth me beside the still waters.
+      """,
+  }
+
+  with_church(church, () => {
     expect run_command("c morning 2027-01-10") == CommandResult {
       exit_code: 1,
       stderr: "booklet: texts/a.txt:4: verse 2b can't come after 1: "
@@ -873,23 +824,23 @@ test "a wrong mark is a mistake even in a text that isn't used" with scenarios {
 }
 
 test "an antiphon can come from its psalm" with scenarios {
-  with_empty_calendar(() => {
-    write_file(
-      "c/texts/a.txt",
-      """
-        @text Psalm 8
-        # Psalm 8
-        @verse 1
-        O Lord, how excellent is thy name!
+  church = Church {
+    order: "@refrain Psalm 8:1\n@use Psalm 8:3-4\n@end",
+    texts: """
+      @text Psalm 8
+      # Psalm 8
+      @verse 1
+      O Lord, how excellent is thy name!
 
-        @verse 3
-        When I consider thy heavens,
+      @verse 3
+      When I consider thy heavens,
 
-        @verse 4
-        What is man, that thou art mindful of him?
-        """,
-    )
-    write_file("c/orders/morning.txt", "@refrain Psalm 8:1\n@use Psalm 8:3-4\n@end")
+      @verse 4
+      What is man, that thou art mindful of him?
+      """,
+  }
+
+  with_church(church, () => {
     expect run_command("c morning 2027-01-10") == CommandResult {
       stdout: """
         ---------- page 1 of 1 ----------
@@ -920,14 +871,6 @@ test "an antiphon can come from its psalm" with scenarios {
   })
 }
 
-fn with_order(order: Str, scene: fn()) {
-  with_empty_calendar(() => {
-    write_file("c/texts/a.txt", "")
-    write_file("c/orders/morning.txt", order)
-    scene()
-  })
-}
-
 const greeting = "The Lord be with you.\n> And also with you.\n"
 
 const litany = [
@@ -938,7 +881,7 @@ const litany = [
   .join("")
 
 test "a dated booklet of one page says so at its foot" with scenarios {
-  with_order(greeting, () => {
+  with_church(Church { order: greeting }, () => {
     expect run_command("c morning 2027-01-10 --dated") == CommandResult {
       stdout: """
         ---------- page 1 of 1 ----------
@@ -958,7 +901,7 @@ test "a dated booklet of one page says so at its foot" with scenarios {
 }
 
 test "each dated foot comes straight after its page's last line, even a blank one" with scenarios {
-  with_order(litany, () => {
+  with_church(Church { order: litany }, () => {
     expect run_command("c morning 2027-01-10 --dated") == CommandResult {
       stdout: """
         ---------- page 1 of 2 ----------
@@ -1001,7 +944,7 @@ test "each dated foot comes straight after its page's last line, even a blank on
 }
 
 test "without --dated, the preview has no foot" with scenarios {
-  with_order(litany, () => {
+  with_church(Church { order: litany }, () => {
     expect run_command("c morning 2027-01-10") == CommandResult {
       stdout: """
         ---------- page 1 of 2 ----------
@@ -1042,7 +985,7 @@ test "without --dated, the preview has no foot" with scenarios {
 }
 
 test "the foot has the date as @show writes it" with scenarios {
-  with_order("@show \{long date}\n{litany}", () => {
+  with_church(Church { order: "@show \{long date}\n{litany}" }, () => {
     expect run_command("c morning 2028-02-29 --dated --size 16 --paper a4") == CommandResult {
       stdout: """
         ---------- page 1 of 1 ----------
@@ -1084,17 +1027,18 @@ test "the foot has the date as @show writes it" with scenarios {
 }
 
 test "the foot isn't in the note" with scenarios {
-  with_order("@use Psalm 117:2\n", () => {
-    write_file(
-      "c/texts/a.txt",
-      """
-        @text Psalm 117
-        @verse 1
-        O praise the Lord, all ye nations.
-        @verse 2
-        His merciful kindness is great toward us.
-        """,
-    )
+  church = Church {
+    order: "@use Psalm 117:2\n",
+    texts: """
+      @text Psalm 117
+      @verse 1
+      O praise the Lord, all ye nations.
+      @verse 2
+      His merciful kindness is great toward us.
+      """,
+  }
+
+  with_church(church, () => {
     expect run_command("c morning 2027-05-02 --dated") == CommandResult {
       stdout: """
         ---------- page 1 of 1 ----------
@@ -1116,7 +1060,7 @@ test "the foot isn't in the note" with scenarios {
 }
 
 test "a dated booklet is saved under the same names, and only its feet differ" with scenarios {
-  with_order(litany, () => {
+  with_church(Church { order: litany }, () => {
     (html, note) = ("out/2027-01-10-morning.html", "out/2027-01-10-morning-note.txt")
     saved = CommandResult { stdout: "Booklet: {html}, 2 pages\nNote: {note}\n" }
     expect run_command("c morning 2027-01-10 --out out") == saved
@@ -1133,7 +1077,7 @@ test "a dated booklet is saved under the same names, and only its feet differ" w
 }
 
 test "a mistake stops a dated booklet, and --dated takes no value" with scenarios {
-  with_order("@use Collect for Grace\n", () => {
+  with_church(Church { order: "@use Collect for Grace\n" }, () => {
     expect run_command("c morning 2027-01-10 --dated") == CommandResult {
       exit_code: 1,
       stderr: "booklet: orders/morning.txt:1: nothing fills this slot: "
@@ -1145,7 +1089,7 @@ test "a mistake stops a dated booklet, and --dated takes no value" with scenario
 }
 
 test "a foot that's wider than the page wraps, in the preview and the HTML" with scenarios {
-  with_order(greeting, () => {
+  with_church(Church { order: greeting }, () => {
     command = "c morning 2027-01-10 --dated --size 36"
     expect run_command(command).stdout.starts_with("""
       ---------- page 1 of 1 ----------
@@ -1166,32 +1110,32 @@ test "a foot that's wider than the page wraps, in the preview and the HTML" with
 
 test "a text is found whatever the spaces beside its punctuation, or that punctuation's style"
     with scenarios {
-  order = """
-    @use Isaiah 40:1 – 11 | Reading
-    @use Isaiah 40:1−11 | Reading
-    @use Lord´s Prayer | Reading
-    @use Hymn « Gloria » | Reading
-    @use John 3: 16 | Reading
-    """
-  with_order(order, () => {
-    write_file(
-      "c/texts/a.txt",
-      """
-          @text Isaiah 40:1-11
-          Comfort ye.
-          @text Lord's Prayer
-          Our Father.
-          @text Hymn "Gloria"
-          Glory be to God on high.
-          @text John 3
-          @verse 16
-          The marked verse.
-          @text John 3:16
-          The whole text.
-          @text Reading
-          Another reading.
-          """,
-    )
+  church = Church {
+    order: """
+      @use Isaiah 40:1 – 11 | Reading
+      @use Isaiah 40:1−11 | Reading
+      @use Lord´s Prayer | Reading
+      @use Hymn « Gloria » | Reading
+      @use John 3: 16 | Reading
+      """,
+    texts: """
+      @text Isaiah 40:1-11
+      Comfort ye.
+      @text Lord's Prayer
+      Our Father.
+      @text Hymn "Gloria"
+      Glory be to God on high.
+      @text John 3
+      @verse 16
+      The marked verse.
+      @text John 3:16
+      The whole text.
+      @text Reading
+      Another reading.
+      """,
+  }
+
+  with_church(church, () => {
     expect run_command("c morning 2027-01-10") == CommandResult {
       stdout: """
         ---------- page 1 of 1 ----------
@@ -1233,27 +1177,27 @@ test "a text is found whatever the spaces beside its punctuation, or that punctu
 
 test "a text is found in Turkish or Greek capitals, but other accents and spaces count"
     with scenarios {
-  order = """
-    @use İLAHİ | Other
-    @use ΨΑΛΜΟΣ | Other
-    @use Cantico | Psalm23 | Other
-    """
-  with_order(order, () => {
-    write_file(
-      "c/texts/a.txt",
-      """
-          @text İlahi
-          One.
-          @text Ψαλμός
-          Two.
-          @text Cántico
-          Three.
-          @text Psalm 23
-          Four.
-          @text Other
-          Another text.
-          """,
-    )
+  church = Church {
+    order: """
+      @use İLAHİ | Other
+      @use ΨΑΛΜΟΣ | Other
+      @use Cantico | Psalm23 | Other
+      """,
+    texts: """
+      @text İlahi
+      One.
+      @text Ψαλμός
+      Two.
+      @text Cántico
+      Three.
+      @text Psalm 23
+      Four.
+      @text Other
+      Another text.
+      """,
+  }
+
+  with_church(church, () => {
     expect run_command("c morning 2027-01-10") == CommandResult {
       stdout: """
         ---------- page 1 of 1 ----------
@@ -1286,18 +1230,19 @@ test "a text is found in Turkish or Greek capitals, but other accents and spaces
 }
 
 test "the ranking, a condition and a blank match names as a slot does" with scenarios {
-  with_order("@if day is St.Paul\n@use Collect for \{day} | Collect\n@end\n", () => {
-    write_file("c/calendar.txt", "[Apostles]\nSt. Paul: January 10\n")
-    write_file("c/ranking.txt", "[Holy days]\nSt.Paul\n")
-    write_file(
-      "c/texts/a.txt",
-      """
-          @text Collect for St.Paul
-          Keep us in the faith.
-          @text Collect
-          Another collect.
-          """,
-    )
+  church = Church {
+    calendar: "[Apostles]\nSt. Paul: January 10\n",
+    ranking: "[Holy days]\nSt.Paul\n",
+    order: "@if day is St.Paul\n@use Collect for \{day} | Collect\n@end\n",
+    texts: """
+      @text Collect for St.Paul
+      Keep us in the faith.
+      @text Collect
+      Another collect.
+      """,
+  }
+
+  with_church(church, () => {
     expect run_command("c morning 2027-01-10") == CommandResult {
       stdout: """
         ---------- page 1 of 1 ----------
@@ -1321,8 +1266,12 @@ test "the ranking, a condition and a blank match names as a slot does" with scen
 }
 
 test "two texts whose names match are a mistake" with scenarios {
-  with_order("@use St. Andrew\n", () => {
-    write_file("c/texts/a.txt", "@text St. Andrew\nOne.\n@text St.Andrew\nTwo.\n")
+  church = Church {
+    order: "@use St. Andrew\n",
+    texts: "@text St. Andrew\nOne.\n@text St.Andrew\nTwo.\n",
+  }
+
+  with_church(church, () => {
     expect run_command("c morning 2027-01-10") == CommandResult {
       exit_code: 1,
       stderr: "booklet: texts/a.txt:3: \"St.Andrew\" is already supplied at texts/a.txt:1\n",
@@ -1332,23 +1281,23 @@ test "two texts whose names match are a mistake" with scenarios {
 
 test "the petitions around an optional one that isn't supplied each get their response"
     with scenarios {
-  order = """
-    @refrain Mercy
-    For the church,
-    @optional Petition for \{weekday}
-    For the sick,
-    @end
-    """
-  with_order(order, () => {
-    write_file(
-      "c/texts/a.txt",
-      """
-          @text Mercy
-          Lord, have mercy.
-          @text Petition for Monday
-          For all who work,
-          """,
-    )
+  church = Church {
+    order: """
+      @refrain Mercy
+      For the church,
+      @optional Petition for \{weekday}
+      For the sick,
+      @end
+      """,
+    texts: """
+      @text Mercy
+      Lord, have mercy.
+      @text Petition for Monday
+      For all who work,
+      """,
+  }
+
+  with_church(church, () => {
     expect run_command("c morning 2027-01-10") == CommandResult {
       stdout: """
         ---------- page 1 of 1 ----------
@@ -1380,19 +1329,20 @@ test "the petitions around an optional one that isn't supplied each get their re
 }
 
 test "a span that has no days this year gets a warning" with scenarios {
-  with_order("The Lord be with you.\n", () => {
-    write_file(
-      "c/calendar.txt",
-      """
-          [Seasons]
-          School year: first Sunday in September to first Saturday in September
-          Year B: January 1 to Sunday after December 25
-          Epiphany: January 6 to February 2
-          Lent: 46 days before Easter to 1 day before Easter
-          Mission: 2026-03-01 to 2026-03-10
-          New Year: every Sunday from January 4 to January 5
-          """,
-    )
+  church = Church {
+    calendar: """
+      [Seasons]
+      School year: first Sunday in September to first Saturday in September
+      Year B: January 1 to Sunday after December 25
+      Epiphany: January 6 to February 2
+      Lent: 46 days before Easter to 1 day before Easter
+      Mission: 2026-03-01 to 2026-03-10
+      New Year: every Sunday from January 4 to January 5
+      """,
+    order: "The Lord be with you.\n",
+  }
+
+  with_church(church, () => {
     expect run_command("c morning 2027-01-10") == CommandResult {
       stdout: """
         ---------- page 1 of 1 ----------
@@ -1419,18 +1369,21 @@ test "a span that has no days this year gets a warning" with scenarios {
 }
 
 test "a heading gets its warning if the slot or condition under it prints nothing" with scenarios {
-  order = """
-    # Hymn 345
-    @optional Hymn 345
-    # The Creed, BCP 358
-    @if weekday is Monday
-    I believe.
-    @end
-    # Psalm 117
-    # Laudate Dominum
-    O praise the Lord.
-    """
-  with_order(order, () => {
+  church = Church {
+    order: """
+      # Hymn 345
+      @optional Hymn 345
+      # The Creed, BCP 358
+      @if weekday is Monday
+      I believe.
+      @end
+      # Psalm 117
+      # Laudate Dominum
+      O praise the Lord.
+      """,
+  }
+
+  with_church(church, () => {
     write_file("c/books.txt", "BCP\n")
     expect run_command("c morning 2027-01-10") == CommandResult {
       stdout: """
@@ -1469,7 +1422,8 @@ test "a heading gets its warning if the slot or condition under it prints nothin
 }
 
 test "a direction mark is kept before a square bracket" with scenarios {
-  with_order("\u{200e}[שמע] Hear, O Israel\n> \u{200f}[Cantor] ברכו את\n", () => {
+  church = Church { order: "\u{200e}[שמע] Hear, O Israel\n> \u{200f}[Cantor] ברכו את\n" }
+  with_church(church, () => {
     expect run_command("c morning 2027-01-10") == CommandResult {
       stdout: """
         ---------- page 1 of 1 ----------
