@@ -19,6 +19,24 @@ fn with_church(church: Church, scene: fn()) {
   )
 }
 
+// What a run gives if it previews these pages, and a note that has the rest.
+fn previewed(
+  pages: Str,
+  date: Str = "Sunday, January 10, 2027",
+  season: Str = "none",
+  day: Str = "none",
+  warnings: [Str] = [],
+  reasons: Str? = none,
+) -> CommandResult {
+  var note = "Why each text was chosen\nmorning, {date}\n\nSeason: {season}\nSpecial day: {day}\n"
+  for warning in warnings { note.add("\nWarning: {warning}\n") }
+  if reasons is some(given) { note.add("\n{given}\n") }
+  CommandResult {
+    stdout: "{pages}\n\n{note}",
+    stderr: warnings.map(warning => "booklet: warning: {warning}\n").join(""),
+  }
+}
+
 test "the pages and the note are previewed" with scenarios {
   with_church(Church { ..parish, texts: "" }, () => {
     write_file("c/texts/common.TXT", parish.texts)
@@ -218,43 +236,38 @@ test "a hymn's title ends the page before, if it doesn't fit with the verse and 
   }
 
   with_church(church, () => {
-    expect run_command("c morning 2027-01-10 --size 30") == CommandResult {
-      stdout: """
-        ---------- page 1 of 2 ----------
-          The Lord be with you.
-        > And with thy spirit.
+    expect run_command("c morning 2027-01-10 --size 30")
+      == previewed(
+        pages: """
+          ---------- page 1 of 2 ----------
+            The Lord be with you.
+          > And with thy spirit.
 
-        # We Plough the Fields
-        ---------- page 2 of 2 ----------
-        > We plough the fields, and scatter
-        > The good seed on the land,
-        > But it is fed and watered
-        > By God's almighty hand;
-        > He sends the snow in winter,
-        > The warmth to swell the grain,
-        > The breezes and the sunshine,
-        > And soft refreshing rain.
+          # We Plough the Fields
+          ---------- page 2 of 2 ----------
+          > We plough the fields, and scatter
+          > The good seed on the land,
+          > But it is fed and watered
+          > By God's almighty hand;
+          > He sends the snow in winter,
+          > The warmth to swell the grain,
+          > The breezes and the sunshine,
+          > And soft refreshing rain.
 
-        > All good gifts around us
-        > Are sent from heaven above;
-        > Then thank the Lord, O thank the
-        >   Lord,
-        > For all his love.
+          > All good gifts around us
+          > Are sent from heaven above;
+          > Then thank the Lord, O thank the
+          >   Lord,
+          > For all his love.
+          """,
+        reasons: """
+          orders/morning.txt:4: @refrain All good gifts
+            Used "All good gifts", from texts/a.txt:1.
 
-        Why each text was chosen
-        morning, Sunday, January 10, 2027
-
-        Season: none
-        Special day: none
-
-        orders/morning.txt:4: @refrain All good gifts
-          Used "All good gifts", from texts/a.txt:1.
-
-        orders/morning.txt:4: @refrain All good gifts
-          The refrain is written out after 1 verse.
-
-        """,
-    }
+          orders/morning.txt:4: @refrain All good gifts
+            The refrain is written out after 1 verse.
+          """,
+      )
   })
 }
 
@@ -273,34 +286,29 @@ test "an instruction that fits goes with the verse and refrain" with scenarios {
   }
 
   with_church(church, () => {
-    expect run_command("c morning 2027-01-10 --size 48") == CommandResult {
-      stdout: """
-        ---------- page 1 of 2 ----------
-        # The Hymn
-        ---------- page 2 of 2 ----------
-        ! All sing.
+    expect run_command("c morning 2027-01-10 --size 48")
+      == previewed(
+        pages: """
+          ---------- page 1 of 2 ----------
+          # The Hymn
+          ---------- page 2 of 2 ----------
+          ! All sing.
 
-        > The strife is o'er,
-        > The battle done,
-        > The victory won.
+          > The strife is o'er,
+          > The battle done,
+          > The victory won.
 
-        > Alleluia,
-        > Alleluia!
+          > Alleluia,
+          > Alleluia!
+          """,
+        reasons: """
+          orders/morning.txt:3: @refrain Alleluia
+            Used "Alleluia", from texts/a.txt:1.
 
-        Why each text was chosen
-        morning, Sunday, January 10, 2027
-
-        Season: none
-        Special day: none
-
-        orders/morning.txt:3: @refrain Alleluia
-          Used "Alleluia", from texts/a.txt:1.
-
-        orders/morning.txt:3: @refrain Alleluia
-          The refrain is written out after 1 verse.
-
-        """,
-    }
+          orders/morning.txt:3: @refrain Alleluia
+            The refrain is written out after 1 verse.
+          """,
+      )
   })
 }
 
@@ -319,34 +327,29 @@ test "a verse stays with its spoken prompt, if the refrain doesn't fit too" with
   }
 
   with_church(church, () => {
-    expect run_command("c morning 2027-01-10 --size 48") == CommandResult {
-      stdout: """
-        ---------- page 1 of 2 ----------
-          Christ is risen.
-          Let us sing.
-        > The strife is o'er,
-        > The battle done,
-        > The victory won.
+    expect run_command("c morning 2027-01-10 --size 48")
+      == previewed(
+        pages: """
+          ---------- page 1 of 2 ----------
+            Christ is risen.
+            Let us sing.
+          > The strife is o'er,
+          > The battle done,
+          > The victory won.
 
-        > Alleluia,
-        > Alleluia,
-        ---------- page 2 of 2 ----------
-        > Alleluia!
+          > Alleluia,
+          > Alleluia,
+          ---------- page 2 of 2 ----------
+          > Alleluia!
+          """,
+        reasons: """
+          orders/morning.txt:3: @refrain Alleluia
+            Used "Alleluia", from texts/a.txt:1.
 
-        Why each text was chosen
-        morning, Sunday, January 10, 2027
-
-        Season: none
-        Special day: none
-
-        orders/morning.txt:3: @refrain Alleluia
-          Used "Alleluia", from texts/a.txt:1.
-
-        orders/morning.txt:3: @refrain Alleluia
-          The refrain is written out after 1 verse.
-
-        """,
-    }
+          orders/morning.txt:3: @refrain Alleluia
+            The refrain is written out after 1 verse.
+          """,
+      )
   })
 }
 
@@ -367,35 +370,24 @@ test "a reference to one of the congregation's books gets a warning" with scenar
 
   with_church(church, () => {
     write_file("c/books.txt", "// Ours\nBCP\n\nHymnal 1982\n")
-    expect run_command("c morning 2027-01-10") == CommandResult {
-      stdout: """
-        ---------- page 1 of 1 ----------
-        # The Grace (BCP 102)
-          The grace of our Lord be with us all.
+    expect run_command("c morning 2027-01-10")
+      == previewed(
+        pages: """
+          ---------- page 1 of 1 ----------
+          # The Grace (BCP 102)
+            The grace of our Lord be with us all.
 
-          The Creed, bcp 358
+            The Creed, bcp 358
 
-        ! Hymnal 1982, #390
+          ! Hymnal 1982, #390
 
-          Our words are from the BCP and the Hymnal 1982.
-
-        Why each text was chosen
-        morning, Sunday, January 10, 2027
-
-        Season: none
-        Special day: none
-
-        Warning: orders/morning.txt:4: this may leave the reader to look something up: The Creed, bcp 358
-
-        Warning: orders/morning.txt:6: this may leave the reader to look something up: Hymnal 1982, #390
-
-        """,
-      stderr: """
-        booklet: warning: orders/morning.txt:4: this may leave the reader to look something up: The Creed, bcp 358
-        booklet: warning: orders/morning.txt:6: this may leave the reader to look something up: Hymnal 1982, #390
-
-        """,
-    }
+            Our words are from the BCP and the Hymnal 1982.
+          """,
+        warnings: [
+          "orders/morning.txt:4: this may leave the reader to look something up: The Creed, bcp 358",
+          "orders/morning.txt:6: this may leave the reader to look something up: Hymnal 1982, #390",
+        ],
+      )
   })
 }
 
@@ -423,34 +415,25 @@ test "an instruction that stands in for a psalm gets a warning" with scenarios {
   }
 
   with_church(church, () => {
-    expect run_command("c morning 2027-01-10") == CommandResult {
-      stdout: """
-        ---------- page 1 of 1 ----------
-        # The Sentence
-          The Lord is in his holy temple.
+    expect run_command("c morning 2027-01-10")
+      == previewed(
+        pages: """
+          ---------- page 1 of 1 ----------
+          # The Sentence
+            The Lord is in his holy temple.
 
-        ! Psalm 11:4
+          ! Psalm 11:4
 
-        # The Psalm
-        ! Psalm 23
+          # The Psalm
+          ! Psalm 23
 
-        # The Creed
-          BCP 358
-
-        Why each text was chosen
-        morning, Sunday, January 10, 2027
-
-        Season: none
-        Special day: none
-
-        Warning: orders/morning.txt:5: this may leave the reader to look something up: Psalm 23
-
-        """,
-      stderr: """
-        booklet: warning: orders/morning.txt:5: this may leave the reader to look something up: Psalm 23
-
-        """,
-    }
+          # The Creed
+            BCP 358
+          """,
+        warnings: [
+          "orders/morning.txt:5: this may leave the reader to look something up: Psalm 23",
+        ],
+      )
   })
 }
 
@@ -476,29 +459,21 @@ test "a misnamed text gets a warning" with scenarios {
   with_church(misnamed_collect, () => {
     write_file("c/orders/evening.txt", "@use Collect for \{weekday} | Collect for Peace\n")
     write_file("c/orders/draft.txt", "@if season is\n")
-    expect run_command("c morning 2027-11-30") == CommandResult {
-      stdout: """
-        ---------- page 1 of 1 ----------
-          Join us together in unity.
-
-        Why each text was chosen
-        morning, Tuesday, November 30, 2027
-
-        Season: none
-        Special day: Saint Andrew (rank 1, Holy days)
-
-        Warning: texts/a.txt:1: no slot can name this text: Collect for St Andrew
-
-        orders/morning.txt:1: @use Collect for \{day} | Collect for \{kind}
-          "Collect for Saint Andrew" isn't supplied.
-          Used "Collect for Apostles", from texts/a.txt:3.
-
-        """,
-      stderr: """
-        booklet: warning: texts/a.txt:1: no slot can name this text: Collect for St Andrew
-
-        """,
-    }
+    expect run_command("c morning 2027-11-30")
+      == previewed(
+        pages: """
+          ---------- page 1 of 1 ----------
+            Join us together in unity.
+          """,
+        date: "Tuesday, November 30, 2027",
+        day: "Saint Andrew (rank 1, Holy days)",
+        warnings: ["texts/a.txt:1: no slot can name this text: Collect for St Andrew"],
+        reasons: """
+          orders/morning.txt:1: @use Collect for \{day} | Collect for \{kind}
+            "Collect for Saint Andrew" isn't supplied.
+            Used "Collect for Apostles", from texts/a.txt:3.
+          """,
+      )
   })
 }
 
@@ -506,22 +481,19 @@ test "a misnamed text gets no warning if no name like it was passed over" with s
   church = Church { ..misnamed_collect, order: `@use Collect for {kind} | Collect for {day}` }
   with_church(church, () => {
     write_file("c/orders/evening.txt", "@use Collect for \{weekday} | Collect for Peace\n")
-    expect run_command("c morning 2027-11-30") == CommandResult {
-      stdout: """
-        ---------- page 1 of 1 ----------
-          Join us together in unity.
-
-        Why each text was chosen
-        morning, Tuesday, November 30, 2027
-
-        Season: none
-        Special day: Saint Andrew (rank 1, Holy days)
-
-        orders/morning.txt:1: @use Collect for \{kind} | Collect for \{day}
-          Used "Collect for Apostles", from texts/a.txt:3.
-
-        """,
-    }
+    expect run_command("c morning 2027-11-30")
+      == previewed(
+        pages: """
+          ---------- page 1 of 1 ----------
+            Join us together in unity.
+          """,
+        date: "Tuesday, November 30, 2027",
+        day: "Saint Andrew (rank 1, Holy days)",
+        reasons: """
+          orders/morning.txt:1: @use Collect for \{kind} | Collect for \{day}
+            Used "Collect for Apostles", from texts/a.txt:3.
+          """,
+      )
   })
 }
 
@@ -585,39 +557,34 @@ test "a hymn's cited verses are printed with its title and its refrain" with sce
   }
 
   with_church(church, () => {
-    expect run_command("c morning 2027-01-10") == CommandResult {
-      stdout: """
-        ---------- page 1 of 1 ----------
-        # We Plough the Fields
-          We plough the fields, and scatter
-          The good seed on the land.
-        > All good gifts around us
-        > Are sent from heaven above.
+    expect run_command("c morning 2027-01-10")
+      == previewed(
+        pages: """
+          ---------- page 1 of 1 ----------
+          # We Plough the Fields
+            We plough the fields, and scatter
+            The good seed on the land.
+          > All good gifts around us
+          > Are sent from heaven above.
 
-          We thank thee then, O Father,
-          For all things bright and good.
-        > All good gifts around us
-        > Are sent from heaven above.
+            We thank thee then, O Father,
+            For all things bright and good.
+          > All good gifts around us
+          > Are sent from heaven above.
 
-        ! Please be seated.
+          ! Please be seated.
+          """,
+        reasons: """
+          orders/morning.txt:1: @use We Plough: 1, 3
+            Used verses 1, 3 of "We Plough", from texts/a.txt:1.
 
-        Why each text was chosen
-        morning, Sunday, January 10, 2027
+              texts/a.txt:3: @refrain Good gifts
+                Used "Good gifts", from texts/a.txt:17.
 
-        Season: none
-        Special day: none
-
-        orders/morning.txt:1: @use We Plough: 1, 3
-          Used verses 1, 3 of "We Plough", from texts/a.txt:1.
-
-            texts/a.txt:3: @refrain Good gifts
-              Used "Good gifts", from texts/a.txt:17.
-
-            texts/a.txt:3: @refrain Good gifts
-              The refrain is written out after 2 verses.
-
-        """,
-    }
+              texts/a.txt:3: @refrain Good gifts
+                The refrain is written out after 2 verses.
+          """,
+      )
   })
 }
 
@@ -647,28 +614,23 @@ test "cited verses keep the paragraphs that they have in the whole text" with sc
   }
 
   with_church(church, () => {
-    expect run_command("c morning 2027-01-10") == CommandResult {
-      stdout: """
-        ---------- page 1 of 1 ----------
-          In the beginning was the Word.
-          All things were made by him.
+    expect run_command("c morning 2027-01-10")
+      == previewed(
+        pages: """
+          ---------- page 1 of 1 ----------
+            In the beginning was the Word.
+            All things were made by him.
 
-          There was a man sent from God.
+            There was a man sent from God.
 
-          Here endeth the lesson.
-        > Thanks be to God.
-
-        Why each text was chosen
-        morning, Sunday, January 10, 2027
-
-        Season: none
-        Special day: none
-
-        orders/morning.txt:1: @use John 1:1, 3, 6
-          Used verses 1, 3, 6 of "John 1", from texts/a.txt:1.
-
-        """,
-    }
+            Here endeth the lesson.
+          > Thanks be to God.
+          """,
+        reasons: """
+          orders/morning.txt:1: @use John 1:1, 3, 6
+            Used verses 1, 3, 6 of "John 1", from texts/a.txt:1.
+          """,
+      )
   })
 }
 
@@ -696,27 +658,23 @@ test "parts of verses are cited from a fallback that has a blank" with scenarios
   }
 
   with_church(church, () => {
-    expect run_command("c morning 2027-01-10") == CommandResult {
-      stdout: """
-        ---------- page 1 of 1 ----------
-          O give thanks unto the Lord;
-        > make known his deeds among the people.
+    expect run_command("c morning 2027-01-10")
+      == previewed(
+        pages: """
+          ---------- page 1 of 1 ----------
+            O give thanks unto the Lord;
+          > make known his deeds among the people.
 
-          Sing unto him, sing psalms unto him:
-        > Praise ye the Lord.
-
-        Why each text was chosen
-        morning, Sunday, January 10, 2027
-
-        Season: Epiphany
-        Special day: none
-
-        orders/morning.txt:1: @use Psalm 72:1-7 | Psalm for \{season}:1–2a, 45b
-          "Psalm 72:1-7" isn't supplied.
-          Used verses 1–2a, 45b of "Psalm for Epiphany", from texts/a.txt:1.
-
-        """,
-    }
+            Sing unto him, sing psalms unto him:
+          > Praise ye the Lord.
+          """,
+        season: "Epiphany",
+        reasons: """
+          orders/morning.txt:1: @use Psalm 72:1-7 | Psalm for \{season}:1–2a, 45b
+            "Psalm 72:1-7" isn't supplied.
+            Used verses 1–2a, 45b of "Psalm for Epiphany", from texts/a.txt:1.
+          """,
+      )
   })
 }
 
@@ -735,33 +693,28 @@ test "a text that's supplied under the whole name is used in place of a verse" w
   }
 
   with_church(church, () => {
-    expect run_command("c morning 2027-01-10") == CommandResult {
-      stdout: """
-        ---------- page 1 of 1 ----------
-          So God loved the world.
+    expect run_command("c morning 2027-01-10")
+      == previewed(
+        pages: """
+          ---------- page 1 of 1 ----------
+            So God loved the world.
 
-          For God sent not his Son to condemn.
+            For God sent not his Son to condemn.
 
-          For God so loved the world.
-          For God sent not his Son to condemn.
+            For God so loved the world.
+            For God sent not his Son to condemn.
+          """,
+        reasons: """
+          orders/morning.txt:1: @use John 3:16
+            Used "John 3:16", from texts/a.txt:6.
 
-        Why each text was chosen
-        morning, Sunday, January 10, 2027
+          orders/morning.txt:2: @use John 3:17
+            Used verse 17 of "John 3", from texts/a.txt:1.
 
-        Season: none
-        Special day: none
-
-        orders/morning.txt:1: @use John 3:16
-          Used "John 3:16", from texts/a.txt:6.
-
-        orders/morning.txt:2: @use John 3:17
-          Used verse 17 of "John 3", from texts/a.txt:1.
-
-        orders/morning.txt:3: @use John 3
-          Used "John 3", from texts/a.txt:1.
-
-        """,
-    }
+          orders/morning.txt:3: @use John 3
+            Used "John 3", from texts/a.txt:1.
+          """,
+      )
   })
 }
 
@@ -841,188 +794,89 @@ test "an antiphon can come from its psalm" with scenarios {
   }
 
   with_church(church, () => {
-    expect run_command("c morning 2027-01-10") == CommandResult {
-      stdout: """
-        ---------- page 1 of 1 ----------
-        # Psalm 8
-          When I consider thy heavens,
-        > O Lord, how excellent is thy name!
+    expect run_command("c morning 2027-01-10")
+      == previewed(
+        pages: """
+          ---------- page 1 of 1 ----------
+          # Psalm 8
+            When I consider thy heavens,
+          > O Lord, how excellent is thy name!
 
-          What is man, that thou art mindful of him?
-        > O Lord, how excellent is thy name!
+            What is man, that thou art mindful of him?
+          > O Lord, how excellent is thy name!
+          """,
+        reasons: """
+          orders/morning.txt:1: @refrain Psalm 8:1
+            Used verse 1 of "Psalm 8", from texts/a.txt:1.
 
-        Why each text was chosen
-        morning, Sunday, January 10, 2027
+          orders/morning.txt:2: @use Psalm 8:3-4
+            Used verses 3-4 of "Psalm 8", from texts/a.txt:1.
 
-        Season: none
-        Special day: none
-
-        orders/morning.txt:1: @refrain Psalm 8:1
-          Used verse 1 of "Psalm 8", from texts/a.txt:1.
-
-        orders/morning.txt:2: @use Psalm 8:3-4
-          Used verses 3-4 of "Psalm 8", from texts/a.txt:1.
-
-        orders/morning.txt:1: @refrain Psalm 8:1
-          The refrain is written out after 2 verses.
-
-        """,
-    }
+          orders/morning.txt:1: @refrain Psalm 8:1
+            The refrain is written out after 2 verses.
+          """,
+      )
   })
 }
 
 const greeting = "The Lord be with you.\n> And also with you.\n"
 
-const litany = [
+// These are typed just as they're previewed.
+const petitions = [
   "the Church", "the world", "our town", "the sick", "the lonely", "the poor", "our homes",
   "the dying",
-]
-  .map(whom => "For {whom}, let us pray.\n> Lord, have mercy.\n\n")
-  .join("")
+].map(whom => "  For {whom}, let us pray.\n> Lord, have mercy.")
+
+const litany = petitions.join("\n\n")
 
 test "a dated booklet of one page says so at its foot" with scenarios {
   with_church(Church { order: greeting }, () => {
-    expect run_command("c morning 2027-01-10 --dated") == CommandResult {
-      stdout: """
-        ---------- page 1 of 1 ----------
-          The Lord be with you.
-        > And also with you.
-        = Sunday, January 10, 2027, page 1 of 1
-
-        Why each text was chosen
-        morning, Sunday, January 10, 2027
-
-        Season: none
-        Special day: none
-
-        """,
-    }
+    expect run_command("c morning 2027-01-10 --dated") == previewed(pages: """
+      ---------- page 1 of 1 ----------
+        The Lord be with you.
+      > And also with you.
+      = Sunday, January 10, 2027, page 1 of 1
+      """)
   })
 }
 
 test "each dated foot comes straight after its page's last line, even a blank one" with scenarios {
   with_church(Church { order: litany }, () => {
-    expect run_command("c morning 2027-01-10 --dated") == CommandResult {
-      stdout: """
-        ---------- page 1 of 2 ----------
-          For the Church, let us pray.
-        > Lord, have mercy.
+    expect run_command("c morning 2027-01-10 --dated") == previewed(pages: """
+      ---------- page 1 of 2 ----------
+      {petitions[..7].join("\n\n")}
 
-          For the world, let us pray.
-        > Lord, have mercy.
-
-          For our town, let us pray.
-        > Lord, have mercy.
-
-          For the sick, let us pray.
-        > Lord, have mercy.
-
-          For the lonely, let us pray.
-        > Lord, have mercy.
-
-          For the poor, let us pray.
-        > Lord, have mercy.
-
-          For our homes, let us pray.
-        > Lord, have mercy.
-
-        = Sunday, January 10, 2027, page 1 of 2
-        ---------- page 2 of 2 ----------
-          For the dying, let us pray.
-        > Lord, have mercy.
-        = Sunday, January 10, 2027, page 2 of 2
-
-        Why each text was chosen
-        morning, Sunday, January 10, 2027
-
-        Season: none
-        Special day: none
-
-        """,
-    }
+      = Sunday, January 10, 2027, page 1 of 2
+      ---------- page 2 of 2 ----------
+      {petitions[7]}
+      = Sunday, January 10, 2027, page 2 of 2
+      """)
   })
 }
 
 test "without --dated, the preview has no foot" with scenarios {
   with_church(Church { order: litany }, () => {
-    expect run_command("c morning 2027-01-10") == CommandResult {
-      stdout: """
-        ---------- page 1 of 2 ----------
-          For the Church, let us pray.
-        > Lord, have mercy.
+    expect run_command("c morning 2027-01-10") == previewed(pages: """
+      ---------- page 1 of 2 ----------
+      {petitions[..7].join("\n\n")}
 
-          For the world, let us pray.
-        > Lord, have mercy.
-
-          For our town, let us pray.
-        > Lord, have mercy.
-
-          For the sick, let us pray.
-        > Lord, have mercy.
-
-          For the lonely, let us pray.
-        > Lord, have mercy.
-
-          For the poor, let us pray.
-        > Lord, have mercy.
-
-          For our homes, let us pray.
-        > Lord, have mercy.
-
-        ---------- page 2 of 2 ----------
-          For the dying, let us pray.
-        > Lord, have mercy.
-
-        Why each text was chosen
-        morning, Sunday, January 10, 2027
-
-        Season: none
-        Special day: none
-
-        """,
-    }
+      ---------- page 2 of 2 ----------
+      {petitions[7]}
+      """)
   })
 }
 
 test "the foot has the date as @show writes it" with scenarios {
   with_church(Church { order: "@show \{long date}\n{litany}" }, () => {
-    expect run_command("c morning 2028-02-29 --dated --size 16 --paper a4") == CommandResult {
-      stdout: """
+    expect run_command("c morning 2028-02-29 --dated --size 16 --paper a4") == previewed(
+      pages: """
         ---------- page 1 of 1 ----------
         # Tuesday, February 29, 2028
-          For the Church, let us pray.
-        > Lord, have mercy.
-
-          For the world, let us pray.
-        > Lord, have mercy.
-
-          For our town, let us pray.
-        > Lord, have mercy.
-
-          For the sick, let us pray.
-        > Lord, have mercy.
-
-          For the lonely, let us pray.
-        > Lord, have mercy.
-
-          For the poor, let us pray.
-        > Lord, have mercy.
-
-          For our homes, let us pray.
-        > Lord, have mercy.
-
-          For the dying, let us pray.
-        > Lord, have mercy.
+        {petitions.join("\n\n")}
         = Tuesday, February 29, 2028, page 1 of 1
-
-        Why each text was chosen
-        morning, Tuesday, February 29, 2028
-
-        Season: none
-        Special day: none
-
         """,
-    }
+      date: "Tuesday, February 29, 2028",
+    )
   })
 }
 
@@ -1039,23 +893,19 @@ test "the foot isn't in the note" with scenarios {
   }
 
   with_church(church, () => {
-    expect run_command("c morning 2027-05-02 --dated") == CommandResult {
-      stdout: """
-        ---------- page 1 of 1 ----------
-          His merciful kindness is great toward us.
-        = Sunday, May 2, 2027, page 1 of 1
-
-        Why each text was chosen
-        morning, Sunday, May 2, 2027
-
-        Season: none
-        Special day: none
-
-        orders/morning.txt:1: @use Psalm 117:2
-          Used verse 2 of "Psalm 117", from texts/a.txt:1.
-
-        """,
-    }
+    expect run_command("c morning 2027-05-02 --dated")
+      == previewed(
+        pages: """
+          ---------- page 1 of 1 ----------
+            His merciful kindness is great toward us.
+          = Sunday, May 2, 2027, page 1 of 1
+          """,
+        date: "Sunday, May 2, 2027",
+        reasons: """
+          orders/morning.txt:1: @use Psalm 117:2
+            Used verse 2 of "Psalm 117", from texts/a.txt:1.
+          """,
+      )
   })
 }
 
@@ -1136,42 +986,37 @@ test "a text is found whatever the spaces beside its punctuation, or that punctu
   }
 
   with_church(church, () => {
-    expect run_command("c morning 2027-01-10") == CommandResult {
-      stdout: """
-        ---------- page 1 of 1 ----------
-          Comfort ye.
+    expect run_command("c morning 2027-01-10")
+      == previewed(
+        pages: """
+          ---------- page 1 of 1 ----------
+            Comfort ye.
 
-          Comfort ye.
+            Comfort ye.
 
-          Our Father.
+            Our Father.
 
-          Glory be to God on high.
+            Glory be to God on high.
 
-          The whole text.
+            The whole text.
+          """,
+        reasons: """
+          orders/morning.txt:1: @use Isaiah 40:1 – 11 | Reading
+            Used "Isaiah 40:1-11", from texts/a.txt:1.
 
-        Why each text was chosen
-        morning, Sunday, January 10, 2027
+          orders/morning.txt:2: @use Isaiah 40:1−11 | Reading
+            Used "Isaiah 40:1-11", from texts/a.txt:1.
 
-        Season: none
-        Special day: none
+          orders/morning.txt:3: @use Lord´s Prayer | Reading
+            Used "Lord's Prayer", from texts/a.txt:3.
 
-        orders/morning.txt:1: @use Isaiah 40:1 – 11 | Reading
-          Used "Isaiah 40:1-11", from texts/a.txt:1.
+          orders/morning.txt:4: @use Hymn « Gloria » | Reading
+            Used "Hymn "Gloria"", from texts/a.txt:5.
 
-        orders/morning.txt:2: @use Isaiah 40:1−11 | Reading
-          Used "Isaiah 40:1-11", from texts/a.txt:1.
-
-        orders/morning.txt:3: @use Lord´s Prayer | Reading
-          Used "Lord's Prayer", from texts/a.txt:3.
-
-        orders/morning.txt:4: @use Hymn « Gloria » | Reading
-          Used "Hymn "Gloria"", from texts/a.txt:5.
-
-        orders/morning.txt:5: @use John 3: 16 | Reading
-          Used "John 3:16", from texts/a.txt:10.
-
-        """,
-    }
+          orders/morning.txt:5: @use John 3: 16 | Reading
+            Used "John 3:16", from texts/a.txt:10.
+          """,
+      )
   })
 }
 
@@ -1198,34 +1043,29 @@ test "a text is found in Turkish or Greek capitals, but other accents and spaces
   }
 
   with_church(church, () => {
-    expect run_command("c morning 2027-01-10") == CommandResult {
-      stdout: """
-        ---------- page 1 of 1 ----------
-          One.
+    expect run_command("c morning 2027-01-10")
+      == previewed(
+        pages: """
+          ---------- page 1 of 1 ----------
+            One.
 
-          Two.
+            Two.
 
-          Another text.
+            Another text.
+          """,
+        reasons: """
+          orders/morning.txt:1: @use İLAHİ | Other
+            Used "İlahi", from texts/a.txt:1.
 
-        Why each text was chosen
-        morning, Sunday, January 10, 2027
+          orders/morning.txt:2: @use ΨΑΛΜΟΣ | Other
+            Used "Ψαλμός", from texts/a.txt:3.
 
-        Season: none
-        Special day: none
-
-        orders/morning.txt:1: @use İLAHİ | Other
-          Used "İlahi", from texts/a.txt:1.
-
-        orders/morning.txt:2: @use ΨΑΛΜΟΣ | Other
-          Used "Ψαλμός", from texts/a.txt:3.
-
-        orders/morning.txt:3: @use Cantico | Psalm23 | Other
-          "Cantico" isn't supplied.
-          "Psalm23" isn't supplied.
-          Used "Other", from texts/a.txt:9.
-
-        """,
-    }
+          orders/morning.txt:3: @use Cantico | Psalm23 | Other
+            "Cantico" isn't supplied.
+            "Psalm23" isn't supplied.
+            Used "Other", from texts/a.txt:9.
+          """,
+      )
   })
 }
 
@@ -1243,25 +1083,21 @@ test "the ranking, a condition and a blank match names as a slot does" with scen
   }
 
   with_church(church, () => {
-    expect run_command("c morning 2027-01-10") == CommandResult {
-      stdout: """
-        ---------- page 1 of 1 ----------
-          Keep us in the faith.
+    expect run_command("c morning 2027-01-10")
+      == previewed(
+        pages: """
+          ---------- page 1 of 1 ----------
+            Keep us in the faith.
+          """,
+        day: "St. Paul (rank 1, Holy days)",
+        reasons: """
+          orders/morning.txt:1: @if day is St.Paul
+            Followed, as the day is St. Paul.
 
-        Why each text was chosen
-        morning, Sunday, January 10, 2027
-
-        Season: none
-        Special day: St. Paul (rank 1, Holy days)
-
-        orders/morning.txt:1: @if day is St.Paul
-          Followed, as the day is St. Paul.
-
-        orders/morning.txt:2: @use Collect for \{day} | Collect
-          Used "Collect for St.Paul", from texts/a.txt:1.
-
-        """,
-    }
+          orders/morning.txt:2: @use Collect for \{day} | Collect
+            Used "Collect for St.Paul", from texts/a.txt:1.
+          """,
+      )
   })
 }
 
@@ -1298,33 +1134,28 @@ test "the petitions around an optional one that isn't supplied each get their re
   }
 
   with_church(church, () => {
-    expect run_command("c morning 2027-01-10") == CommandResult {
-      stdout: """
-        ---------- page 1 of 1 ----------
-          For the church,
-        > Lord, have mercy.
+    expect run_command("c morning 2027-01-10")
+      == previewed(
+        pages: """
+          ---------- page 1 of 1 ----------
+            For the church,
+          > Lord, have mercy.
 
-          For the sick,
-        > Lord, have mercy.
+            For the sick,
+          > Lord, have mercy.
+          """,
+        reasons: """
+          orders/morning.txt:1: @refrain Mercy
+            Used "Mercy", from texts/a.txt:1.
 
-        Why each text was chosen
-        morning, Sunday, January 10, 2027
+          orders/morning.txt:3: @optional Petition for \{weekday}
+            "Petition for Sunday" isn't supplied.
+            Left out, as it's optional.
 
-        Season: none
-        Special day: none
-
-        orders/morning.txt:1: @refrain Mercy
-          Used "Mercy", from texts/a.txt:1.
-
-        orders/morning.txt:3: @optional Petition for \{weekday}
-          "Petition for Sunday" isn't supplied.
-          Left out, as it's optional.
-
-        orders/morning.txt:1: @refrain Mercy
-          The refrain is written out after 2 verses.
-
-        """,
-    }
+          orders/morning.txt:1: @refrain Mercy
+            The refrain is written out after 2 verses.
+          """,
+      )
   })
 }
 
@@ -1343,28 +1174,18 @@ test "a span that has no days this year gets a warning" with scenarios {
   }
 
   with_church(church, () => {
-    expect run_command("c morning 2027-01-10") == CommandResult {
-      stdout: """
-        ---------- page 1 of 1 ----------
-          The Lord be with you.
-
-        Why each text was chosen
-        morning, Sunday, January 10, 2027
-
-        Season: Epiphany
-        Special day: none
-
-        Warning: calendar.txt:2: a span has no days in 2027: School year
-
-        Warning: calendar.txt:3: a span has no days in 2027: Year B
-
-        """,
-      stderr: """
-        booklet: warning: calendar.txt:2: a span has no days in 2027: School year
-        booklet: warning: calendar.txt:3: a span has no days in 2027: Year B
-
-        """,
-    }
+    expect run_command("c morning 2027-01-10")
+      == previewed(
+        pages: """
+          ---------- page 1 of 1 ----------
+            The Lord be with you.
+          """,
+        season: "Epiphany",
+        warnings: [
+          "calendar.txt:2: a span has no days in 2027: School year",
+          "calendar.txt:3: a span has no days in 2027: Year B",
+        ],
+      )
   })
 }
 
@@ -1385,59 +1206,40 @@ test "a heading gets its warning if the slot or condition under it prints nothin
 
   with_church(church, () => {
     write_file("c/books.txt", "BCP\n")
-    expect run_command("c morning 2027-01-10") == CommandResult {
-      stdout: """
-        ---------- page 1 of 1 ----------
-        # Hymn 345
-        # The Creed, BCP 358
-        # Psalm 117
-        # Laudate Dominum
-          O praise the Lord.
+    expect run_command("c morning 2027-01-10")
+      == previewed(
+        pages: """
+          ---------- page 1 of 1 ----------
+          # Hymn 345
+          # The Creed, BCP 358
+          # Psalm 117
+          # Laudate Dominum
+            O praise the Lord.
+          """,
+        warnings: [
+          "orders/morning.txt:1: this may leave the reader to look something up: Hymn 345",
+          "orders/morning.txt:3: this may leave the reader to look something up: The Creed, BCP 358",
+        ],
+        reasons: """
+          orders/morning.txt:2: @optional Hymn 345
+            "Hymn 345" isn't supplied.
+            Left out, as it's optional.
 
-        Why each text was chosen
-        morning, Sunday, January 10, 2027
-
-        Season: none
-        Special day: none
-
-        Warning: orders/morning.txt:1: this may leave the reader to look something up: Hymn 345
-
-        Warning: orders/morning.txt:3: this may leave the reader to look something up: The Creed, BCP 358
-
-        orders/morning.txt:2: @optional Hymn 345
-          "Hymn 345" isn't supplied.
-          Left out, as it's optional.
-
-        orders/morning.txt:4: @if weekday is Monday
-          Skipped, as the weekday is Sunday.
-
-        """,
-      stderr: """
-        booklet: warning: orders/morning.txt:1: this may leave the reader to look something up: Hymn 345
-        booklet: warning: orders/morning.txt:3: this may leave the reader to look something up: The Creed, BCP 358
-
-        """,
-    }
+          orders/morning.txt:4: @if weekday is Monday
+            Skipped, as the weekday is Sunday.
+          """,
+      )
   })
 }
 
 test "a direction mark is kept before a square bracket" with scenarios {
   church = Church { order: "\u{200e}[שמע] Hear, O Israel\n> \u{200f}[Cantor] ברכו את\n" }
   with_church(church, () => {
-    expect run_command("c morning 2027-01-10") == CommandResult {
-      stdout: """
-        ---------- page 1 of 1 ----------
-          \u{200e}[שמע] Hear, O Israel
-        > \u{200f}[Cantor] ברכו את
-
-        Why each text was chosen
-        morning, Sunday, January 10, 2027
-
-        Season: none
-        Special day: none
-
-        """,
-    }
+    expect run_command("c morning 2027-01-10") == previewed(pages: """
+      ---------- page 1 of 1 ----------
+        \u{200e}[שמע] Hear, O Israel
+      > \u{200f}[Cantor] ברכו את
+      """)
 
     expect run_command("c morning 2027-01-10 --out out").exit_code == 0
     html = read_file("out/2027-01-10-morning.html") else panic("it was saved")
