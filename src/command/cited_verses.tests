@@ -291,3 +291,37 @@ test "an antiphon can come from its psalm" with scenarios {
       )
   })
 }
+
+test "a verse has the heading below its mark, and a backslash prints a line that looks marked"
+    with scenarios {
+  church = Church {
+    order: "// For the choir only\n@use Psalm 119:9\n\\//Cristo vive//\n\\# 12\n",
+    texts: """
+      @text Psalm 119
+      @verse 1
+      # Aleph
+      Blessed are the undefiled.
+      @verse 9
+      # Beth
+      Wherewithal shall a young man cleanse his way?
+      """,
+  }
+
+  with_church(church, () => {
+    expect run_command("c morning 2027-01-10")
+      == previewed(
+        pages: """
+          ---------- page 1 of 1 ----------
+          # Beth
+            Wherewithal shall a young man cleanse his way?
+
+            //Cristo vive//
+            # 12
+          """,
+        reasons: """
+          orders/morning.txt:2: @use Psalm 119:9
+            Used verse 9 of "Psalm 119", from texts/a.txt:1.
+          """,
+      )
+  })
+}

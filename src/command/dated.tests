@@ -125,13 +125,12 @@ test "a mistake stops a dated booklet, and --dated takes no value" with scenario
 test "a foot that's wider than the page wraps, in the preview and the HTML" with scenarios {
   with_church(Church { order: greeting }, () => {
     command = "c morning 2027-01-10 --dated --size 36"
-    expect run_command(command).stdout.starts_with("""
+    expect run_command(command) == previewed(pages: """
       ---------- page 1 of 1 ----------
         The Lord be with you.
       > And also with you.
       = Sunday, January 10, 2027,
       = page 1 of 1
-
       """)
 
     expect run_command("{command} --out out").exit_code == 0

@@ -58,3 +58,13 @@ test "the petitions around an optional one that isn't supplied each get their re
       )
   })
 }
+
+test "texts that use each other stop the booklet" with scenarios {
+  texts = "@text Litany\nLet us pray.\n@use Kyrie\n@text Kyrie\nLord, have mercy.\n@use Litany\n"
+  with_church(Church { order: "@use Litany\n", texts }, () => {
+    expect run_command("c morning 2027-01-10") == CommandResult {
+      exit_code: 1,
+      stderr: "booklet: texts/a.txt:6: a text uses itself: Litany > Kyrie > Litany\n",
+    }
+  })
+}

@@ -192,6 +192,46 @@ test "an instruction that stands in for a psalm gets a warning" with scenarios {
   })
 }
 
+test "a @show that doesn't apply leaves a heading bare, but a conditional subtitle doesn't"
+    with scenarios {
+  church = Church {
+    order: """
+      # Hymn 345
+      @show \{day}
+      # Psalm 117
+      @if weekday is Sunday
+      # Laudate Dominum
+      @end
+      @use ΩΔΗ | ΩΙΔΗ
+      """,
+    texts: "@text ᾠδή\nO praise the Lord.\n",
+  }
+
+  with_church(church, () => {
+    expect run_command("c morning 2027-01-10")
+      == previewed(
+        pages: """
+          ---------- page 1 of 1 ----------
+          # Hymn 345
+          # Psalm 117
+          # Laudate Dominum
+            O praise the Lord.
+          """,
+        warnings: [
+          "orders/morning.txt:1: this may leave the reader to look something up: Hymn 345",
+        ],
+        reasons: """
+          orders/morning.txt:4: @if weekday is Sunday
+            Followed, as the weekday is Sunday.
+
+          orders/morning.txt:7: @use ΩΔΗ | ΩΙΔΗ
+            "ΩΔΗ" isn't supplied.
+            Used "ᾠδή", from texts/a.txt:1.
+          """,
+      )
+  })
+}
+
 const misnamed_collect = Church {
   calendar: "[Apostles]\nSaint Andrew: November 30\n",
   ranking: "[Holy days]\nSaint Andrew\n",
