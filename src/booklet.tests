@@ -260,7 +260,9 @@ const plain_texts = """
   collect
   """
 
-fn made_from(files: [Text]) -> Text {
+pub const plain_files: List<Text> = [calendar_text, ranking_text, plain_order, plain_texts]
+
+pub fn made_from(files: [Text]) -> Text {
   church = Church { calendar: files[0], ranking: files[1], order: files[2], texts: files[3] }
   visible(make(church.sources(), fixtures.request("2027-03-25")).preview())
 }
@@ -287,22 +289,11 @@ table Unseen      | text: Str {
 test "what can't be seen at the start of a line never changes the booklet" (
   changes: List<(u8, u8, Unseen)>,
 ) {
-  plain: List<Text> = [calendar_text, ranking_text, plain_order, plain_texts]
-  var files = plain.map(file => file.lines().map(line => "{line}"))
+  var files = plain_files.map(file => file.lines().map(line => "{line}"))
   for (file, line, unseen) in changes {
     edit lines = files[Int(file) % files.size]
     lines[Int(line) % lines.size].insert(0, unseen.text)
   }
 
-  expect made_from(files.map(lines => lines.join("\n"))) == made_from(plain)
-}
-
-test "a word processor's punctuation never changes which text is chosen" {
-  plain: List<Text> = [calendar_text, ranking_text, plain_order, plain_texts]
-  var files = copy plain, at = each(2, 3)
-  files[at] = files[at]
-    .replace("-", each("\u{2010}", "\u{2011}", "\u{2012}", "–", "—"))
-    .replace("'", each("‘", "’", "ʼ"))
-    .replace(`"`, each("“", "”", "„"))
-  expect made_from(files) == made_from(plain)
+  expect made_from(files.map(lines => lines.join("\n"))) == made_from(plain_files)
 }

@@ -1,6 +1,7 @@
 // The books that the congregation cites, such as "BCP".
 import unicode
-import ./source { File, key }
+import ./names { key }
+import ./source { File }
 
 pub type Books { keys: List<Text> }
 

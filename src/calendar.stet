@@ -3,7 +3,8 @@ import time { Date }
 import unicode
 import ./date_phrases
 import ./dates { Span, When }
-import ./source { File, Line, Place, key }
+import ./names { key }
+import ./source { File, Line, Place }
 
 // Level 1 is the highest.
 pub data Rank { level: Size, title: Text }

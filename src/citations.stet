@@ -1,8 +1,9 @@
 // Lists of verses, such as "1-11, 45b", and which lines of a text they take.
 import unicode
+import ./names { key }
 import ./numbering { Label, Numbering }
 import ./script { SuppliedText }
-import ./source { Line, key }
+import ./source { Line }
 
 // Each item has one end or two. They stay text until a text is chosen, since a list that asks for
 // an impossible verse is a mistake only then.

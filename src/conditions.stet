@@ -4,8 +4,9 @@ import unicode
 import ./calendar { Calendar }
 import ./dates { Weekday }
 import ./facts { Fact }
+import ./names { key }
 import ./observance { Occasion }
-import ./source { Line, key }
+import ./source { Line }
 
 pub type Condition { pub readonly fact: Fact, is_negated: Bool, keys: List<Text> }
 

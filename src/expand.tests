@@ -37,12 +37,6 @@ test "indentation isn't kept, even behind a character that can't be seen" {
   expect written("{"\u{200e} \u{200e}".repeat(31)}a") == "{"\u{200e}".repeat(62)}a"
 }
 
-test "a name is the same with any hyphen, dash or quotation marks" {
-  expect written("@use Mid-Lent | C", "@text Mid\u{2011}Lent\nb\n@text C\nc") == "b"
-  expect written("@use Psalm 9:1-8 | C", "@text Psalm 9:1–8\nb\n@text C\nc") == "b"
-  expect written(`@use "Stir up" | C`, "@text “Stir up”\nb\n@text C\nc") == "b"
-}
-
 test "a slot that nothing fills is a mistake, unless it's optional" {
   expect written(`@use For {day} | B`, day: "2027-07-01")
     == `order:1: nothing fills this slot: "For {day}" doesn't apply on this date; "B" isn't supplied`

@@ -2,8 +2,9 @@
 import time { Date }
 import ./citations { Citation }
 import ./dates
+import ./names { key }
 import ./observance { Occasion }
-import ./source { Line, key }
+import ./source { Line }
 
 pub table Fact | word: Str {
   day          | "day"

@@ -111,160 +111,3 @@ test "a command that can't be carried out exits with 2" with scenarios {
     }
   })
 }
-
-test "a text is found whatever the spaces beside its punctuation, or that punctuation's style"
-    with scenarios {
-  church = Church {
-    order: """
-      @use Isaiah 40:1 – 11 | Reading
-      @use Isaiah 40:1−11 | Reading
-      @use Lord´s Prayer | Reading
-      @use Hymn « Gloria » | Reading
-      @use John 3: 16 | Reading
-      """,
-    texts: """
-      @text Isaiah 40:1-11
-      Comfort ye.
-      @text Lord's Prayer
-      Our Father.
-      @text Hymn "Gloria"
-      Glory be to God on high.
-      @text John 3
-      @verse 16
-      The marked verse.
-      @text John 3:16
-      The whole text.
-      @text Reading
-      Another reading.
-      """,
-  }
-
-  with_church(church, () => {
-    expect run_command("c morning 2027-01-10")
-      == previewed(
-        pages: """
-          ---------- page 1 of 1 ----------
-            Comfort ye.
-
-            Comfort ye.
-
-            Our Father.
-
-            Glory be to God on high.
-
-            The whole text.
-          """,
-        reasons: """
-          orders/morning.txt:1: @use Isaiah 40:1 – 11 | Reading
-            Used "Isaiah 40:1-11", from texts/a.txt:1.
-
-          orders/morning.txt:2: @use Isaiah 40:1−11 | Reading
-            Used "Isaiah 40:1-11", from texts/a.txt:1.
-
-          orders/morning.txt:3: @use Lord´s Prayer | Reading
-            Used "Lord's Prayer", from texts/a.txt:3.
-
-          orders/morning.txt:4: @use Hymn « Gloria » | Reading
-            Used "Hymn "Gloria"", from texts/a.txt:5.
-
-          orders/morning.txt:5: @use John 3: 16 | Reading
-            Used "John 3:16", from texts/a.txt:10.
-          """,
-      )
-  })
-}
-
-test "a text is found in Turkish or Greek capitals, but other accents and spaces count"
-    with scenarios {
-  church = Church {
-    order: """
-      @use İLAHİ | Other
-      @use ΨΑΛΜΟΣ | Other
-      @use Cantico | Psalm23 | Other
-      """,
-    texts: """
-      @text İlahi
-      One.
-      @text Ψαλμός
-      Two.
-      @text Cántico
-      Three.
-      @text Psalm 23
-      Four.
-      @text Other
-      Another text.
-      """,
-  }
-
-  with_church(church, () => {
-    expect run_command("c morning 2027-01-10")
-      == previewed(
-        pages: """
-          ---------- page 1 of 1 ----------
-            One.
-
-            Two.
-
-            Another text.
-          """,
-        reasons: """
-          orders/morning.txt:1: @use İLAHİ | Other
-            Used "İlahi", from texts/a.txt:1.
-
-          orders/morning.txt:2: @use ΨΑΛΜΟΣ | Other
-            Used "Ψαλμός", from texts/a.txt:3.
-
-          orders/morning.txt:3: @use Cantico | Psalm23 | Other
-            "Cantico" isn't supplied.
-            "Psalm23" isn't supplied.
-            Used "Other", from texts/a.txt:9.
-          """,
-      )
-  })
-}
-
-test "the ranking, a condition and a blank match names as a slot does" with scenarios {
-  church = Church {
-    calendar: "[Apostles]\nSt. Paul: January 10\n",
-    ranking: "[Holy days]\nSt.Paul\n",
-    order: "@if day is St.Paul\n@use Collect for \{day} | Collect\n@end\n",
-    texts: """
-      @text Collect for St.Paul
-      Keep us in the faith.
-      @text Collect
-      Another collect.
-      """,
-  }
-
-  with_church(church, () => {
-    expect run_command("c morning 2027-01-10")
-      == previewed(
-        pages: """
-          ---------- page 1 of 1 ----------
-            Keep us in the faith.
-          """,
-        day: "St. Paul (rank 1, Holy days)",
-        reasons: """
-          orders/morning.txt:1: @if day is St.Paul
-            Followed, as the day is St. Paul.
-
-          orders/morning.txt:2: @use Collect for \{day} | Collect
-            Used "Collect for St.Paul", from texts/a.txt:1.
-          """,
-      )
-  })
-}
-
-test "two texts whose names match are a mistake" with scenarios {
-  church = Church {
-    order: "@use St. Andrew\n",
-    texts: "@text St. Andrew\nOne.\n@text St.Andrew\nTwo.\n",
-  }
-
-  with_church(church, () => {
-    expect run_command("c morning 2027-01-10") == CommandResult {
-      exit_code: 1,
-      stderr: "booklet: texts/a.txt:3: \"St.Andrew\" is already supplied at texts/a.txt:1\n",
-    }
-  })
-}

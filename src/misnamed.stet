@@ -6,8 +6,9 @@ import ./calendar { Calendar }
 import ./dates { Weekday }
 import ./expand { Reason }
 import ./facts { Fact, Pattern }
+import ./names { key }
 import ./script { Library, Step }
-import ./source { File, Mistake, key }
+import ./source { File, Mistake }
 
 // A pattern's first words, and then each blank with the words that follow it.
 data Shape { start: Text, blanks: List<(Fact, Text)> }
@@ -34,7 +35,7 @@ fn Shape.of(pattern: Pattern, ending: Str) -> Shape {
 fn end_of_space(name: Str, at: Int) -> Int? {
   if name[at..].starts_with(" ") { return at + 1 }
   sides = [name[..at].chars.last(), name[at..].chars.first()]
-  if sides.any(side => side is some(mark) and source.is_punctuation(mark)) { at } else { none }
+  if sides.any(side => side is some(mark) and names.is_punctuation(mark)) { at } else { none }
 }
 
 // Returns where a shape's words end, if `name` has them from `start` on.

@@ -1,6 +1,7 @@
 // Reads the @verse and @always marks of a text, which say what verse each of its lines is in.
+import ./names { key }
 import ./script
-import ./source { Line, key }
+import ./source { Line }
 
 // 1 is the letter a. 0 is no letter, and so the whole verse.
 pub type Part = Int where 0 <= it <= 26

@@ -1,7 +1,7 @@
 // Decides which special day is kept on a date.
 import time { Date }
 import ./calendar { Calendar, Day }
-import ./source { key }
+import ./names { key }
 
 // These days share the highest rank.
 pub data Tie { days: List<Day> }

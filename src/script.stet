@@ -3,8 +3,9 @@ import unicode
 import ./calendar { Calendar }
 import ./conditions { Condition }
 import ./facts { Pattern }
+import ./names { key }
 import ./numbering { Numbering }
-import ./source { File, Line, Place, key }
+import ./source { File, Line, Place }
 
 // A line that begins with a role's mark and a space has that role. Any other line is spoken.
 pub table Role | mark: Str? {

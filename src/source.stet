@@ -1,4 +1,4 @@
-// What the congregation's files have in common: lines, comments, names and mistakes.
+// What the congregation's files have in common: lines, comments and mistakes.
 import unicode
 
 pub data File { name: Text, contents: Text }
@@ -27,7 +27,7 @@ fn is_control(character: Char) -> Bool {
 }
 
 // Text that's pasted from a web page often has characters of no width, such as U+200B.
-fn is_unseen(character: Char) -> Bool {
+pub fn is_unseen(character: Char) -> Bool {
   character.is_space() or unicode.is_default_ignorable(character)
 }
 
@@ -54,59 +54,6 @@ pub fn File.lines(self) -> List<Line> {
   }
 
   lines
-}
-
-// The one character that stands in a key for all the ways of typing it.
-fn plain_form(character: Char) -> Char {
-  match character {
-    '’' | '‘' | 'ʼ' | '´' | '`' | '′' => '\''
-    '“' | '”' | '„' | '«' | '»' => '"'
-    '\u{2212}' => '-'  // This is the minus sign.
-    'ı' => 'i'
-    else => if unicode.category(character) is :dash_punctuation { '-' } else { character }
-  }
-}
-
-// Greek capitals are written without their accents, and İ is an I with a dot above.
-fn is_idle_accent(character: Char, letter: Char) -> Bool {
-  unicode.category(character) is :nonspacing_mark
-    and (unicode.script(letter) is :greek or (letter == 'i' and character == '\u{307}'))
-}
-
-pub fn is_punctuation(character: Char) -> Bool {
-  unicode.category(character) is :connector_punctuation | :dash_punctuation | :open_punctuation
-    | :close_punctuation | :initial_punctuation | :final_punctuation | :other_punctuation
-}
-
-// Two names are the same if their keys are. A word processor's punctuation and spaces don't count,
-// or a text that was supplied would be passed over for a difference that nobody notices. A key has
-// no space beside punctuation, so the keys of a name's parts don't always add up to its own.
-pub fn key(name: Str) -> Text {
-  var plain = "", last: Char? = none, is_spaced = false
-  for typed in unicode.nfd(unicode.name_key(name)).chars {
-    if typed.is_space() { is_spaced = true }
-    if is_unseen(typed) { continue }
-    character = plain_form(typed)
-    if last is some(previous) {
-      if not is_spaced and is_idle_accent(character, previous) { continue }
-      if is_spaced and not is_punctuation(previous) and not is_punctuation(character) {
-        plain.push(' ')
-      }
-    }
-
-    plain.push_char(character)
-    last = character
-    is_spaced = false
-  }
-
-  unicode.nfc(plain)
-}
-
-expect key("All  Saints’\u{a0}DAY ") == key("all saints' day")
-
-test "a name is the same with any apostrophe, and with characters that can't be seen" {
-  expect key("All Saints{each("‘", "ʼ", "'\u{200b}")} Day") == key("All Saints' Day")
-  expect key("Annun\u{ad}ciation \u{feff}") == key("Annunciation")
 }
 
 test "lines keep their numbers, and lose comments, padding and Windows line ends" {
