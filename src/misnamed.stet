@@ -6,7 +6,7 @@ import ./calendar { Calendar }
 import ./dates { Weekday }
 import ./expand { Reason }
 import ./facts { Fact, Pattern }
-import ./names { key }
+import ./names { end_of_words, key }
 import ./script { Library, Step }
 import ./source { File, Mistake }
 
@@ -31,22 +31,6 @@ fn Shape.of(pattern: Pattern, ending: Str) -> Shape {
   }
 }
 
-// Returns where a space that's typed at `at` ends. A key leaves it out beside punctuation.
-fn end_of_space(name: Str, at: Int) -> Int? {
-  if name[at..].starts_with(" ") { return at + 1 }
-  sides = [name[..at].chars.last(), name[at..].chars.first()]
-  if sides.any(side => side is some(mark) and names.is_punctuation(mark)) { at } else { none }
-}
-
-// Returns where a shape's words end, if `name` has them from `start` on.
-fn end_of(words: Str, name: Str, start: Int) -> Int? {
-  at = if words.starts_with(" ") { try end_of_space(name, start) } else { start }
-  inner = words.trim()
-  if not name[at..].starts_with(inner) { return none }
-  if words.ends_with(" ") and not inner.is_empty() { return end_of_space(name, at + inner.size) }
-  at + inner.size
-}
-
 // The words on each side of a single blank.
 data Frame { before: Text, after: Text }
 
@@ -57,9 +41,9 @@ fn Frame.of(shape: Shape) -> Frame? {
 }
 
 fn Frame.surrounds(self, name: Str) -> Bool {
-  start = end_of(@before, name, 0) else return false
+  start = end_of_words(@before, name, 0) else return false
   inside = name[start..].strip_suffix(@after.trim_start())?.trim_end() else return false
-  not inside.is_blank() and end_of(@after, name, start + inside.size) is not none
+  not inside.is_blank() and end_of_words(@after, name, start + inside.size) is not none
 }
 
 // A fallback that doesn't apply on the date makes no name, so it has no frame here.
@@ -116,7 +100,7 @@ fn long_dates_like(text: Str) -> List<Text> {
 }
 
 fn Shape.can_make(self, name: Str, values: Values) -> Bool {
-  start = end_of(@start, name, 0) else return false
+  start = end_of_words(@start, name, 0) else return false
 
   // One value can begin another, so there may be several places that the match has reached.
   var reached = Set.of([start])
@@ -124,7 +108,7 @@ fn Shape.can_make(self, name: Str, values: Values) -> Bool {
     var further = Set<Int>()
     for at in reached {
       for size in values.sizes_at(fact, name[at..]) {
-        if end_of(words, name, at + size) is some(end) { further.add(end) }
+        if end_of_words(words, name, at + size) is some(end) { further.add(end) }
       }
     }
 
