@@ -174,7 +174,7 @@ fn Writer.fill(edit self, slot: Slot, is_required: Bool, is_refrain: Bool = fals
 }
 
 fn is_wordless(paragraphs: [Paragraph]) -> Bool {
-  paragraphs.all(paragraph => paragraph.role is :heading | :instruction)
+  not paragraphs.any(paragraph => paragraph.role.is_said)
 }
 
 // This isn't refused, since an instruction may be meant to take the place of the words.
@@ -204,7 +204,7 @@ fn Writer.write_with_refrain(edit self, slot: Slot, steps: [Step]) {
   @follow(steps)
   @is_in_paragraph = false
   var verses = @service.paragraphs.split_off(start)
-  if edit verses.first_where(verse => verse.role is :spoken | :response) is some(first) {
+  if edit verses.first_where(verse => verse.role.is_said) is some(first) {
     first.is_first_verse = true
   }
 

@@ -123,8 +123,7 @@ fn seems_a_reference(line: Str, role: Role, has_words: Bool) -> Bool {
 
 // Whether anything is said from `start` up to the next heading.
 fn says_something(paragraphs: [Paragraph], start: Int) -> Bool {
-  paragraphs[start..].first_where(below => below.role is not :instruction)?.role
-    is some(:spoken | :response)
+  paragraphs[start..].first_where(below => below.role is not :instruction)?.role.is_said else false
 }
 
 // Returns one warning for each such line, however often it's printed.

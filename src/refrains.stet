@@ -49,7 +49,7 @@ fn verse_ends(paragraphs: [Paragraph]) -> Set<Int> {
     }
 
     if paragraph.role is :heading and not paragraph.is_refrain { has_prompt = false }
-    if paragraph.role is :heading | :instruction { continue }
+    if not paragraph.role.is_said { continue }
     continues_verse = paragraph.is_refrain or (paragraph.role is :response and has_prompt)
     if not continues_verse {
       if latest is some(end) { ends.add(end) }
@@ -83,7 +83,7 @@ fn as_refrain(paragraphs: [Paragraph]) -> List<Paragraph> {
     lines_above_gap: paragraph.lines_above_gap,
   })
 
-  if refrain.find_last_where(each => each.role is :spoken | :response) is some(last) {
+  if refrain.find_last_where(each => each.role.is_said) is some(last) {
     refrain[last].ends_refrain = true
   }
 

@@ -8,11 +8,12 @@ import ./numbering { Numbering }
 import ./source { File, Line, Place }
 
 // A line that begins with a role's mark and a space has that role. Any other line is spoken.
-pub table Role | mark: Str? {
-  heading      | "#"
-  instruction  | "!"
-  response     | ">"
-  spoken       | none
+// Headings and instructions are only read, and the others are said aloud.
+pub table Role | mark: Str? | is_said: Bool {
+  heading      | "#"        | false
+  instruction  | "!"        | false
+  response     | ">"        | true
+  spoken       | none       | true
 }
 
 // A place for a text, with the names to try in order.
@@ -39,7 +40,7 @@ pub data Branch { line: Line, condition: Condition?, steps: List<Step>, is_omitt
 // Returns false if the steps give only headings and instructions, whatever the date.
 pub fn may_say_something(steps: [Step]) -> Bool {
   steps.any(step => match step {
-    :print(role, _) => role is :spoken | :response
+    :print(role, _) => role.is_said
     :use(_) | :use_if_supplied(_) | :refrain(_, _) => true
     :choose(branches) => branches.any(branch => may_say_something(branch.steps))
     :end_paragraph | :show(_) | :omitted(_) => false

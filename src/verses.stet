@@ -3,7 +3,6 @@ import ./exchanges { Exchange, Position, is_in_order }
 import ./expand { Paragraph }
 import ./pages { Row }
 import ./refrains { is_said, is_silent }
-import ./script { Role }
 
 spec fn follows_refrain(paragraphs: [Paragraph], at: Int) -> Bool {
   any above in 0..min(at, paragraphs.size) {
@@ -96,8 +95,6 @@ spec fn are_apart(verses: [Verse]) -> Bool {
   }
 }
 
-fn is_label(role: Role) -> Bool { role is :heading | :instruction }
-
 // A verse that has one refrain inside another takes as many of them as fit.
 pub fn find(paragraphs: [Paragraph], positions: [Position], height: Size) -> List<Verse> {
   proved require positions.size == paragraphs.size and is_in_order(positions)
@@ -120,7 +117,7 @@ pub fn find(paragraphs: [Paragraph], positions: [Position], height: Size) -> Lis
       verse.last < at and verse.is_in(paragraphs, positions, height)
     }
 
-    if is_label(paragraph.role) { continue }
+    if not paragraph.role.is_said { continue }
     if not paragraph.is_refrain {
       if paragraph.role is :spoken or paragraph.is_first_verse or is_after_refrain { latest = at }
     } else if paragraph.ends_refrain
@@ -150,7 +147,7 @@ fn with_labels(
 
   is_in_bold = paragraphs[first].role is :response
   var labels = first, top = first
-  while is_in_bold and labels > 0 and is_label(paragraphs[labels - 1].role) {
+  while is_in_bold and labels > 0 and not paragraphs[labels - 1].role.is_said {
     labels -= 1
     if positions[last].end - positions[labels].start <= height { top = labels }
   }
