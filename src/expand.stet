@@ -10,15 +10,15 @@ import ./source { Line, Place }
 
 // There's no way to put a reference in one of these: it holds only words to print.
 // `is_first_verse` marks the first thing that's said under a @refrain, and `ends_refrain` the last
-// that's said in each copy of a refrain. A gap is a condition or a @show that printed nothing, and
-// `lines_above_gap` counts the lines above the paragraph's last gap. It's only for warnings.
+// that's said in each copy of a refrain. `skips` has the number of lines above each condition or
+// @show that printed nothing, in the paragraph or below it. Only warnings look at those.
 pub data Paragraph {
   role: Role,
   lines: List<Line>,
   is_refrain: Bool = false,
   is_first_verse: Bool = false,
   ends_refrain: Bool = false,
-  lines_above_gap: Size = 0,
+  skips: List<Size> = [],
 }
 
 pub type Outcome =
@@ -42,8 +42,6 @@ type Writer {
   occasion: read Occasion,
   service: Service = Service {},
   is_in_paragraph: Bool = false,
-  is_after_gap: Bool = false,
-  lines_printed: Size = 0,
   open_texts: List<Text> = [],
 }
 
@@ -56,7 +54,6 @@ pub fn write_out(order: [Step], library: Library, occasion: Occasion) -> Service
 
 fn Writer.follow(edit self, steps: [Step]) {
   for step in steps {
-    printed_before = @lines_printed
     match step {
       :print(role, line) => @print(role, line)
       :end_paragraph => @is_in_paragraph = false
@@ -65,11 +62,7 @@ fn Writer.follow(edit self, steps: [Step]) {
       :show(slot) => @show(slot)
       :choose(branches) => @choose(branches)
       :refrain(slot, verses) => @write_with_refrain(slot, verses)
-      :omitted(omission) => if @ends_paragraph(omission) { @is_in_paragraph = false }
-    }
-
-    if step is :choose(_) | :show(_) | :omitted(:show(_)) and @lines_printed == printed_before {
-      @is_after_gap = true
+      :omitted(omission) => @omit(omission)
     }
   }
 }
@@ -81,24 +74,30 @@ fn Writer.print(edit self, role: Role, line: Line) {
   }
 
   if @is_in_paragraph and edit @service.paragraphs.last() is some(last) and last.role == role {
-    if @is_after_gap { last.lines_above_gap = last.lines.size }
     last.lines.push(line)
   } else {
     @service.paragraphs.push(Paragraph { role, lines: [line] })
   }
 
   @is_in_paragraph = true
-  @is_after_gap = false
-  @lines_printed += 1
 }
 
 // What's left out parts the lines around it just as it does in the whole text.
-fn Writer.ends_paragraph(self, omission: Omission) -> Bool {
+fn Writer.omit(edit self, omission: Omission) {
   match omission {
-    :words(role) => @service.paragraphs.last()?.role != role
-    :show(slot) => @heading_for(slot) is not none
-    :slot => true
+    :words(role) if @service.paragraphs.last()?.role == role => {}
+    :show(slot) if @heading_for(slot) is none => @record_skip()
+    :words(_) | :show(_) | :slot => @is_in_paragraph = false
   }
+}
+
+fn Writer.record_skip(edit self) {
+  if edit @service.paragraphs.last() is some(last) { last.skips.push(last.lines.size) }
+}
+
+// The number of paragraphs, and of lines in the last. Whatever is printed changes this.
+fn Writer.position(self) -> (Size, Size) {
+  (@service.paragraphs.size, @service.paragraphs.last()?.lines.size else 0)
 }
 
 fn Writer.explain(edit self, line: Line, take outcome: Outcome) {
@@ -106,6 +105,12 @@ fn Writer.explain(edit self, line: Line, take outcome: Outcome) {
 }
 
 fn Writer.choose(edit self, branches: [Branch]) {
+  before = @position()
+  @follow_first_that_holds(branches)
+  if @position() == before { @record_skip() }
+}
+
+fn Writer.follow_first_that_holds(edit self, branches: [Branch]) {
   for branch in branches {
     if branch.condition is some(condition) {
       holds = condition.holds(@occasion)
@@ -125,7 +130,7 @@ fn Writer.heading_for(self, slot: Slot) -> Text? {
 
 // Prints the first name that applies as a heading of its own.
 fn Writer.show(edit self, slot: Slot) {
-  text = @heading_for(slot) else return
+  text = @heading_for(slot) else return @record_skip()
   line = Line { place: slot.line.place, text }
   @service.paragraphs.push(Paragraph { role: :heading, lines: [line] })
   @is_in_paragraph = false

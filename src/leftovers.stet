@@ -126,17 +126,22 @@ fn says_something(paragraphs: [Paragraph], start: Int) -> Bool {
   paragraphs[start..].first_where(below => below.role is not :instruction)?.role.is_said else false
 }
 
+// Returns how many of the heading's lines, from the top, have no words under them. A title shares
+// its subtitle's words, unless something between the two printed nothing.
+fn bare_lines(paragraphs: [Paragraph], at: Int) -> Size {
+  heading = paragraphs[at]
+  if not says_something(paragraphs, at + 1) { return heading.lines.size }
+  heading.skips.last_where(above => above < heading.lines.size) else 0
+}
+
 // Returns one warning for each such line, however often it's printed.
 pub fn warnings(paragraphs: [Paragraph], books: Books) -> List<Text> {
   var found = Set<Text>(), has_words = says_something(paragraphs, 0)
   for at, paragraph in paragraphs {
     is_heading = paragraph.role is :heading
-    is_followed = is_heading and says_something(paragraphs, at + 1)
+    bare = if is_heading { bare_lines(paragraphs, at) } else { 0 }
     for index, line in paragraph.lines {
-      // A title shares its subtitle's words, unless something was left out between them.
-      if is_heading {
-        has_words = is_followed and index >= paragraph.lines_above_gap
-      }
+      if is_heading { has_words = index >= bare }
 
       // A heading that has its words under it only credits a book.
       is_credit = is_heading and has_words

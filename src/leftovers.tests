@@ -105,8 +105,8 @@ test "a numbered instruction is spotted just when nothing is said between its he
   expect warned(order.join("\n")) == expected
 }
 
-// A gap prints nothing on a Thursday that has no special day.
-table Gap   | written: Str {
+// A skip prints nothing on a Thursday that has no special day.
+table Skip  | written: Str {
   optional  | "@optional Missing"
   show      | `@show {day}`
   skipped   | "@if weekday is Sunday\nwords\n@end"
@@ -122,9 +122,9 @@ table Printed | written: Str {
 }
 
 // A line may be inside a condition that holds.
-type Piece = printed(Printed, is_conditional: Bool) | gap(Gap)
+type Piece = printed(Printed, is_conditional: Bool) | skip(Skip)
 
-// Each gap is either typed or left blank, and what isn't used is a comment, so that the lines keep
+// Each skip is either typed or left blank, and what isn't used is a comment, so that the lines keep
 // their numbers.
 fn typed(pieces: [Piece], is_plain: Bool) -> Text {
   pieces
@@ -132,8 +132,8 @@ fn typed(pieces: [Piece], is_plain: Bool) -> Text {
       :printed(line, false) => "{line.written}\n"
       :printed(line, true) if is_plain => "//\n{line.written}\n//\n"
       :printed(line, true) => "@if weekday is Thursday\n{line.written}\n@end\n"
-      :gap(gap) if is_plain => "\n".repeat(gap.written.lines().size)
-      :gap(gap) => "{gap.written}\n"
+      :skip(skip) if is_plain => "\n".repeat(skip.written.lines().size)
+      :skip(skip) => "{skip.written}\n"
     })
     .join("")
 }
@@ -156,7 +156,7 @@ test "whatever prints nothing gives the warnings that a blank line would" (piece
 
 test "that holds for a title and its subtitle on either side of it" {
   heading = Piece.printed(each(:hymn, :creed), is_conditional: each(false, true))
-  check_against_blank_lines([heading, heading, :gap(each(Gap.all)), heading])
+  check_against_blank_lines([heading, heading, :skip(each(Skip.all)), heading])
 }
 
 test "a title that's directly above its subtitle has the subtitle's words" {
@@ -166,9 +166,9 @@ test "a title that's directly above its subtitle has the subtitle's words" {
 
 test "a heading that gets a warning is on the same page, in the same rows, as if it hadn't" {
   (above, below) = ("# Hymn 345, with a title that's too long for one row", "# The Collect\nwords")
-  gap = each(Gap.all.filter(each => each is not :optional)).written
+  skip = each(Skip.all.filter(each => each is not :optional)).written
   format = Format { paper: :a4, size: 36 }
-  expect layout.lay_out(service("{above}\n{gap}\n{below}", day: "2027-07-01").paragraphs, format)
+  expect layout.lay_out(service("{above}\n{skip}\n{below}", day: "2027-07-01").paragraphs, format)
     == layout.lay_out(service("{above}\n{below}").paragraphs, format)
 }
 

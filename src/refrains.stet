@@ -77,10 +77,11 @@ fn as_refrain(paragraphs: [Paragraph]) -> List<Paragraph> {
 
   has_response = paragraphs.any(paragraph => paragraph.role is :response)
   var refrain = paragraphs.map(paragraph => Paragraph {
+    ..paragraph,
     role: if paragraph.role is :spoken and not has_response { :response } else { paragraph.role },
-    lines: paragraph.lines,
     is_refrain: true,
-    lines_above_gap: paragraph.lines_above_gap,
+    is_first_verse: false,
+    ends_refrain: false,
   })
 
   if refrain.find_last_where(each => each.role.is_said) is some(last) {
