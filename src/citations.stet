@@ -98,13 +98,15 @@ fn check_marked(spans: [Span], marked: [Label]) {
   }
 }
 
-// The lines of one text that a list takes. A refrain gets its verses alone, without the text's
-// other lines or its refrains.
-pub type Selection { spans: List<Span>, marks: read Numbering, pub readonly is_alone: Bool }
+// A refrain gets its verses alone, without the text's other lines or its refrains.
+pub type Scope = with_other_lines | verses_alone
+
+// The lines of one text that a list takes.
+pub type Selection { spans: List<Span>, marks: read Numbering, pub readonly scope: Scope }
 
 // Fails with a Mistake at the slot unless the text has all that's cited.
-pub fn Citation.select(self, text: SuppliedText, slot: Line, is_alone: Bool) -> Selection {
-  Selection.new(@spans(), text.numbering, is_alone) catch fault {
+pub fn Citation.select(self, text: SuppliedText, slot: Line, scope: Scope) -> Selection {
+  Selection.new(@spans(), text.numbering, scope) catch fault {
     fail slot.mistake(match fault {
       :unmarked(verse) =>
         "the list {@typed} asks for verse {verse}, which isn't marked in \"{text.name}\", "
@@ -115,11 +117,11 @@ pub fn Citation.select(self, text: SuppliedText, slot: Line, is_alone: Bool) -> 
   }
 }
 
-fn Selection.new(take spans: List<Span>, marks: Numbering, is_alone: Bool) -> Selection {
+fn Selection.new(take spans: List<Span>, marks: Numbering, scope: Scope) -> Selection {
   // A list is accepted just when it goes forward, and each verse that it asks for has a line.
   claim succeeds
     == (go_forward(spans) and every span in spans { is_marked(span, marks.verses.values()) })
-  claim if succeeds { identical(result, Selection { spans, marks, is_alone }) }
+  claim if succeeds { identical(result, Selection { spans, marks, scope }) }
 
   // No verse from one end of a span to the other goes missing.
   claim if succeeds {
@@ -132,7 +134,7 @@ fn Selection.new(take spans: List<Span>, marks: Numbering, is_alone: Bool) -> Se
 
   check_order(spans)
   check_marked(spans, marks.verses.values())
-  Selection { spans, marks, is_alone }
+  Selection { spans, marks, scope }
 }
 
 pub fn Selection.keeps(self, line: Line) -> Bool {
@@ -141,9 +143,9 @@ pub fn Selection.keeps(self, line: Line) -> Bool {
     == if @marks.verses.get(line.place.line) is some(verse) {
       any span in @spans { cites(span, verse) }
     } else {
-      not @is_alone
+      @scope is :with_other_lines
     }
 
-  label = @marks.verses.get(line.place.line) else return not @is_alone
+  label = @marks.verses.get(line.place.line) else return @scope is :with_other_lines
   @spans.any(span => span.takes(label))
 }

@@ -12,7 +12,7 @@ fn taken(list: Str) -> Text {
   library = Library.read([file], read_calendar())
   citation = Citation.read(list) else return "not a list"
   slot = Line { place: Place { file: "order", line: 7 }, text: "" }
-  selection = citation.select(library.texts["p"], slot, is_alone: false) catch e { return "{e}" }
+  selection = citation.select(library.texts["p"], slot, :with_other_lines) catch e { return "{e}" }
   file.lines()
     .filter(line => not line.text.starts_with("@") and selection.keeps(line))
     .map(line => line.text)

@@ -40,7 +40,7 @@ fn cut_step(step: Step, selection: Selection) -> List<Step> {
 
       // A refrain can begin in a verse that's left out, and go on to cover one that's printed.
       is_needed = selection.keeps(slot.line) or script.may_say_something(inside)
-      if is_needed and not selection.is_alone { return [:refrain(slot, inside)] }
+      if is_needed and selection.scope is :with_other_lines { return [:refrain(slot, inside)] }
       [Step.omitted(:slot)] + inside + [Step.end_paragraph]
     }
     else => [step]

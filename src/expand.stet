@@ -1,12 +1,12 @@
 // Writes out an order of service for one occasion.
-import ./citations { Citation }
+import ./citations { Citation, Scope }
 import ./excerpts
 import ./facts { Fact }
 import ./observance { Occasion }
 import ./refrains
-import ./script { Branch, Library, Omission, Role, Slot, Step }
-import ./slots { Candidate, Choice }
-import ./source { Line, Place }
+import ./script { Branch, Library, Omission, Role, Slot, Step, SuppliedText }
+import ./slots { Candidate, Choice, Passage }
+import ./source { Line, Mistake, Place }
 
 // There's no way to put a reference in one of these: it holds only words to print.
 // `is_first_verse` marks the first thing that's said under a @refrain, and `ends_refrain` the last
@@ -57,8 +57,8 @@ fn Writer.follow(edit self, steps: [Step]) {
     match step {
       :print(role, line) => @print(role, line)
       :end_paragraph => @is_in_paragraph = false
-      :use(slot) => @fill(slot, is_required: true)
-      :use_if_supplied(slot) => @fill(slot, is_required: false)
+      :use(slot) => @fill(slot, :with_other_lines)
+      :use_if_supplied(slot) => @fill_if_supplied(slot)
       :show(slot) => @show(slot)
       :choose(branches) => @choose(branches)
       :refrain(slot, verses) => @write_with_refrain(slot, verses)
@@ -136,46 +136,66 @@ fn Writer.show(edit self, slot: Slot) {
   @is_in_paragraph = false
 }
 
-fn Writer.fill(edit self, slot: Slot, is_required: Bool, is_refrain: Bool = false) {
+fn Writer.fill(edit self, slot: Slot, scope: Scope) {
   // A slot that's required never comes out empty.
-  claim if succeeds and is_required { @service.paragraphs.size > old @service.paragraphs.size }
+  claim if succeeds { @service.paragraphs.size > old @service.paragraphs.size }
 
-  // Whatever comes of a slot, it ends the paragraph.
+  // It ends the paragraph.
   claim if succeeds { not @is_in_paragraph }
 
-  @is_in_paragraph = false
   choice = Choice(slots.candidates(slot, @occasion), @library)
-  name = choice.chosen else {
-    if not is_required { return @explain(slot.line, :left_out(choice.passed_over)) }
-    excuses = choice.passed_over.map(candidate => candidate.excuse()).join("; ")
-    fail slot.line.mistake("nothing fills this slot: {excuses}")
-  }
-
-  text = @library.get(name) else panic("a chosen text is supplied")
-  if @open_texts.find(text.name) is some(at) {
-    circle = @open_texts[at..].join(" > ")
-    fail slot.line.mistake("a text uses itself: {circle} > {text.name}")
-  }
-
-  excerpt = choice.citation.map(list => {
-    excerpts.cut(text.steps, list.select(text, slot.line, is_alone: is_refrain))
-  })
-
-  steps: [Step] = if excerpt is some(cited) { cited } else { text.steps }
-  @explain(slot.line, :used(text.name, text.place, choice.citation, choice.passed_over))
+  text = choice.text(@library)
+    else fail unfilled(slot, choice.passed_over.map(candidate => candidate.excuse()).join("; "))
   start = @service.paragraphs.size
-  @write_text(text.name, steps)
+  passage = @write_text(text, slot, choice, scope)
 
   // Going on to the next fallback would pass over a text that was supplied.
-  if is_required and @service.paragraphs.size <= start {
-    fail slot.line.mistake(
-      "nothing fills this slot: \"{text.name}\", at {text.place}, prints nothing on this date"
-    )
+  if @service.paragraphs.size <= start {
+    fail unfilled(slot, "\"{text.name}\", at {text.place}, prints nothing on this date")
   }
 
-  if is_required and is_wordless(@service.paragraphs[start..]) and script.may_say_something(steps) {
+  if is_wordless(@service.paragraphs[start..]) and script.may_say_something(passage.steps()) {
     @warn_of_no_words(slot)
   }
+}
+
+fn unfilled(slot: Slot, why: Str) -> Mistake { slot.line.mistake("nothing fills this slot: {why}") }
+
+fn Writer.fill_if_supplied(edit self, slot: Slot) {
+  // Whatever comes of the slot, it ends the paragraph.
+  claim if succeeds { not @is_in_paragraph }
+
+  choice = Choice(slots.candidates(slot, @occasion), @library)
+  if choice.text(@library) is some(text) {
+    _ = @write_text(text, slot, choice, :with_other_lines)
+  } else {
+    @is_in_paragraph = false
+    @explain(slot.line, :left_out(choice.passed_over))
+  }
+}
+
+// Writes out the text that was chosen, in paragraphs of its own, and returns the part that it used.
+fn Writer.write_text(
+  edit self,
+  text: SuppliedText,
+  slot: Slot,
+  choice: Choice,
+  scope: Scope,
+) -> Passage {
+  @refuse_circle(text, slot)
+  passage = Passage(text, choice.citation, slot, scope)
+  @explain(slot.line, :used(text.name, text.place, choice.citation, choice.passed_over))
+  @open_texts.push(text.name)
+  @is_in_paragraph = false
+  @follow(passage.steps())
+  @is_in_paragraph = false
+  _ = @open_texts.pop()
+  passage
+}
+
+fn Writer.refuse_circle(self, text: SuppliedText, slot: Slot) {
+  at = @open_texts.find(text.name) else return
+  fail slot.line.mistake("a text uses itself: {@open_texts[at..].join(" > ")} > {text.name}")
 }
 
 fn is_wordless(paragraphs: [Paragraph]) -> Bool {
@@ -189,16 +209,9 @@ fn Writer.warn_of_no_words(edit self, slot: Slot) {
   )
 }
 
-fn Writer.write_text(edit self, name: Str, steps: [Step]) {
-  @open_texts.push(name)
-  @follow(steps)
-  @is_in_paragraph = false
-  _ = @open_texts.pop()
-}
-
 fn Writer.write_with_refrain(edit self, slot: Slot, steps: [Step]) {
   start = @service.paragraphs.size
-  @fill(slot, is_required: true, is_refrain: true)
+  @fill(slot, :verses_alone)
   refrain = @service.paragraphs.split_off(start)
 
   // A refrain may be just an instruction, such as a silence, but a heading promises words.

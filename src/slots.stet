@@ -1,8 +1,9 @@
-// Chooses the text for a slot.
-import ./citations { Citation }
+// Chooses the text for a slot, and the part of it to print.
+import ./citations { Citation, Scope }
+import ./excerpts
 import ./facts { Pattern }
 import ./observance { Occasion }
-import ./script { Library, Slot }
+import ./script { Library, Slot, Step, SuppliedText }
 
 // A fallback such as "Collect for {day}" doesn't apply on a date that has no special day.
 pub type Candidate = named(Text, made_from: Pattern) | inapplicable(written: Text)
@@ -60,10 +61,27 @@ pub fn Choice.new(options: [Candidate], library: Library) -> Choice {
   Choice { passed_over: options, chosen: none }
 }
 
+pub fn Choice.text(self, library: Library) -> read SuppliedText? {
+  library.get(try @chosen) else panic("a chosen text is supplied")
+}
+
 // Says why a candidate was passed over.
 pub fn Candidate.excuse(self) -> Text {
   match self {
     :named(name, _) => "\"{name}\" isn't supplied"
     :inapplicable(written) => "\"{written}\" doesn't apply on this date"
   }
+}
+
+// The text that fills a slot, cut down to any verses that the slot cites.
+pub type Passage { text: read SuppliedText, excerpt: List<Step>? }
+
+// Fails with a Mistake unless the text has all that's cited.
+pub fn Passage.new(text: SuppliedText, citation: Citation?, slot: Slot, scope: Scope) -> Passage {
+  excerpt = citation.map(list => excerpts.cut(text.steps, list.select(text, slot.line, scope)))
+  Passage { text, excerpt }
+}
+
+pub fn Passage.steps(self) -> [Step] {
+  if @excerpt is some(cited) { cited } else { @text.steps }
 }
