@@ -59,8 +59,13 @@ pub fn Pattern.read(written: Str, line: Line) -> Pattern {
   Pattern { written, blanks, ending: rest }
 }
 
-// A list of verses has to be typed in the slot, so it's looked for only after the last blank.
-pub fn Pattern.citation(self) -> Citation? { Citation.read(try @ending.cut_last(':').1) }
+// Cuts a name that was made from this pattern into a text's name and a list of its verses, if it
+// ends with one. A list has to be typed in the slot, so its colon is after the last blank.
+pub fn Pattern.cut_list(self, name: Str) -> (Text, Citation)? {
+  if not @ending.has(':') { return none }
+  (text_name, list) = name.cut_last(':')
+  (text_name, try Citation.read(try list))
+}
 
 // Returns each way of filling in the blanks, so nothing if a fact has no value on this occasion.
 pub fn Pattern.names(self, occasion: Occasion) -> List<Text> {

@@ -13,18 +13,23 @@ import ./source { File, Mistake }
 // A pattern's first words, and then each blank with the words that follow it.
 data Shape { start: Text, blanks: List<(Fact, Text)> }
 
+// This stands for a blank. It's a control character, which isn't punctuation and can't be in a
+// name.
+const placeholder: u8 = 1
+
 // A fallback that ends with a list of verses can name a text with the list, or without it.
 fn shapes_of(pattern: Pattern) -> List<Shape> {
-  whole = Shape.of(pattern, pattern.ending)
-  if pattern.citation() is none { return [whole] }
-  [whole, Shape.of(pattern, pattern.ending.cut_last(':').0)]
+  name =
+    pattern.blanks.map(((before, _)) => "{before}{Char(placeholder)}").join("") + pattern.ending
+  whole = Shape.of(pattern, name)
+  (text_name, _) = pattern.cut_list(name) else return [whole]
+  [whole, Shape.of(pattern, text_name)]
 }
 
-fn Shape.of(pattern: Pattern, ending: Str) -> Shape {
-  // The key is made of the whole name, so that the spaces beside a blank are kept. What stands for
-  // the blank is a control character, which isn't punctuation and can't be in a name.
-  whole = key(pattern.blanks.map(((before, _)) => "{before}\u{1}").join("") + ending)
-  words = whole.split('\u{1}').list()
+fn Shape.of(pattern: Pattern, name: Str) -> Shape {
+  // The key is made of the whole name, so that the spaces beside a blank are kept.
+  whole = key(name)
+  words = whole.split(placeholder).list()
   Shape {
     start: words[0],
     blanks: List.filled_by(pattern.blanks.size, at => (pattern.blanks[at].1, "{words[at + 1]}")),

@@ -19,11 +19,6 @@ pub fn candidates(slot: Slot, occasion: Occasion) -> List<Candidate> {
   found
 }
 
-// If a name ends with a list of verses, returns the words before the list's colon, and the list.
-fn cited_by(name: Str, pattern: Pattern) -> (Text, Citation)? {
-  (name.cut_last(':').0, try pattern.citation())
-}
-
 // This both fills the slot and goes in the note, so the two can't disagree.
 pub data Choice { passed_over: List<Candidate>, chosen: Text?, citation: Citation? = none }
 
@@ -34,7 +29,7 @@ pub fn Choice.new(options: [Candidate], library: Library) -> Choice {
     library.get(name) is not none
       and options[result.passed_over.size] is :named(next, pattern)
       and if result.citation is some(citation) {
-        library.get(next) is none and cited_by(next, pattern) == (name, citation)
+        library.get(next) is none and pattern.cut_list(next) == (name, citation)
       } else {
         next == name
       }
@@ -46,14 +41,14 @@ pub fn Choice.new(options: [Candidate], library: Library) -> Choice {
   claim every option in result.passed_over {
     if option is :named(name, pattern) {
       library.get(name) is none
-        and if cited_by(name, pattern) is some((cited, _)) { library.get(cited) is none }
+        and if pattern.cut_list(name) is some((cited, _)) { library.get(cited) is none }
     }
   }
 
   for at, option in options {
     :named(name, pattern) = option else continue
     if library.get(name) is not none { return Choice { passed_over: options[..at], chosen: name } }
-    if cited_by(name, pattern) is some((cited, citation)) and library.get(cited) is not none {
+    if pattern.cut_list(name) is some((cited, citation)) and library.get(cited) is not none {
       return Choice { passed_over: options[..at], chosen: cited, citation }
     }
   }
