@@ -5,24 +5,28 @@ import ./numbering { Label, Numbering }
 import ./script { SuppliedText }
 import ./source { Line }
 
-// Each item has one end or two. They stay text until a text is chosen, since a list that asks for
-// an impossible verse is a mistake only then.
-pub type Citation { pub readonly typed: Text, items: List<List<Text>> }
+// The verses stay text until a text is chosen, since a list that asks for an impossible verse is a
+// mistake only then.
+type Item = single(Text) | range(first: Text, last: Text)
+
+fn Item.read(written: Str) -> Item? {
+  (first, rest) = written.cut('-')
+  if numbering.split_label(first) is none { return none }
+  last = rest else return :single(first)
+  if numbering.split_label(last) is none { none } else { :range(first, last) }
+}
+
+pub type Citation { pub readonly typed: Text, items: List<Item> }
 
 // Returns none if what's after a colon isn't a list, and so is part of a name.
 pub fn Citation.read(typed: Str) -> Citation? {
-  var items = List<List<Text>>()
-  for item in key(typed).split(',') {
-    ends = item.split('-').map(end => "{end}")
-    if ends.size is not 1 | 2 or ends.any(end => numbering.split_label(end) is none) { return none }
-    items.push(ends)
-  }
-
+  var items = List<Item>()
+  for written in key(typed).split(',') { items.push(try Item.read(written)) }
   Citation { typed: unicode.trim(typed), items }
 }
 
 pub fn Citation.in_words(self) -> Text {
-  if @items is [[_]] { "verse {@typed}" } else { "verses {@typed}" }
+  if @items is [:single(_)] { "verse {@typed}" } else { "verses {@typed}" }
 }
 
 // A single verse or part is a span from itself to itself.
@@ -64,7 +68,10 @@ fn Span.takes(self, label: Label) -> Bool {
 type Fault = unmarked(verse: Text) | backward(Label) | twice(Label)
 
 fn Citation.spans(self) -> List<Span> {
-  @items.map(ends => Span { first: read_end(ends[0]), last: read_end(ends[ends.size - 1]) })
+  @items.map(item => match item {
+    :single(verse) => Span { first: read_end(verse), last: read_end(verse) }
+    :range(first, last) => Span { first: read_end(first), last: read_end(last) }
+  })
 }
 
 fn read_end(end: Str) -> Label { Label.read(end) else fail Fault.unmarked(end) }
