@@ -2,7 +2,7 @@
 import time { Date }
 import unicode
 import ./date_phrases
-import ./dates { Span, When }
+import ./dates { When }
 import ./names { key }
 import ./source { File, Line, Place }
 
@@ -12,8 +12,8 @@ pub data Rank { level: Size, title: Text }
 // `kind` is the heading that the calendar lists the day under, such as Apostles.
 pub data Day { name: Text, kind: Text, rank: Rank }
 
-// The spans on one line of the calendar, whether it's a season's or a day's.
-data Listing { place: Place, name: Text, spans: List<Span> }
+// The dates on one line of the calendar, whether it's a season's or a day's.
+data Listing { place: Place, name: Text, whens: List<When> }
 
 pub type Calendar {
   seasons: List<(Text, List<When>)>,
@@ -172,8 +172,7 @@ pub fn Calendar.read(calendar_file: File, ranking_file: File) -> Calendar {
       )
     }
 
-    spans = whens.filter_map(when => when.span)
-    calendar.listings.push(Listing { place: entry.line.place, name, spans })
+    calendar.listings.push(Listing { place: entry.line.place, name, whens })
     if is_season {
       calendar.seasons.push((name, whens))
     } else {
@@ -216,7 +215,7 @@ pub fn Calendar.days_on(self, date: Date) -> List<Day> {
 // A span may be meant to be empty in some years, so this isn't a mistake.
 pub fn Calendar.warnings(self, year: Int) -> List<Text> {
   @listings
-    .filter(listing => listing.spans.any(span => span.vanishes_in(year)))
+    .filter(listing => listing.whens.any(when => when.has_empty_span(year)))
     .map(listing => "{listing.place}: a span has no days in {year}: {listing.name}")
 }
 

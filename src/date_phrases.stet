@@ -84,7 +84,7 @@ fn read_rule(words: [Str]) -> Rule {
 }
 
 fn read_span(words: [Str]) -> Span {
-  at = words.find("to") else return Span.of_one_day(read_rule(words))
+  at = words.find("to") else fail BadPhrase.unknown
   (first, last) = (read_rule(words[..at]), read_rule(words[at + 1..]))
   if (first.anchor is :once(_)) != (last.anchor is :once(_)) { fail BadPhrase.uneven_span }
   if first.anchor.skips_years() or last.anchor.skips_years() { fail BadPhrase.missing_end }
@@ -94,16 +94,16 @@ fn read_span(words: [Str]) -> Span {
   span
 }
 
+fn read_weekday(word: Str) -> Weekday { Weekday.from_name(word) else fail BadPhrase.unknown }
+
 pub fn read_when(phrase: Str) -> When {
   lowered = phrase.lower_ascii()
   words = lowered.words().filter(word => word != "the")
   match words {
-    ["every", "day"] => When {}
-    ["every", weekday] => When { weekday: Weekday.from_name(weekday) else fail BadPhrase.unknown }
-    ["every", weekday, "from", ..] if words.has("to") => When {
-      weekday: Weekday.from_name(weekday) else fail BadPhrase.unknown,
-      span: read_span(words[3..]),
-    }
-    else => When { span: read_span(words) }
+    ["every", "day"] => :every_day
+    ["every", weekday] => :weekly(read_weekday(weekday))
+    ["every", weekday, "from", ..] if words.has("to") =>
+      :weekly_during(read_weekday(weekday), read_span(words[3..]))
+    else => if words.has("to") { :during(read_span(words)) } else { :on(read_rule(words)) }
   }
 }

@@ -105,14 +105,18 @@ fn Rule.reach(self) -> Int {
   @shifts.sum(shift => if shift is :days(count) { count.abs() } else { 6 }).ceil_div(365)
 }
 
-// The days from `first` to `last`, including both. `last` is counted in the year that's
-// `years_ahead` of the one that `first` is counted in. A single day, such as February 29, is a
-// span that wasn't written with two ends.
-pub type Span { first: Rule, last: Rule, years_ahead: Int, has_two_ends: Bool = true }
+fn Rule.falls_on(self, date: Date) -> Bool {
+  (day, reach) = (date.day_number(), @reach() + 1)
+  for year in date.year - reach..=date.year + reach {
+    if @day_in(year) == day { return true }
+  }
 
-pub fn Span.of_one_day(rule: Rule) -> Span {
-  Span { first: rule, last: rule, years_ahead: 0, has_two_ends: false }
+  false
 }
+
+// The days from `first` to `last`, including both. `last` is counted in the year that's
+// `years_ahead` of the one that `first` is counted in.
+pub type Span { first: Rule, last: Rule, years_ahead: Int }
 
 // A span takes the earliest end that ever comes on or after its start. That's next year's for
 // December 25 to January 5, and last year's for January 6 to 39 days after December 25. If those
@@ -156,21 +160,32 @@ fn Span.has_day_between(self, from: Int, to: Int, within: Int) -> Bool {
   false
 }
 
-pub fn Span.has(self, date: Date) -> Bool {
+fn Span.has(self, date: Date) -> Bool {
   @has_day_between(date.day_number(), date.day_number(), within: date.year)
 }
 
-// The span has two ends that come every year, and yet none of this year's days.
-pub fn Span.vanishes_in(self, year: Int) -> Bool {
-  @has_two_ends
-    and @first.anchor is not :once(_)
+// The span's ends come every year, and yet it has none of this year's days.
+fn Span.vanishes_in(self, year: Int) -> Bool {
+  @first.anchor is not :once(_)
     and not @has_day_between(first_of_month(year, 1), first_of_month(year + 1, 1) - 1, within: year)
 }
 
-// A set of dates. A part that's none doesn't narrow it.
-pub data When { weekday: Weekday? = none, span: Span? = none }
+// The dates that one phrase of a calendar gives.
+pub type When = on(Rule) | every_day | weekly(Weekday) | during(Span) | weekly_during(Weekday, Span)
 
 pub fn When.has(self, date: Date) -> Bool {
-  if @weekday is some(weekday) and weekday != weekday_of(date) { return false }
-  if @span is some(span) { span.has(date) } else { true }
+  match self {
+    :on(rule) => rule.falls_on(date)
+    :every_day => true
+    :weekly(weekday) => weekday_of(date) == weekday
+    :during(span) => span.has(date)
+    :weekly_during(weekday, span) => weekday_of(date) == weekday and span.has(date)
+  }
+}
+
+pub fn When.has_empty_span(self, year: Int) -> Bool {
+  match self {
+    :during(span) | :weekly_during(_, span) => span.vanishes_in(year)
+    :on(_) | :every_day | :weekly(_) => false
+  }
 }

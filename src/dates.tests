@@ -68,5 +68,5 @@ test "a span whose ends cross in some years is empty in those years" {
 test "a shift is followed into other years" (day: Date, count: i16) {
   start = day.plus_days(-Int(count)) else return
   rule = Rule { anchor: :yearly(start.month, start.day), shifts: [:days(count)] }
-  expect Span(rule, rule).has(day)
+  expect Span(rule, rule).has(day) and rule.falls_on(day)
 }
