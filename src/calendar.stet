@@ -12,13 +12,13 @@ pub data Rank { level: Size, title: Text }
 // `kind` is the heading that the calendar lists the day under, such as Apostles.
 pub data Day { name: Text, kind: Text, rank: Rank }
 
-// The dates on one line of the calendar, whether it's a season's or a day's.
-data Listing { place: Place, name: Text, whens: List<When> }
+// A line of the calendar. Its subject is a special day, or the name of a season.
+pub data Listing<T> { subject: T, whens: List<When>, place: Place }
 
+// Both lists are in the calendar's order.
 pub type Calendar {
-  seasons: List<(Text, List<When>)>,
-  days: List<(Day, List<When>)>,
-  listings: List<Listing>,
+  pub readonly seasons: List<Listing<Text>>,
+  pub readonly days: List<Listing<Day>>,
 }
 
 // A line of a file that's made of lists, with the heading above it and that heading's number.
@@ -110,19 +110,22 @@ fn read_dated_name(line: Line) -> (Text, List<When>) {
 }
 
 spec fn Calendar.lists(self, name: Str) -> Bool {
-  any item in @days { key(item.0.name) == key(name) }
+  any listing in @days { key(listing.subject.name) == key(name) }
 }
 
 spec fn Calendar.ranks_at(self, name: Str, level: Int) -> Bool {
-  every item in @days {
-    if key(item.0.name) == key(name) { item.0.rank.level == level }
+  every listing in @days {
+    if key(listing.subject.name) == key(name) { listing.subject.rank.level == level }
   }
 }
 
 spec fn Calendar.records(self, heading: Str, dated: (Text, List<When>)) -> Bool {
-  if key(heading) == "seasons" { return @seasons.has(dated) }
-  any item in @days {
-    item.0.name == dated.0 and item.0.kind == heading and item.1 == dated.1
+  if key(heading) == "seasons" {
+    return any listing in @seasons { listing.subject == dated.0 and listing.whens == dated.1 }
+  }
+
+  any listing in @days {
+    listing.subject.name == dated.0 and listing.subject.kind == heading and listing.whens == dated.1
   }
 }
 
@@ -138,8 +141,10 @@ pub fn Calendar.read(calendar_file: File, ranking_file: File) -> Calendar {
 
   // No day has a rank that the ranking didn't give it.
   claim if succeeds and ranking_file.lines() returns lines {
-    every item in result.days {
-      any line in lines { is_item(line) and key(line.text) == key(item.0.name) }
+    every listing in result.days {
+      any line in lines {
+        is_item(line) and key(line.text) == key(listing.subject.name)
+      }
     }
   }
 
@@ -152,15 +157,16 @@ pub fn Calendar.read(calendar_file: File, ranking_file: File) -> Calendar {
 
   ranked = read_ranking(read_entries(ranking_file.lines()))
   entries = read_entries(calendar_file.lines())
-  var calendar = Calendar { seasons: [], days: [], listings: [] }
+  var calendar = Calendar { seasons: [], days: [] }
   var season_keys = Set<Text>(), day_keys = Set<Text>()
   for entry in entries {
-    invariant every item in calendar.days {
-      ranked.get(key(item.0.name)) is some(ranking) and item.0.rank.level == ranking.section
+    invariant every listing in calendar.days {
+      ranked.get(key(listing.subject.name)) is some(ranking)
+        and listing.subject.rank.level == ranking.section
     }
 
     invariant every day_key in day_keys {
-      any item in calendar.days { key(item.0.name) == day_key }
+      any listing in calendar.days { key(listing.subject.name) == day_key }
     }
 
     (name, whens) = read_dated_name(entry.line)
@@ -172,14 +178,15 @@ pub fn Calendar.read(calendar_file: File, ranking_file: File) -> Calendar {
       )
     }
 
-    calendar.listings.push(Listing { place: entry.line.place, name, whens })
+    place = entry.line.place
     if is_season {
-      calendar.seasons.push((name, whens))
+      calendar.seasons.push(Listing { subject: name, whens, place })
     } else {
       ranking = ranked.get(key(name))
         else fail entry.line.mistake("\"{name}\" has no place in {ranking_file.name}")
       rank = Rank { level: ranking.section, title: ranking.heading }
-      calendar.days.push((Day { name, kind: entry.heading, rank }, whens))
+      day = Day { name, kind: entry.heading, rank }
+      calendar.days.push(Listing { subject: day, whens, place })
     }
   }
 
@@ -193,16 +200,18 @@ pub fn Calendar.read(calendar_file: File, ranking_file: File) -> Calendar {
   calendar
 }
 
-fn falling_on<T: Copy>(items: [(T, List<When>)], date: Date) -> List<T> {
-  items.filter(item => item.1.any(when => when.has(date))).map(item => item.0)
+fn falling_on<T: Copy>(listings: [Listing<T>], date: Date) -> List<T> {
+  listings
+    .filter(listing => listing.whens.any(when => when.has(date)))
+    .map(listing => listing.subject)
 }
 
-// Seasons may overlap. These and the days come in the calendar's order.
+// Seasons may overlap.
 pub fn Calendar.seasons_on(self, date: Date) -> List<Text> { falling_on(@seasons, date) }
 
 pub spec fn Calendar.has_on(self, day: Day, date: Date) -> Bool {
-  any item in @days {
-    item.0 == day and any when in item.1 { when.has(date) }
+  any listing in @days {
+    listing.subject == day and any when in listing.whens { when.has(date) }
   }
 }
 
@@ -212,21 +221,15 @@ pub fn Calendar.days_on(self, date: Date) -> List<Day> {
   falling_on(@days, date)
 }
 
+fn with_empty_span<T: Copy>(listings: [Listing<T>], year: Int) -> List<Listing<T>> {
+  listings.filter(listing => listing.whens.any(when => when.has_empty_span(year)))
+}
+
 // A span may be meant to be empty in some years, so this isn't a mistake.
 pub fn Calendar.warnings(self, year: Int) -> List<Text> {
-  @listings
-    .filter(listing => listing.whens.any(when => when.has_empty_span(year)))
-    .map(listing => "{listing.place}: a span has no days in {year}: {listing.name}")
-}
-
-pub fn Calendar.all_seasons(self) -> List<Text> { @seasons.map(season => season.0) }
-
-pub fn Calendar.all_days(self) -> List<Day> { @days.map(day => day.0) }
-
-pub fn Calendar.has_season_where(self, matches: fn(Str) -> Bool) -> Bool {
-  @seasons.any(season => matches(season.0))
-}
-
-pub fn Calendar.has_day_where(self, matches: fn(Day) -> Bool) -> Bool {
-  @days.any(day => matches(day.0))
+  lines = with_empty_span(@seasons, year).map(season => (season.place, season.subject))
+    + with_empty_span(@days, year).map(day => (day.place, day.subject.name))
+  lines
+    .sorted_by(((place, _)) => place.line)
+    .map(((place, name)) => "{place}: a span has no days in {year}: {name}")
 }

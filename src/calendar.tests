@@ -153,6 +153,6 @@ test "a name keeps its direction mark, whatever it begins with" {
   for first in u8('!')..=u8('~') {
     name = "\u{200e}{Char(first)}שבת"
     calendar = read_calendar("\u{200e}[Days]\n{name}: May 1", "\u{200e}[High]\n{name}")
-    expect calendar.all_days().map(day => day.name) == [name]
+    expect calendar.days.map(day => day.subject.name) == [name]
   }
 }

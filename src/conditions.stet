@@ -35,9 +35,9 @@ pub fn Condition.read(written: Str, line: Line, calendar: Calendar) -> Condition
 
 fn is_possible(fact: Fact, wanted: Str, calendar: Calendar) -> Bool {
   match fact {
-    :day => calendar.has_day_where(day => key(day.name) == wanted)
-    :kind => calendar.has_day_where(day => key(day.kind) == wanted)
-    :season => calendar.has_season_where(season => key(season) == wanted)
+    :day => calendar.days.any(day => key(day.subject.name) == wanted)
+    :kind => calendar.days.any(day => key(day.subject.kind) == wanted)
+    :season => calendar.seasons.any(season => key(season.subject) == wanted)
     :weekday => Weekday.from_name(wanted) is not none
     :date => Date.parse(wanted) is not none
     :long_date => false

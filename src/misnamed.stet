@@ -69,11 +69,10 @@ fn frames_passed_over(reasons: [Reason]) -> Set<Frame> {
 data Values { days: List<Text>, kinds: List<Text>, seasons: List<Text> }
 
 fn Values.of(calendar: Calendar) -> Values {
-  days = calendar.all_days()
   Values {
-    days: days.map(day => key(day.name)),
-    kinds: Set.of(days.map(day => key(day.kind))).keys(),
-    seasons: calendar.all_seasons().map(season => key(season)),
+    days: calendar.days.map(day => key(day.subject.name)),
+    kinds: Set.of(calendar.days.map(day => key(day.subject.kind))).keys(),
+    seasons: calendar.seasons.map(season => key(season.subject)),
   }
 }
 
