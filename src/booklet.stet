@@ -4,13 +4,11 @@ import ./books { Books }
 import ./calendar { Calendar }
 import ./expand
 import ./facts
-import ./feet { Foot }
-import ./layout
+import ./feet { Sheets }
 import ./leftovers
 import ./misnamed
 import ./note
 import ./observance
-import ./pages { Page }
 import ./paper { Format }
 import ./script { Library }
 import ./source { File, Mistake, Place }
@@ -36,12 +34,10 @@ pub data Request {
   is_dated: Bool = false,
 }
 
-// A dated booklet has `feet`, one for each page.
 pub data Booklet {
   title: Text,
-  format: Format,
-  pages: List<Page>,
-  feet: List<Foot>? = none,
+  sheets: Sheets,
+  is_dated: Bool = false,
   note: Text,
   warnings: List<Text> = [],
 }
@@ -66,20 +62,13 @@ pub fn make(sources: Sources, request: Request) -> Booklet {
     + leftovers.warnings(service.paragraphs, books)
     + misnamed.warnings(service.reasons, order, sources.other_orders, library, calendar)
   why = note.write(title, occasion, service.reasons, warnings)
-  if request.is_dated {
-    dated = feet.lay_out(service.paragraphs, request.date, request.format)
-    return Booklet {
-      title,
-      format: dated.format,
-      pages: dated.pages,
-      feet: dated.feet,
-      note: why,
-      warnings,
-    }
+  sheets = if request.is_dated {
+    feet.dated(service.paragraphs, request.date, request.format)
+  } else {
+    feet.numbered(service.paragraphs, request.format)
   }
 
-  pages = layout.lay_out(service.paragraphs, request.format)
-  Booklet { title, format: request.format, pages, note: why, warnings }
+  Booklet { title, sheets, is_dated: request.is_dated, note: why, warnings }
 }
 
 // The list of books and the other orders only bear on warnings, so they never change a page.
@@ -91,26 +80,28 @@ pub proof fn warnings_change_no_page(
 ) {
   claim if make(sources, request) returns first
       and make(Sources { ..sources, books, other_orders }, request) returns second {
-    first.pages == second.pages and first.feet == second.feet
+    first.sheets == second.sheets and first.is_dated == second.is_dated
   }
 }
 
 pub proof fn every_page_is_dated(sources: Sources, request: Request) {
-  claim if make(sources, request) returns made { (made.feet is not none) == request.is_dated }
+  claim if make(sources, request) returns made { made.is_dated == request.is_dated }
 
   // Each page has the date that was asked for, its own number and the true count.
-  claim if make(sources, request) returns made and made.feet is some(all) {
-    all.size == made.pages.size and every at, foot in all {
-      foot.spelled()
-        == wrap.spelling("{facts.in_words(request.date)}, page {at + 1} of {made.pages.size}")
+  claim if request.is_dated and make(sources, request) returns made {
+    made.sheets.feet.size == made.sheets.pages.size and every at, foot in made.sheets.feet {
+      foot.spelled() == wrap.spelling(
+        "{facts.in_words(request.date)}, page {at + 1} of {made.sheets.pages.size}"
+      )
     }
   }
 
   // The format that it's printed in has room for each page's rows and its foot.
-  claim if make(sources, request) returns made and made.feet is some(all) {
-    (every page in made.pages { page.rows.size <= made.format.rows_per_page() })
-      and every foot in all {
-        foot.rows.size <= made.format.foot_rows and foot.is_within_margins(made.format)
+  claim if request.is_dated and make(sources, request) returns made {
+    (every page in made.sheets.pages { page.rows.size <= made.sheets.format.rows_per_page() })
+      and every foot in made.sheets.feet {
+        foot.rows.size <= made.sheets.format.foot_rows
+          and foot.is_within_margins(made.sheets.format)
       }
   }
 }
@@ -119,17 +110,19 @@ pub proof fn every_page_is_dated(sources: Sources, request: Request) {
 pub proof fn dating_changes_no_words(sources: Sources, request: Request) {
   claim if make(sources, Request { ..request, is_dated: false }) returns plain
       and make(sources, Request { ..request, is_dated: true }) returns dated {
-    dated.pages.flat_map(page => page.spelled()) == plain.pages.flat_map(page => page.spelled())
+    dated.sheets.pages.flat_map(page => page.spelled())
+        == plain.sheets.pages.flat_map(page => page.spelled())
       and dated.note == plain.note
       and dated.warnings == plain.warnings
   }
 }
 
-// Shows the rows of each page as plain text, with each role's mark in the margin.
+// Shows the rows of each page as plain text, with each role's mark in the margin. The rule
+// above a page has its number, so a foot is only shown if it's dated.
 pub fn Booklet.preview(self) -> Text {
   var text = ""
-  for index, page in @pages {
-    text.add("---------- page {index + 1} of {@pages.size} ----------\n")
+  for index, page in @sheets.pages {
+    text.add("---------- page {index + 1} of {@sheets.pages.size} ----------\n")
     for row in page.rows {
       if row is some(words) {
         text.add(
@@ -140,8 +133,8 @@ pub fn Booklet.preview(self) -> Text {
       text.push('\n')
     }
 
-    if @feet is some(all) {
-      for row in all[index].rows { text.add("= {row.text}\n") }
+    if @is_dated {
+      for row in @sheets.feet[index].rows { text.add("= {row.text}\n") }
     }
   }
 

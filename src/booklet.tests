@@ -207,10 +207,11 @@ fn check_against_model(order: [Item], texts: Map<Text, List<Item>>, day: Day) {
 
   // On these dates and at this size, a dated foot has one row, so no page turn moves.
   dated = make(sources, Request { ..request, is_dated: true })
-  expect Booklet { ..dated, feet: none } == made
+  sheets = Sheets { ..dated.sheets, feet: made.sheets.feet }
+  expect Booklet { ..dated, sheets, is_dated: false } == made
   expect dated.preview().lines().filter(line => line.starts_with("=")).map(line => "{line}")
-    == List.filled_by(made.pages.size, at => {
-      "= {day.in_words}, page {at + 1} of {made.pages.size}"
+    == List.filled_by(made.sheets.pages.size, at => {
+      "= {day.in_words}, page {at + 1} of {made.sheets.pages.size}"
     })
 }
 

@@ -1,4 +1,4 @@
-// Dates the foot of each page, and lays the service out in the rows that are left.
+// Numbers or dates the foot of each page, and lays the service out in the rows that are left.
 import time { Date }
 import ./expand { Paragraph }
 import ./facts
@@ -8,7 +8,7 @@ import ./pages { Page }
 import ./paper { Format }
 import ./wrap { Run }
 
-// In large type, a foot has several rows.
+// In large type, a dated foot has several rows.
 pub data Foot { rows: List<Run> }
 
 // This is in the form that `wrap.spelling` gives a line.
@@ -21,12 +21,22 @@ pub spec fn Foot.is_within_margins(self, format: Format) -> Bool {
 }
 
 // There's a foot for each page, and `format` has room for the tallest.
-pub data Dated { format: Format, pages: List<Page>, feet: List<Foot> }
+pub data Sheets { format: Format, pages: List<Page>, feet: List<Foot> }
+
+// Each foot is one row, such as "2 / 5".
+pub fn numbered(paragraphs: [Paragraph], format: Format) -> Sheets {
+  laid_out = layout.lay_out(paragraphs, format)
+  feet = List.filled_by(laid_out.size, at => {
+    Foot { rows: [Run { text: "{at + 1} / {laid_out.size}", continues_word: false }] }
+  })
+
+  Sheets { format, pages: laid_out, feet }
+}
 
 // The foot would leave no room for a prompt and a response.
 pub data NoRoom {}
 
-pub fn lay_out(paragraphs: [Paragraph], date: Date, usual: Format) -> Dated {
+pub fn dated(paragraphs: [Paragraph], date: Date, usual: Format) -> Sheets {
   // The pages are laid out as any booklet's are, on the same paper and in the same type.
   claim if succeeds {
     result.pages == layout.lay_out(paragraphs, result.format)
@@ -59,16 +69,16 @@ pub fn lay_out(paragraphs: [Paragraph], date: Date, usual: Format) -> Dated {
   var format = usual
   loop {
     laid_out = layout.lay_out(paragraphs, format)
-    feet = List.filled_by(laid_out.size, at => write(date, at + 1, laid_out.size, format))
+    feet = List.filled_by(laid_out.size, at => write_dated(date, at + 1, laid_out.size, format))
     tallest = feet.map(foot => foot.rows.size).max() else 0
-    if tallest <= format.foot_rows { return Dated { format, pages: laid_out, feet } }
+    if tallest <= format.foot_rows { return Sheets { format, pages: laid_out, feet } }
     format = format.with_foot(tallest) else fail NoRoom {}
   }
 }
 
 // Where it can, a foot wraps before "page", since a count that's alone on a row looks like the
 // page's own number.
-fn write(date: Date, number: Int, count: Int, format: Format) -> Foot {
+fn write_dated(date: Date, number: Int, count: Int, format: Format) -> Foot {
   claim result.spelled() == wrap.spelling("{facts.in_words(date)}, page {number} of {count}")
   claim result.is_within_margins(format)
 

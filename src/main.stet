@@ -101,7 +101,7 @@ fn deliver(made: Booklet, options: Options) {
   out = options.out else return io.with_stdout(add => add("{made.preview()}\n{made.note}"))
   name = "{options.date}-{options.order}"
   save(made, out.path(), name)
-  length = made.pages.size.with_noun("page", "pages")
+  length = made.sheets.pages.size.with_noun("page", "pages")
   io.write_stdout(
     "Booklet: {out.text()}/{name}.html, {length}\nNote: {out.text()}/{name}-note.txt\n"
   )

@@ -2,18 +2,19 @@
 // wrap, so the browser's pages are the ones that the layout chose.
 import markup
 import ./booklet { Booklet }
+import ./feet { Foot }
 import ./pages { Words }
 import ./paper { Format, Style }
 
 pub fn html(booklet: Booklet) -> Html {
   var sheets = List<Html>()
-  for index, page in booklet.pages {
+  for index, page in booklet.sheets.pages {
     rows = page.rows.map(row => row_html(row))
     sheets.push("""
       <section>
       <div class="rows">
       {rows}</div>
-      <footer>{foot_text(booklet, index)}</footer>
+      <footer>{foot_text(booklet.sheets.feet[index])}</footer>
       </section>
 
       """)
@@ -23,16 +24,13 @@ pub fn html(booklet: Booklet) -> Html {
     <!doctype html>
     <meta charset="utf-8">
     <title>{booklet.title}</title>
-    {style_sheet(booklet.format)}
+    {style_sheet(booklet.sheets.format)}
     {sheets}
     """
 }
 
 // The style sheet keeps a foot's line breaks.
-fn foot_text(booklet: Booklet, index: Int) -> Text {
-  feet = booklet.feet else return "{index + 1} / {booklet.pages.size}"
-  feet[index].rows.map(row => row.text).join("\n")
-}
+fn foot_text(foot: Foot) -> Text { foot.rows.map(row => row.text).join("\n") }
 
 fn row_html(row: Words?) -> Html {
   words = row else return "<p></p>\n"

@@ -1,12 +1,12 @@
 import unicode
+import ./feet
 import ./fixtures { service }
-import ./layout
 import ./metrics { Weight }
 import ./script { Role }
 
 fn printed(order: Str, format: Format = Format { paper: :letter, size: 20 }) -> Text {
-  pages = layout.lay_out(service(order).paragraphs, format)
-  html(Booklet { title: "</title>", format, pages, note: "for the volunteer" }).into_text()
+  sheets = feet.numbered(service(order).paragraphs, format)
+  html(Booklet { title: "</title>", sheets, note: "for the volunteer" }).into_text()
 }
 
 test "each role has its own look" {
@@ -95,9 +95,8 @@ test "the rest of a stanza's long line is indented, in the HTML and the preview"
   order = "one two three four five\nsix"
   expect printed(order, format)
     .contains(`<p class="plain run-over" dir="ltr"><span>four five</span>`)
-  pages = layout.lay_out(service(order).paragraphs, format)
-  expect Booklet { title: "", format, pages, note: "" }.preview()
-    .contains("\n    four five\n  six\n")
+  sheets = feet.numbered(service(order).paragraphs, format)
+  expect Booklet { title: "", sheets, note: "" }.preview().contains("\n    four five\n  six\n")
 }
 
 test "a row that happens to start with a Hebrew word is still read from left to right" {
