@@ -69,7 +69,7 @@ type Model {
 fn says_something(lines: [(Role, Int)]) -> Bool { lines.any(line => line.0 is :spoken | :response) }
 
 // Nothing in the file could be said on any date.
-fn is_only_labels(items: [Item]) -> Bool {
+fn is_never_said(items: [Item]) -> Bool {
   typed_items(items).lines().all(line => {
     line.words().first() is none | some("#" | "!" | "@if" | "@else" | "@end")
   })
@@ -137,7 +137,7 @@ fn Model.slot(edit self, fallbacks: [Fallback], is_required: Bool) -> List<(Role
       lines = @lines(items)
       _ = @open.pop()
       if is_required and lines.is_empty() { fail Refused {} }
-      if is_required and not says_something(lines) and not is_only_labels(items) {
+      if is_required and not says_something(lines) and not is_never_said(items) {
         @lacks_words = true
       }
 

@@ -6,7 +6,7 @@ import ./metrics
 import ./pages { Bond, Page, Row, Words }
 import ./paper { Format }
 import ./script { Role }
-import ./verses
+import ./refrain_turns
 import ./wrap
 
 pub spec fn spelled(paragraph: Paragraph) -> [u8] {
@@ -42,7 +42,12 @@ pub fn lay_out(paragraphs: [Paragraph], format: Format) -> List<Page> {
       every response, last in column.positions {
         if answers(paragraphs, prompt, response)
             and last.end - first.start <= format.rows_per_page()
-            and not verses.gives_way(paragraphs, column.positions, format.rows_per_page(), prompt) {
+            and not refrain_turns.gives_way(
+              paragraphs,
+              column.positions,
+              format.rows_per_page(),
+              prompt,
+            ) {
           share_a_page(result, first.start, last.end)
         }
       }
@@ -55,11 +60,11 @@ pub fn lay_out(paragraphs: [Paragraph], format: Format) -> List<Page> {
     every first in 0..paragraphs.size {
       every last in 0..paragraphs.size {
         every top in 0..paragraphs.size {
-          if verses.has_refrain(paragraphs, first, last)
-              and verses.goes_with(paragraphs, top, first)
-              and verses.fit(column.positions, top, last, format.rows_per_page())
-              and not verses.has_spoken_prompt(paragraphs, first)
-              and not verses.runs_on(paragraphs, last) {
+          if refrain_turns.has_refrain(paragraphs, first, last)
+              and refrain_turns.goes_with(paragraphs, top, first)
+              and refrain_turns.fit(column.positions, top, last, format.rows_per_page())
+              and not refrain_turns.has_spoken_prompt(paragraphs, first)
+              and not refrain_turns.runs_on(paragraphs, last) {
             share_a_page(result, column.positions[top].start, column.positions[last].end)
           }
         }
@@ -83,33 +88,34 @@ pub fn lay_out(paragraphs: [Paragraph], format: Format) -> List<Page> {
 
   height = format.rows_per_page()
   Column { rows, positions } = take stack(paragraphs, format)
-  sung = verses.find(paragraphs, positions, height)
-  found = exchanges.find(paragraphs, positions, height, verses.giving_way(sung))
+  sung = refrain_turns.find(paragraphs, positions, height)
+  found = exchanges.find(paragraphs, positions, height, refrain_turns.giving_way(sung))
   marked = exchanges.mark(rows, found)
   prove every verse in sung {
-    every at in verse.labels..verse.top {
-      paragraphs[at].role is not :spoken and verses.gives_way(paragraphs, positions, height, at)
+    every at in verse.preamble..verse.top {
+      paragraphs[at].role is not :spoken
+        and refrain_turns.gives_way(paragraphs, positions, height, at)
     }
   }
 
   prove every verse in sung {
     every exchange in found { verse.is_clear_of(exchange, paragraphs, positions) }
   } by {
-    verses.stays_clear(verse, exchange, paragraphs, positions, height)
+    refrain_turns.stays_clear(verse, exchange, paragraphs, positions, height)
   }
 
-  laid_out = pages.paginate(verses.mark(marked, sung, positions, height), height)
+  laid_out = pages.paginate(refrain_turns.mark(marked, sung, positions, height), height)
   prove every exchange in found { share_a_page(laid_out, exchange.start, exchange.end) }
 
   // A verse was bound to its refrain, unless either already had to stay with an exchange.
   prove every verse in sung {
-    verses.has_spoken_prompt(paragraphs, verse.first)
-      or verses.runs_on(paragraphs, verse.last)
+    refrain_turns.has_spoken_prompt(paragraphs, verse.first)
+      or refrain_turns.runs_on(paragraphs, verse.last)
       or share_a_page(laid_out, positions[verse.top].start, positions[verse.last].end)
   }
 
   prove every verse in sung { verse.is_whole(paragraphs, positions, height) } by {
-    verses.takes_all(verse, paragraphs, positions, height)
+    refrain_turns.takes_all(verse, paragraphs, positions, height)
   }
 
   laid_out

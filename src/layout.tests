@@ -281,8 +281,8 @@ test "no page is turned between any prompt and its response or refrain, if they 
 
 type Few = Int where 1 <= it <= 3
 type Paragraphs = List<(Role, Few)> where it.size <= 3
-type Labels = List<(Bool, Short)> where it.size <= 3  // True for a heading, or else an instruction.
-type Verses = List<(Labels, Short)> where 1 <= it.size <= 3
+type Preamble = List<(Bool, Short)> where it.size <= 3  // True for a heading.
+type Verses = List<(Preamble, Short)> where 1 <= it.size <= 3
 
 // The refrain has a response in its middle, and anything at all around that.
 data Hymn {
@@ -300,8 +300,8 @@ fn Plan.add_hymn(edit self, hymn: Hymn) {
   name = "Refrain {@paragraphs.size}"
   @texts.add("@text {name}\n{refrain.map(((role, length)) => typed(role, length)).join("")}")
   @order.add("@refrain {name}\n")
-  for (labels, length) in hymn.verses {
-    for (is_heading, rows) in labels {
+  for (preamble, length) in hymn.verses {
+    for (is_heading, rows) in preamble {
       _ = @write(if is_heading { :heading } else { :instruction }, rows)
     }
 
@@ -330,7 +330,7 @@ fn Plan.prompt_of(self, at: Int) -> Int? {
   none
 }
 
-test "a verse shares a page with its refrain if they fit, and so do the nearest labels that fit" (
+test "a verse shares a page with its refrain if they fit, and so does what fits of its preamble" (
   hymns: List<Hymn>,
   size: LargeSize,
 ) {
@@ -355,12 +355,12 @@ test "a verse shares a page with its refrain if they fit, and so do the nearest 
 
     expect tops[verse] == bottoms[last]
     if plan.paragraphs[verse].0 is :spoken { continue }
-    for label in reverse 0..verse {
-      if is_said(plan.paragraphs[label].0) { break }
-      if plan.rows_between(label, last) <= height {
-        expect tops[label] == tops[verse]
+    for above in reverse 0..verse {
+      if is_said(plan.paragraphs[above].0) { break }
+      if plan.rows_between(above, last) <= height {
+        expect tops[above] == tops[verse]
       } else {
-        expect bottoms[label] == tops[verse] - 1
+        expect bottoms[above] == tops[verse] - 1
         break
       }
     }

@@ -1,4 +1,5 @@
-// Keeps each verse on one page with its refrain.
+// Keeps a page from being turned between a verse and its refrain. A verse here is whatever a
+// refrain follows, as in refrains.stet. The verses that @verse marks are in numbering.stet.
 import ./exchanges { Exchange, Position, is_in_order }
 import ./expand { Paragraph }
 import ./pages { Row }
@@ -76,22 +77,22 @@ pub spec fn runs_on(paragraphs: [Paragraph], last: Int) -> Bool {
 }
 
 // A verse and its refrain that fit on a page, as the paragraphs from `first` to `last`. A verse in
-// bold may have labels above it, which are headings and instructions. Those from `top` on fit on
-// its page too, and those from `labels` up to `top` give way.
-pub data Verse { labels: Int, top: Int, first: Int, last: Int }
+// bold may have a preamble, which is the headings and instructions just above it. Those from `top`
+// on fit on its page too, and those from `preamble` up to `top` give way.
+pub data Verse { preamble: Int, top: Int, first: Int, last: Int }
 
 spec fn Verse.is_in(self, paragraphs: [Paragraph], positions: [Position], height: Int) -> Bool {
-  0 <= @labels <= @top <= @first
+  0 <= @preamble <= @top <= @first
     and has_refrain(paragraphs, @first, @last)
-    and goes_with(paragraphs, @labels, @first)
-    and (@labels == 0 or paragraphs[@first].role is :spoken or is_said(paragraphs[@labels - 1]))
+    and goes_with(paragraphs, @preamble, @first)
+    and (@preamble == 0 or paragraphs[@first].role is :spoken or is_said(paragraphs[@preamble - 1]))
     and fit(positions, @top, @last, height)
-    and every at in @labels..@top { not fit(positions, at, @last, height) }
+    and every at in @preamble..@top { not fit(positions, at, @last, height) }
 }
 
 spec fn are_apart(verses: [Verse]) -> Bool {
   every at, verse in verses {
-    every above in 0..at { verses[above].last < verse.labels }
+    every above in 0..at { verses[above].last < verse.preamble }
   }
 }
 
@@ -124,7 +125,7 @@ pub fn find(paragraphs: [Paragraph], positions: [Position], height: Size) -> Lis
         and latest is some(first)
         and positions[at].end - positions[first].start <= height {
       if found.last()?.first == first { _ = found.pop() }
-      found.push(with_labels(first, at, paragraphs, positions, height))
+      found.push(with_preamble(first, at, paragraphs, positions, height))
     }
 
     is_after_refrain = paragraph.is_refrain
@@ -133,7 +134,7 @@ pub fn find(paragraphs: [Paragraph], positions: [Position], height: Size) -> Lis
   found
 }
 
-fn with_labels(
+fn with_preamble(
   first: Int,
   last: Int,
   paragraphs: [Paragraph],
@@ -146,26 +147,26 @@ fn with_labels(
   claim result.is_in(paragraphs, positions, height)
 
   is_in_bold = paragraphs[first].role is :response
-  var labels = first, top = first
-  while is_in_bold and labels > 0 and not paragraphs[labels - 1].role.is_said {
-    labels -= 1
-    if positions[last].end - positions[labels].start <= height { top = labels }
+  var preamble = first, top = first
+  while is_in_bold and preamble > 0 and not paragraphs[preamble - 1].role.is_said {
+    preamble -= 1
+    if positions[last].end - positions[preamble].start <= height { top = preamble }
   }
 
-  Verse { labels, top, first, last }
+  Verse { preamble, top, first, last }
 }
 
 pub fn giving_way(verses: [Verse]) -> Set<Int> {
   claim every at: Int {
-    result.has(at) == any verse in verses { verse.labels <= at < verse.top }
+    result.has(at) == any verse in verses { verse.preamble <= at < verse.top }
   }
 
-  var labels = Set<Int>()
+  var found = Set<Int>()
   for verse in verses {
-    for at in verse.labels..verse.top { labels.add(at) }
+    for at in verse.preamble..verse.top { found.add(at) }
   }
 
-  labels
+  found
 }
 
 // The exchanges have been marked already, and a verse is only joined to one if they fit together.
@@ -178,7 +179,7 @@ pub fn mark(
   proved require are_apart(verses) and is_in_order(positions) and pages.all_fit(rows, height)
   proved require every position in positions { position.end <= rows.size }
   proved require every verse in verses {
-    0 <= verse.labels <= verse.top and fit(positions, verse.top, verse.last, height)
+    0 <= verse.preamble <= verse.top and fit(positions, verse.top, verse.last, height)
   }
 
   claim pages.all_fit(result, height)
@@ -199,7 +200,7 @@ pub fn mark(
     }
 
     pages.bind_if_it_fits(edit rows, positions[verse.top].start, positions[verse.last].end, height)
-    if verse.labels < verse.top {
+    if verse.preamble < verse.top {
       pages.turn_unless_bound(edit rows, positions[verse.top].start)
     }
   }
@@ -229,11 +230,11 @@ pub proof fn stays_clear(
 ) {
   require positions.size == paragraphs.size and is_in_order(positions)
   require verse.is_in(paragraphs, positions, height) and exchange.is_in(paragraphs, positions)
-  require not (verse.labels <= exchange.prompt < verse.top)
+  require not (verse.preamble <= exchange.prompt < verse.top)
   claim verse.is_clear_of(exchange, paragraphs, positions)
 }
 
-// The verse takes in every label that fits, and stops where its refrain does.
+// The verse takes in as much of its preamble as fits, and stops where its refrain does.
 pub spec fn Verse.is_whole(
   self,
   paragraphs: [Paragraph],
