@@ -9,20 +9,20 @@ pub fn Books.read(file: File) -> Books {
   Books { keys: file.lines().map(line => key(line.text)).filter(name => not name.is_empty()) }
 }
 
-fn is_gap(character: Char) -> Bool {
+fn is_separator(character: Char) -> Bool {
   character.is_space() or unicode.is_punctuation_or_symbol(character)
 }
 
 fn splits_a_word(before: Str, after: Str) -> Bool {
   before.chars.last() is some(left)
     and after.chars.first() is some(right)
-    and not (is_gap(left) or is_gap(right))
+    and not (is_separator(left) or is_separator(right))
 }
 
 fn begins_with_citation(text: Str, book: Str) -> Bool {
   rest = text.strip_prefix(book) else return false
   not splits_a_word(book, rest)
-    and rest.chars.first_where(character => not is_gap(character)) is some(next)
+    and rest.chars.first_where(character => not is_separator(character)) is some(next)
     and unicode.is_digit(next)
 }
 

@@ -43,20 +43,20 @@ table Word | text: Str {
   number   | "12"
 }
 
-table Gap | text: Str {
-  space   | " "
-  comma   | ", "
-  dash    | "—"
+table Separator | text: Str {
+  space         | " "
+  comma         | ", "
+  dash          | "—"
 }
 
 type Name = List<Word> where 1 <= it.size <= 2
 
 test "a line is a citation just when it has a book's words and then a number" (
   name: Name,
-  words: List<(Word, Gap)>,
+  words: List<(Word, Separator)>,
 ) {
   books = Books.read(File { name: "books.txt", contents: name.map(word => word.text).join(" ") })
-  line = words.map(((word, gap)) => "{word.text}{gap.text}").join("")
+  line = words.map(((word, separator)) => "{word.text}{separator.text}").join("")
   expect books.are_cited_in(line) == any end in name.size..words.size {
     cited = words[end - name.size..end]
     words[end].0 is :number

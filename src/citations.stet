@@ -29,31 +29,31 @@ pub fn Citation.in_words(self) -> Text {
   if @items is [:single(_)] { "verse {@typed}" } else { "verses {@typed}" }
 }
 
-// A single verse or part is a span from itself to itself.
-pub data Span { first: Label, last: Label }
+// A single verse or part is a range from itself to itself.
+pub data VerseRange { first: Label, last: Label }
 
-// Every part of every verse has a place in one order. A whole verse spans 27 of them.
+// Every part of every verse has a place in one order. A whole verse takes 27 of them.
 spec fn start_of(label: Label) -> Int { label.number * 27 + label.part }
 
 spec fn end_of(label: Label) -> Int {
   start_of(label) + if label.part == 0 { 26 } else { 0 }
 }
 
-spec fn cites(span: Span, label: Label) -> Bool {
-  start_of(span.first) <= end_of(label) and start_of(label) <= end_of(span.last)
+spec fn cites(range: VerseRange, label: Label) -> Bool {
+  start_of(range.first) <= end_of(label) and start_of(label) <= end_of(range.last)
 }
 
-spec fn go_forward(spans: [Span]) -> Bool {
-  (every span in spans { start_of(span.first) <= end_of(span.last) })
-    and every at in 1..spans.size { end_of(spans[at - 1].last) < start_of(spans[at].first) }
+spec fn go_forward(ranges: [VerseRange]) -> Bool {
+  (every range in ranges { start_of(range.first) <= end_of(range.last) })
+    and every at in 1..ranges.size { end_of(ranges[at - 1].last) < start_of(ranges[at].first) }
 }
 
-spec fn is_marked(span: Span, labels: [Label]) -> Bool {
-  (every number in span.first.number..span.last.number + 1 {
+spec fn is_marked(range: VerseRange, labels: [Label]) -> Bool {
+  (every number in range.first.number..range.last.number + 1 {
     any label in labels { label.number == number }
   })
-    and (span.first.part == 0 or labels.has(span.first))
-    and (span.last.part == 0 or labels.has(span.last))
+    and (range.first.part == 0 or labels.has(range.first))
+    and (range.last.part == 0 or labels.has(range.last))
 }
 
 // None of one verse or part is the same as the other, or later. A verse has all of its parts.
@@ -61,45 +61,45 @@ fn is_before(one: Label, other: Label) -> Bool {
   one.number < other.number or (one.number == other.number and 0 < one.part < other.part)
 }
 
-fn Span.takes(self, label: Label) -> Bool {
+fn VerseRange.takes(self, label: Label) -> Bool {
   not is_before(label, @first) and not is_before(@last, label)
 }
 
 type Fault = unmarked(verse: Text) | backward(Label) | twice(Label)
 
-fn Citation.spans(self) -> List<Span> {
+fn Citation.ranges(self) -> List<VerseRange> {
   @items.map(item => match item {
-    :single(verse) => Span { first: read_end(verse), last: read_end(verse) }
-    :range(first, last) => Span { first: read_end(first), last: read_end(last) }
+    :single(verse) => VerseRange { first: read_end(verse), last: read_end(verse) }
+    :range(first, last) => VerseRange { first: read_end(first), last: read_end(last) }
   })
 }
 
 fn read_end(end: Str) -> Label { Label.read(end) else fail Fault.unmarked(end) }
 
-fn check_order(spans: [Span]) {
-  claim succeeds == go_forward(spans)
+fn check_order(ranges: [VerseRange]) {
+  claim succeeds == go_forward(ranges)
 
-  for at, span in spans {
-    if is_before(span.last, span.first) { fail Fault.backward(span.last) }
-    if at > 0 and not is_before(spans[at - 1].last, span.first) {
-      is_repeat = spans[..at].any(earlier => earlier.takes(span.first))
-      fail if is_repeat { Fault.twice(span.first) } else { Fault.backward(span.first) }
+  for at, range in ranges {
+    if is_before(range.last, range.first) { fail Fault.backward(range.last) }
+    if at > 0 and not is_before(ranges[at - 1].last, range.first) {
+      is_repeat = ranges[..at].any(earlier => earlier.takes(range.first))
+      fail if is_repeat { Fault.twice(range.first) } else { Fault.backward(range.first) }
     }
   }
 }
 
-// Parts are marked without a gap, so only those at a span's ends can be missing.
-fn check_marked(spans: [Span], marked: [Label]) {
-  claim succeeds == every span in spans { is_marked(span, marked) }
+// Parts are marked without a gap, so only those at a range's ends can be missing.
+fn check_marked(ranges: [VerseRange], marked: [Label]) {
+  claim succeeds == every range in ranges { is_marked(range, marked) }
 
   labels = Set.of(marked)
   numbers = Set.of(marked.map(label => label.number))
-  for span in spans {
-    for number in span.first.number..=span.last.number {
+  for range in ranges {
+    for number in range.first.number..=range.last.number {
       if not numbers.has(number) { fail Fault.unmarked("{number}") }
     }
 
-    for end in [span.first, span.last] {
+    for end in [range.first, range.last] {
       if end.part > 0 and not labels.has(end) { fail Fault.unmarked("{end}") }
     }
   }
@@ -109,11 +109,11 @@ fn check_marked(spans: [Span], marked: [Label]) {
 pub type Scope = with_other_lines | verses_alone
 
 // The lines of one text that a list takes.
-pub type Selection { spans: List<Span>, marks: read Numbering, pub readonly scope: Scope }
+pub type Selection { ranges: List<VerseRange>, marks: read Numbering, pub readonly scope: Scope }
 
 // Fails with a Mistake at the slot unless the text has all that's cited.
 pub fn Citation.select(self, text: SuppliedText, slot: Line, scope: Scope) -> Selection {
-  Selection.new(@spans(), text.numbering, scope) catch fault {
+  Selection.new(@ranges(), text.numbering, scope) catch fault {
     fail slot.mistake(match fault {
       :unmarked(verse) =>
         "the list {@typed} asks for verse {verse}, which isn't marked in \"{text.name}\", "
@@ -124,35 +124,35 @@ pub fn Citation.select(self, text: SuppliedText, slot: Line, scope: Scope) -> Se
   }
 }
 
-fn Selection.new(take spans: List<Span>, marks: Numbering, scope: Scope) -> Selection {
+fn Selection.new(take ranges: List<VerseRange>, marks: Numbering, scope: Scope) -> Selection {
   // A list is accepted just when it goes forward, and each verse that it asks for has a line.
   claim succeeds
-    == (go_forward(spans) and every span in spans { is_marked(span, marks.verses.values()) })
-  claim if succeeds { identical(result, Selection { spans, marks, scope }) }
+    == (go_forward(ranges) and every range in ranges { is_marked(range, marks.verses.values()) })
+  claim if succeeds { identical(result, Selection { ranges, marks, scope }) }
 
-  // No verse from one end of a span to the other goes missing.
+  // No verse from one end of a range to the other goes missing.
   claim if succeeds {
-    every span in spans {
-      every number in span.first.number..span.last.number + 1 {
-        any label in marks.verses.values() { label.number == number and cites(span, label) }
+    every range in ranges {
+      every number in range.first.number..range.last.number + 1 {
+        any label in marks.verses.values() { label.number == number and cites(range, label) }
       }
     }
   }
 
-  check_order(spans)
-  check_marked(spans, marks.verses.values())
-  Selection { spans, marks, scope }
+  check_order(ranges)
+  check_marked(ranges, marks.verses.values())
+  Selection { ranges, marks, scope }
 }
 
 pub fn Selection.keeps(self, line: Line) -> Bool {
   // A verse's line is kept if it's cited and not otherwise, and other lines unless it's a refrain.
   claim result
     == if @marks.verses.get(line.place.line) is some(verse) {
-      any span in @spans { cites(span, verse) }
+      any range in @ranges { cites(range, verse) }
     } else {
       @scope is :with_other_lines
     }
 
   label = @marks.verses.get(line.place.line) else return @scope is :with_other_lines
-  @spans.any(span => span.takes(label))
+  @ranges.any(range => range.takes(label))
 }

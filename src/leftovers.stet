@@ -32,8 +32,8 @@ const digits = ascii_set("0123456789")
 fn has_numbered(words: [Str], nouns: Str) -> Bool {
   for at, word in words {
     if word.find_in(digits) is some(end) and is_one_of(word[..end], nouns) { return true }
-    is_labeled = words.get(at + 1) is some("no" | "nos" | "number" | "numbers")
-    number = words.get(at + if is_labeled { 2 } else { 1 }) else continue
+    has_number_word = words.get(at + 1) is some("no" | "nos" | "number" | "numbers")
+    number = words.get(at + if has_number_word { 2 } else { 1 }) else continue
     if (is_number(number) or is_roman_number(number)) and is_one_of(word, nouns) { return true }
   }
 

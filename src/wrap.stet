@@ -2,8 +2,8 @@
 import unicode
 import ./metrics { Weight, exact_width }
 
-// Text that's never split. `gap` is the width of the space before it, if there is one.
-data Piece { text: Text, width: Size, gap: Size }
+// Text that's never split. `space_before` is the width of any space ahead of it.
+data Piece { text: Text, width: Size, space_before: Size }
 
 // The words of one row. It continues a word if the row above ended in the middle of one.
 pub data Run { text: Text, continues_word: Bool }
@@ -17,7 +17,7 @@ pub spec fn Run.spelling(self) -> [u8] {
 }
 
 spec fn Piece.spelling(self) -> [u8] {
-  if @gap == 0 { @text.bytes } else { " " + @text.bytes }
+  if @space_before == 0 { @text.bytes } else { " " + @text.bytes }
 }
 
 // Keeps each letter with its accents, unless so many are stacked up that no row could hold them.
@@ -50,7 +50,7 @@ fn characters(word: Str, weight: Weight, room: Int) -> List<Str> {
 
 fn is_dash(character: Char) -> Bool { unicode.category(character) is :dash_punctuation }
 
-fn is_gap(character: Char) -> Bool { character.is_space() or character is '\u{200b}' }
+fn is_space(character: Char) -> Bool { character.is_space() or character is '\u{200b}' }
 
 // What's between two plain spaces may be several words to a reader. Each keeps the dash that ends
 // it, and any other kind of space stands alone.
@@ -60,7 +60,7 @@ fn joined_words(word: Str) -> List<Str> {
   var parts = List<Str>(), start = 0
   while start < word.size {
     (letters, rest) =
-      unicode.split_prefix_where(word[start..], next => not is_gap(next) and not is_dash(next))
+      unicode.split_prefix_where(word[start..], next => not is_space(next) and not is_dash(next))
     takes_next = letters.is_empty() or rest.chars.first() is some(next) and is_dash(next)
     end = start + letters.size + if takes_next { metrics.first_char(rest).size } else { 0 }
     parts.push(word[start..end])
@@ -96,14 +96,15 @@ pub fn needs_room(line: Str, weight: Weight, room: Int, less: Int) -> Bool {
 }
 
 spec fn Piece.is_measured(self, weight: Weight) -> Bool {
-  @width == exact_width(@text, weight) and (@gap == 0 or @gap == exact_width(" ", weight))
+  @width == exact_width(@text, weight)
+    and (@space_before == 0 or @space_before == exact_width(" ", weight))
 }
 
 // A word that's too wide for any row may be split. No hyphen is added.
 fn pieces(line: Str, weight: Weight, room: Int) -> List<Piece> {
   claim result.flat_map(piece => piece.spelling()) == spelling(line)
   claim if every word in line.words().list() { metrics.width(word, weight) <= room } {
-    every piece in result { piece.gap > 0 }
+    every piece in result { piece.space_before > 0 }
   }
 
   claim every piece in result { piece.is_measured(weight) }
@@ -132,7 +133,7 @@ fn pieces(line: Str, weight: Weight, room: Int) -> List<Piece> {
       found.push(Piece {
         text,
         width: metrics.width(text, weight),
-        gap: if at == 0 { space } else { 0 },
+        space_before: if at == 0 { space } else { 0 },
       })
     }
   }
@@ -141,7 +142,11 @@ fn pieces(line: Str, weight: Weight, room: Int) -> List<Piece> {
 }
 
 spec fn row_width(row: [Piece]) -> Int {
-  if row.is_empty() { 0 } else { row.sum(piece => piece.gap + piece.width) - row[0].gap }
+  if row.is_empty() {
+    0
+  } else {
+    row.sum(piece => piece.space_before + piece.width) - row[0].space_before
+  }
 }
 
 fn fill_rows(all: [Piece], room: Int) -> List<List<Piece>> {
@@ -167,8 +172,8 @@ fn row_length(rest: [Piece], room: Int) -> Int {
   claim result == 1 or row_width(rest[..result]) <= room
 
   var length = 1, used: Int = rest[0].width
-  while length < rest.size and used + rest[length].gap + rest[length].width <= room {
-    used += rest[length].gap + rest[length].width
+  while length < rest.size and used + rest[length].space_before + rest[length].width <= room {
+    used += rest[length].space_before + rest[length].width
     length += 1
   }
 
@@ -178,7 +183,7 @@ fn row_length(rest: [Piece], room: Int) -> Int {
 fn join(row: [Piece]) -> Run {
   require not row.is_empty()
   claim result.spelling() == row.flat_map(piece => piece.spelling())
-  claim result.continues_word == (row[0].gap == 0)
+  claim result.continues_word == (row[0].space_before == 0)
   claim every weight: Weight {
     if every piece in row { piece.is_measured(weight) } {
       exact_width(result.text, weight) == row_width(row)
@@ -187,7 +192,7 @@ fn join(row: [Piece]) -> Run {
 
   var text = ""
   for at, piece in row {
-    invariant (if at == 0 or row[0].gap == 0 { text.bytes } else { " " + text.bytes })
+    invariant (if at == 0 or row[0].space_before == 0 { text.bytes } else { " " + text.bytes })
       == row[..at].flat_map(each => each.spelling())
 
     invariant every weight: Weight {
@@ -196,12 +201,12 @@ fn join(row: [Piece]) -> Run {
       }
     }
 
-    if at > 0 and piece.gap > 0 { text.push(' ') }
+    if at > 0 and piece.space_before > 0 { text.push(' ') }
 
     text.add(piece.text)
   }
 
-  Run { text, continues_word: row[0].gap == 0 }
+  Run { text, continues_word: row[0].space_before == 0 }
 }
 
 // `room` is in thousandths of the type size.
