@@ -246,7 +246,7 @@ fn continues_exchange(latest: Paragraph, next: Paragraph) -> Bool {
 pub fn mark(take rows: List<Row>, exchanges: [Exchange]) -> List<Row> {
   proved require are_apart(exchanges)
   proved require every exchange in exchanges { 0 <= exchange.start < exchange.end <= rows.size }
-  proved require every row in rows { row.bond != :exchange }
+  proved require every row in rows { row.bond != :same_page }
   claim every exchange in exchanges {
     pages.is_bound(result, exchange.start, exchange.end)
       and pages.is_free(result, exchange.start)
@@ -262,7 +262,7 @@ pub fn mark(take rows: List<Row>, exchanges: [Exchange]) -> List<Row> {
   claim pages.spelled(result) == pages.spelled(old rows)
 
   for exchange in exchanges {
-    for at in exchange.start + 1..exchange.end { rows[at].bond = :exchange }
+    for at in exchange.start + 1..exchange.end { rows[at].bond = :same_page }
   }
 
   rows

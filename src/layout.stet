@@ -173,7 +173,7 @@ fn stack(paragraphs: [Paragraph], format: Format) -> Column {
   claim every row in result.rows { fits(row.words, format) }
 
   claim result.positions.size == paragraphs.size and exchanges.is_in_order(result.positions)
-  claim every row in result.rows { row.bond != :exchange }
+  claim every row in result.rows { row.bond != :same_page }
 
   // Each position has just its paragraph's rows, and there's at most one row of space above it.
   claim every at, position in result.positions {
@@ -217,7 +217,7 @@ fn stack(paragraphs: [Paragraph], format: Format) -> Column {
 fn rows_of(paragraph: Paragraph, bond: Bond, has_response: Bool, format: Format) -> List<Row> {
   claim pages.spelled(result) == spelled(paragraph)
   claim every row in result {
-    row.words is not none and (row.bond == bond or row.bond != :exchange)
+    row.words is not none and (row.bond == bond or row.bond != :same_page)
   }
 
   claim every row in result { fits(row.words, format) }

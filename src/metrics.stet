@@ -1,5 +1,6 @@
 // How wide text is, in thousandths of the type size. Arial, Helvetica and Liberation Sans all have
-// these widths. Where a width isn't known it's overestimated, which only makes a line end early.
+// these widths. Any other width is an estimate. Most are high, which only makes a row end early,
+// but a very wide character is counted as too narrow, so a row of them can run past the margin.
 import unicode
 
 pub type Weight = regular | bold

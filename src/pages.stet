@@ -3,8 +3,9 @@ import ./direction { Direction }
 import ./script { Role }
 
 // How firmly a row holds to the one above it, from weakest to strongest. A page always ends at a
-// `page_turn`.
-pub type Bond = page_turn | loose | paragraph | lead_in | exchange
+// `page_turn`. Rows that are `same_page` are said to be bound: they're a prompt and its response,
+// or a verse and its refrain.
+pub type Bond = page_turn | loose | paragraph | lead_in | same_page
 
 pub data Words {
   role: Role,
@@ -25,14 +26,14 @@ pub spec fn spelling(row: Words?) -> [u8] {
 
 pub spec fn spelled(rows: [Row]) -> [u8] { rows.flat_map(row => spelling(row.words)) }
 
-// Rows from..to have to share a page, as a prompt and its response do, or a verse and its refrain.
+// Rows from..to have to share a page.
 pub spec fn is_bound(rows: [Row], from: Int, to: Int) -> Bool {
-  0 <= from and to <= rows.size and every at in from + 1..to { rows[at].bond == :exchange }
+  0 <= from and to <= rows.size and every at in from + 1..to { rows[at].bond == :same_page }
 }
 
 // A page could end just above this row without parting any that are bound.
 pub spec fn is_free(rows: [Row], at: Int) -> Bool {
-  not (0 <= at < rows.size and rows[at].bond == :exchange)
+  not (0 <= at < rows.size and rows[at].bond == :same_page)
 }
 
 pub spec fn all_fit(rows: [Row], height: Int) -> Bool {
@@ -40,14 +41,14 @@ pub spec fn all_fit(rows: [Row], height: Int) -> Bool {
 }
 
 // Rows that are bound are only parted if there's more than a page of them.
-spec fn splits_no_exchange(rows: [Row], height: Int, cut: Int) -> Bool {
+spec fn parts_no_bound_rows(rows: [Row], height: Int, cut: Int) -> Bool {
   is_free(rows, cut) or is_bound(rows, cut - height, cut + 1)
 }
 
 // The rows have the same words, and those that were bound still are.
 pub spec fn keeps_bonds(before: [Row], after: [Row]) -> Bool {
   after.size == before.size and every at, row in after {
-    row.words == before[at].words and if before[at].bond == :exchange { row.bond == :exchange }
+    row.words == before[at].words and if before[at].bond == :same_page { row.bond == :same_page }
   }
 }
 
@@ -62,10 +63,10 @@ pub fn bind_if_it_fits(edit rows: List<Row>, from: Int, to: Int, height: Size) {
   }
 
   var start = from, end = to
-  while start > 0 and rows[start].bond == :exchange { start -= 1 }
-  while end < rows.size and rows[end].bond == :exchange { end += 1 }
+  while start > 0 and rows[start].bond == :same_page { start -= 1 }
+  while end < rows.size and rows[end].bond == :same_page { end += 1 }
   if end - start > height { return }
-  for at in from + 1..to { rows[at].bond = :exchange }
+  for at in from + 1..to { rows[at].bond = :same_page }
 }
 
 // Has a page end just above this row. As between any paragraphs, the space there stays on that page
@@ -77,7 +78,7 @@ pub fn turn_unless_bound(edit rows: List<Row>, at: Int) {
 
   from = if rows[at - 1].words is none { at - 1 } else { at }
   for edit row in rows[from..=at] {
-    if row.bond != :exchange { row.bond = :page_turn }
+    if row.bond != :same_page { row.bond = :page_turn }
   }
 }
 
@@ -93,7 +94,7 @@ fn top_row(rows: [Row], start: Int) -> Int {
 fn page_end(rows: [Row], top: Size, height: Size) -> Int {
   require top <= rows.size and height > 0
   claim result <= rows.size and result <= top + height and (result > top or result == rows.size)
-  claim splits_no_exchange(rows, height, result)
+  claim parts_no_bound_rows(rows, height, result)
 
   for at in top + 1..min(top + height + 1, rows.size) {
     if rows[at].bond == :page_turn and rows[at].words is not none { return at }
@@ -128,8 +129,8 @@ fn extents(rows: [Row], height: Size) -> List<Extent> {
   // No page overflows.
   claim every page in result { page.end - page.top <= height }
 
-  // No page ends inside a prompt and response that would fit on one.
-  claim every page in result { splits_no_exchange(rows, height, page.end) }
+  // No page ends among bound rows that would fit on one.
+  claim every page in result { parts_no_bound_rows(rows, height, page.end) }
 
   var found = List<Extent>(), start = 0
   while start < rows.size {
@@ -158,7 +159,7 @@ pub fn paginate(rows: [Row], height: Size) -> List<Page> {
   claim result.flat_map(page => page.spelled()) == spelled(rows)
   claim every page in result { page.rows.size <= height }
   claim every page in result { page.is_cut_from(rows) }
-  claim every page in result { splits_no_exchange(rows, height, page.end) }
+  claim every page in result { parts_no_bound_rows(rows, height, page.end) }
 
   all = extents(rows, height)
   var found = List<Page>()

@@ -19,7 +19,9 @@ test "a page ends at its weakest bond" {
   expect page_sizes("021223", 4) == [2, 4]
 }
 
-test "an exchange that's longer than a page is split" { expect page_sizes("033333", 4) == [4, 2] }
+test "bound rows are parted if there's more than a page of them" {
+  expect page_sizes("033333", 4) == [4, 2]
+}
 
 test "space at the top of a page is dropped, and takes no room" {
   expect page_sizes("033 033", 3) == [3, 3]
