@@ -35,7 +35,7 @@ pub fn is_unseen(character: Char) -> Bool {
 // characters that can't be seen are kept, as they can set a direction.
 pub fn trim(text: Str) -> Text {
   (unseen, seen) = unicode.split_prefix_where(unicode.trim(text), is_unseen)
-  if seen.is_empty() { seen } else { unicode.words(unseen).join("") + seen }
+  if seen.is_empty() or unseen.is_empty() { seen } else { unicode.words(unseen).join("") + seen }
 }
 
 // The line from its first character that can be seen, which is where to look for a mark.
